@@ -3,6 +3,52 @@
 // These ranges are far beyond any real shop's. They keep a simulation's arithmetic exact.
 pub type Units = Int where 0 <= it <= 1_000_000_000
 pub type CaseSize = Int where 1 <= it <= 1_000_000_000
+pub type Days = Int where 1 <= it <= 100_000
+pub type Delay = Int where 0 <= it <= 100_000
+pub type Amount = Decimal(4)
+pub type Price = Amount where 0 <= it <= 1_000_000_000
+pub type UnitCost = Amount where 0 < it <= 1_000_000_000
+
+pub type Positive = Int where it >= 1
+pub type Delays = List<Delay> where it.size > 0
 
 // What becomes of demand that the shelf can't serve.
 pub type Shortage = backorder | lost
+
+// An item's daily sales. A day is known by its age, which is 0 for the last day on record.
+pub type History { pub readonly days: Positive, by_age: Map<Int, Units>, pub readonly mean: F64 }
+
+pub fn History.new(days: Positive, take by_age: Map<Int, Units>) -> History {
+  require every age, _ in by_age { 0 <= age < days }
+
+  mean = F64(by_age.values().sum()) / F64(days)
+  History { days, by_age, mean }
+}
+
+// Nothing was sold on a day that has no entry.
+pub fn History.sold(self, age: Int) -> Units { @by_age.get(age) else 0 }
+
+pub data Item {
+  name: Text,
+  case_size: CaseSize,
+  unit_cost: UnitCost,
+  holding_cost: Price,  // of one unit for a year
+  shortage: Shortage,
+  history: History,
+}
+
+// Suppliers share neither freight nor minimums, so each one is tested by itself.
+pub data Supplier {
+  name: Text,
+  minimum: Price,  // the least value of goods in one order
+  freight: Price,  // for one order, however many items it has
+  lead_days: Days,
+  delays: Delays,  // how many days late its past deliveries were
+  items: List<Item>,
+}
+
+pub fn Supplier.longest_wait(self) -> Positive {
+  claim every delay in @delays { @lead_days + delay <= result }
+
+  @lead_days + (@delays.max() else panic("there's at least one delay"))
+}

@@ -1,0 +1,24 @@
+// Small items and suppliers, for tests to vary.
+import ./catalog { History, Item, Supplier, Units }
+
+// The oldest day comes first.
+pub fn history(sales: [Units]) -> History {
+  var by_age = Map<Int, Units>()
+  for day, units in sales { by_age[sales.size - 1 - day] = units }
+  History.new(sales.size, by_age)
+}
+
+pub fn item(sales: [Units]) -> Item {
+  Item {
+    name: "Tea",
+    case_size: 6,
+    unit_cost: 1,
+    holding_cost: 3.65,
+    shortage: :lost,
+    history: history(sales),
+  }
+}
+
+pub fn supplier(take items: List<Item>) -> Supplier {
+  Supplier { name: "Acme", minimum: 0, freight: 10, lead_days: 2, delays: [0], items }
+}

@@ -1,0 +1,32 @@
+// A future for one supplier's items, resampled from their past. It's drawn before any policy is
+// tried, and knows nothing of policies, so they all face the same one.
+import random
+import ./catalog { Days, Positive, Supplier, Units }
+
+pub data Day {
+  demand: List<Units>,  // for each of the supplier's items
+  wait: Positive,       // the days until delivery, for an order that's placed this evening
+}
+
+pub data Scenario { days: List<Day> }
+
+// Demand and delays have separate streams, so that editing one doesn't change the other.
+const demand_stream = 0
+const delay_stream = 1
+
+// Each day repeats one past day for all of the items, so those that sell together still do.
+pub fn draw(supplier: Supplier, length: Days, seed: Int) -> Scenario {
+  claim result.days.size == length
+
+  var demand_rng = random.stream(seed, demand_stream), delay_rng = random.stream(seed, delay_stream)
+  days_on_record = supplier.items.map(item => item.history.days).max() else 1
+  var days = List<Day>()
+  for _ in 0..length {
+    age = demand_rng.below(days_on_record)
+    demand = supplier.items.map(item => item.history.sold(age))
+    delay = supplier.delays[delay_rng.below(supplier.delays.size)]
+    days.push(Day { demand, wait: supplier.lead_days + delay })
+  }
+
+  Scenario { days }
+}

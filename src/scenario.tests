@@ -1,0 +1,28 @@
+import ./samples { item, supplier }
+
+test "each past day comes up about equally often, for all items at once" {
+  days = draw(supplier([item([0, 1, 2, 3]), item([0, 10, 20, 30])]), 4000, 1).days
+  expect days.all(day => day.demand[1] == 10 * day.demand[0])
+  for units in 0..4 {
+    expect 900 < days.count(day => day.demand[0] == units) < 1100
+  }
+}
+
+test "deliveries are late as often as they were in the past" {
+  days = draw(Supplier { ..supplier([item([1])]), delays: [0, 0, 0, 5] }, 4000, 1).days
+  expect days.all(day => day.wait == 2 or day.wait == 7)
+  expect 900 < days.count(day => day.wait == 7) < 1100
+}
+
+test "the seed decides the scenario" {
+  acme = supplier([item([0, 1, 2, 3])])
+  expect draw(acme, 50, 1) == draw(acme, 50, 1)
+  expect draw(acme, 50, 1) != draw(acme, 50, 2)
+}
+
+test "demand doesn't depend on the delays" (seed: Int) {
+  prompt = supplier([item([0, 1, 2, 3])])
+  late = Supplier { ..prompt, delays: [0, 3, 9] }
+  expect draw(prompt, 20, seed).days.map(day => day.demand)
+    == draw(late, 20, seed).days.map(day => day.demand)
+}
