@@ -1,0 +1,80 @@
+// The rules for what to order from a supplier each evening. Every list here has one entry for each
+// of the supplier's items. A position is an item's stock on hand and on order, less back orders.
+import ./catalog { Item, Positive, Supplier }
+import ./stock { Count }
+
+pub type Method =
+  // An item that's below its level is ordered in lots of a fixed number of cases.
+  | reorder_point(lots: List<Positive>)
+  // Every so many days, each item is topped up to its level.
+  | periodic(interval: Positive)
+
+pub data Policy { method: Method, levels: List<Count> }
+
+// Values are in ten-thousandths, like a Price's units.
+pub spec fn exact_value(items: [Item], cases: [Count]) -> Int {
+  range_list(0, items.size)
+    .sum(i => (cases.get(i) else 0) * items[i].case_size * items[i].unit_cost.units)
+}
+
+fn case_value(item: Item) -> i128 { i128(item.case_size) * item.unit_cost.units }
+
+fn order_value(items: [Item], cases: [Count]) -> i128 {
+  require cases.size == items.size
+  claim result == exact_value(items, cases)
+
+  var value: i128 = 0
+  for i, item in items { value += case_value(item) * cases[i] }
+  value
+}
+
+// Returns the fewest packs of this size that bring the position up to the goal.
+fn packs_to_reach(goal: Int, position: Int, pack_size: Positive) -> Count {
+  claim position + result * pack_size >= goal
+  claim result == 0 or position + (result - 1) * pack_size < goal
+
+  if position >= goal { 0 } else { (goal - position).ceil_div(pack_size) }
+}
+
+fn Policy.cases_wanted(self, index: Size, item: Item, position: Int) -> Count {
+  level = @levels[index]
+  match @method {
+    :reorder_point(lots) =>
+      packs_to_reach(level, position, lots[index] * item.case_size) * lots[index]
+    :periodic(_) => packs_to_reach(level, position, item.case_size)
+  }
+}
+
+// Days are counted from 0.
+fn Policy.is_review_day(self, day: Size) -> Bool {
+  if @method is :periodic(interval) { day % interval == 0 } else { true }
+}
+
+// Returns the cases to order this evening, or none if there's no order.
+pub fn Policy.order(self, supplier: Supplier, day: Size, positions: [Int]) -> List<Count>? {
+  require positions.size == supplier.items.size and @levels.size == positions.size
+  spec items = supplier.items
+
+  claim if result is some(cases) {
+    cases.size == items.size and exact_value(items, cases) >= supplier.minimum.units
+  }
+
+  // An order brings every item up to its level.
+  claim if result is some(cases) {
+    every i in 0..items.size { positions[i] + cases[i] * items[i].case_size >= @levels[i] }
+  }
+
+  // What's on its way isn't ordered again.
+  claim if result is some(cases) {
+    every i in 0..items.size { cases[i] == 0 or positions[i] < @levels[i] }
+  }
+
+  claim if (every i in 0..items.size { positions[i] >= @levels[i] }) { result is none }
+
+  if not @is_review_day(day) { return none }
+  if not (any i in 0..positions.size { positions[i] < @levels[i] }) { return none }
+
+  cases = List.filled_by(positions.size, i => @cases_wanted(i, supplier.items[i], positions[i]))
+  if order_value(supplier.items, cases) < supplier.minimum.units { return none }
+  cases
+}
