@@ -8,6 +8,9 @@ pub type Method =
   | reorder_point(lots: List<Positive>)
   // Every so many days, each item is topped up to its level.
   | periodic(interval: Positive)
+  // When any item is below its level, every item is topped up to its level plus its span, and then
+  // the order is filled out to the supplier's minimum.
+  | joint(spans: List<Count>)
 
 pub data Policy { method: Method, levels: List<Count> }
 
@@ -42,6 +45,44 @@ fn Policy.cases_wanted(self, index: Size, item: Item, position: Int) -> Count {
     :reorder_point(lots) =>
       packs_to_reach(level, position, lots[index] * item.case_size) * lots[index]
     :periodic(_) => packs_to_reach(level, position, item.case_size)
+    :joint(spans) => packs_to_reach(level + spans[index], position, item.case_size)
+  }
+}
+
+// How many days it would take to sell this many units. It's forever for an item that never sells.
+fn days_to_sell(item: Item, units: Int) -> F64 {
+  if item.history.mean > 0.0 { F64(units) / item.history.mean } else { F64.infinity() }
+}
+
+// Adds cases until the order meets the minimum, each time of the item whose next case would be sold
+// soonest. `spare` is how far each item's position is above its level.
+fn fill_out(supplier: Supplier, spare: [Int], edit cases: List<Count>) {
+  require cases.size == supplier.items.size and cases.size > 0
+  claim cases.size == old cases.size
+  claim exact_value(supplier.items, cases) >= supplier.minimum.units
+  claim every i in 0..cases.size { cases[i] >= (old cases)[i] }
+  claim if exact_value(supplier.items, old cases) >= supplier.minimum.units { cases == old cases }
+
+  items = supplier.items
+  daily_value = items.sum(item => item.history.mean * F64(item.unit_cost.units))
+  loop {
+    gap = supplier.minimum.units - order_value(items, cases)
+    if gap <= 0 { return }
+
+    next = List
+        .filled_by(
+          items.size,
+          i => days_to_sell(items[i], spare[i] + (cases[i] + 1) * items[i].case_size),
+        )
+        .find_min_by(days => days)
+      else panic("there's at least one item")
+
+    // The item takes its whole share of the gap at once, since that may be thousands of cases.
+    item = items[next]
+    days_of_gap = if daily_value > 0.0 { F64(gap) / daily_value } else { 0.0 }
+    share = (days_of_gap * item.history.mean / F64(item.case_size)).to_int()
+      else panic("a share is no more than the gap")
+    cases[next] += max(share, 1)
   }
 }
 
@@ -65,16 +106,23 @@ pub fn Policy.order(self, supplier: Supplier, day: Size, positions: [Int]) -> Li
   }
 
   // What's on its way isn't ordered again.
-  claim if result is some(cases) {
+  spec is_covered = every i in 0..items.size { positions[i] >= @levels[i] }
+  claim if is_covered { result is none }
+  claim if @method is not :joint(_) and result is some(cases) {
     every i in 0..items.size { cases[i] == 0 or positions[i] < @levels[i] }
   }
 
-  claim if (every i in 0..items.size { positions[i] >= @levels[i] }) { result is none }
+  // A joint order never waits for the minimum.
+  claim if @method is :joint(_) and not is_covered { result is not none }
 
   if not @is_review_day(day) { return none }
   if not (any i in 0..positions.size { positions[i] < @levels[i] }) { return none }
 
-  cases = List.filled_by(positions.size, i => @cases_wanted(i, supplier.items[i], positions[i]))
-  if order_value(supplier.items, cases) < supplier.minimum.units { return none }
+  var cases = List.filled_by(positions.size, i => @cases_wanted(i, supplier.items[i], positions[i]))
+  if order_value(supplier.items, cases) < supplier.minimum.units {
+    if @method is not :joint(_) { return none }
+    fill_out(supplier, List.filled_by(positions.size, i => positions[i] - @levels[i]), edit cases)
+  }
+
   cases
 }

@@ -27,3 +27,52 @@ test "an order that's under the minimum waits until more is due" {
   expect policy.order(pair(12), 0, [9, 9]) == [1, 1]
   expect policy.order(pair(13), 0, [9, 9]) is none
 }
+
+test "when one item is due, a joint order tops up the others too" {
+  policy = Policy { method: :joint([14, 7]), levels: [10, 10] }
+  expect policy.order(pair(0), 0, [10, 10]) is none
+  expect policy.order(pair(0), 0, [9, 12]) == [3, 1]
+  expect policy.order(pair(0), 0, [9, 17]) == [3, 0]
+}
+
+test "a joint order is filled out with the cases that will be sold soonest" {
+  policy = Policy { method: :joint([0, 0]), levels: [10, 10] }
+  expect policy.order(pair(36), 0, [9, 10]) == [4, 2]
+  expect policy.order(pair(36), 0, [9, 500]) == [6, 0]
+}
+
+test "an item that never sells isn't used to fill out an order" {
+  acme = Supplier { ..supplier([item([0]), item([1])]), minimum: 60 }
+  expect Policy { method: :joint([0, 0]), levels: [0, 1] }.order(acme, 0, [0, 0]) == [0, 10]
+}
+
+test "a huge minimum is filled out quickly with tiny cases" {
+  pin = Item { ..item([3]), case_size: 1, unit_cost: 0.0001 }
+  acme = Supplier { ..supplier([pin, pin]), minimum: 1_000_000_000 }
+  cases =
+    Policy { method: :joint([0, 0]), levels: [1, 1] }.order(acme, 0, [0, 0]) else panic("it's due")
+  expect cases.sum() == 10_000_000_000_000
+  expect (cases[0] - cases[1]).abs() <= 1
+}
+
+type Sold = Int where 0 <= it <= 40
+type Cost = Int where 1 <= it <= 500
+
+test "filling out goes past the minimum by less than one case" (
+  others: List<(Sold, Cost, u8)>,
+  minimum: u16,
+) {
+  items = [item([1])]
+    + others.map(((sold, cost, _)) => Item { ..item([sold]), unit_cost: catalog.Amount(cost) })
+  acme = Supplier { ..supplier(items), minimum: catalog.Amount(minimum) }
+  policy = Policy {
+    method: :joint(List.filled(items.size, 0)),
+    levels: [1] + List.filled(others.size, 0),
+  }
+
+  cases = policy.order(acme, 0, [0] + others.map(other => Int(other.2))) else panic("it's due")
+
+  value = 6 * cases[0] + List.filled_by(others.size, i => 6 * cases[i + 1] * others[i].1).sum()
+  dearest_case = 6 * (others.map(other => other.1).max() else 1)
+  expect minimum <= value < max(Int(minimum), 1) + dearest_case
+}
