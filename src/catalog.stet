@@ -16,17 +16,27 @@ pub type Delays = List<Delay> where it.size > 0
 pub type Shortage = backorder | lost
 
 // An item's daily sales. A day is known by its age, which is 0 for the last day on record.
-pub type History { pub readonly days: Positive, by_age: Map<Int, Units>, pub readonly mean: F64 }
+pub type History {
+  pub readonly days: Positive,
+  by_age: Map<Int, Units>,
+  total: Int,
+  pub readonly mean: F64,
+}
 
 pub fn History.new(days: Positive, take by_age: Map<Int, Units>) -> History {
   require every age, _ in by_age { 0 <= age < days }
 
-  mean = F64(by_age.values().sum()) / F64(days)
-  History { days, by_age, mean }
+  total = by_age.values().sum()
+  History { days, by_age, total, mean: F64(total) / F64(days) }
 }
 
 // Nothing was sold on a day that has no entry.
 pub fn History.sold(self, age: Int) -> Units { @by_age.get(age) else 0 }
+
+// The average sales over this many days, rounded up to a whole unit.
+pub fn History.sales_over(self, days: Positive) -> Int {
+  Int((i128(@total) * days + @days - 1) / @days)
+}
 
 pub data Item {
   name: Text,
@@ -35,6 +45,7 @@ pub data Item {
   holding_cost: Price,  // of one unit for a year
   shortage: Shortage,
   history: History,
+  opening_stock: Units? = none,
 }
 
 // Suppliers share neither freight nor minimums, so each one is tested by itself.
