@@ -8,6 +8,8 @@ pub type Delay = Int where 0 <= it <= 100_000
 pub type Amount = Decimal(4)
 pub type Price = Amount where 0 <= it <= 1_000_000_000
 pub type UnitCost = Amount where 0 < it <= 1_000_000_000
+pub type Percent = Decimal(2)
+pub type Target = Percent where 0 <= it <= 100
 
 pub type Positive = Int where it >= 1
 pub type Delays = List<Delay> where it.size > 0
@@ -44,6 +46,7 @@ pub data Item {
   unit_cost: UnitCost,
   holding_cost: Price,  // of one unit for a year
   shortage: Shortage,
+  target: Target,  // the share of demand to serve from the shelf
   history: History,
   opening_stock: Units? = none,
 }

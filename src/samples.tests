@@ -15,6 +15,7 @@ pub fn item(sales: [Units]) -> Item {
     unit_cost: 1,
     holding_cost: 3.65,
     shortage: :lost,
+    target: 95,
     history: history(sales),
   }
 }

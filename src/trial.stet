@@ -1,0 +1,143 @@
+// Scores a policy's run for cost and service, and picks the one to recommend.
+import ./catalog { Item, Percent, Price, Supplier, Target }
+import ./policy { Policy }
+import ./scenario { Scenario }
+import ./simulation { total_demand }
+import ./stock { Count }
+
+pub type Money = Decimal(2)
+
+// A cost doesn't fit in Money.
+pub data TooLarge {}
+
+// What happened to one item. The counts are for the whole run, and the cost is for a year.
+pub data Outcome {
+  target: Target,
+  demanded: Count,
+  from_shelf: Count,
+  cases_ordered: Count,
+  holding: Money,
+}
+
+// The costs are for a year.
+pub data Trial {
+  policy: Policy,
+  outcomes: List<Outcome>,
+  orders: Count,
+  holding: Money,
+  freight: Money,
+  cost: Money,
+}
+
+pub const days_in_year = 365
+
+// Returns `price` times `numerator / denominator`, to the nearest cent.
+fn charge(price: Price, numerator: i128, denominator: Int) -> Money {
+  require numerator >= 0 and denominator >= 1
+
+  cents = (numerator * price.units).div_round(i128(denominator) * 100, :half_up)
+    else panic("the divisor is positive")
+  Money.units(Int.of(cents) else fail TooLarge {})
+}
+
+pub fn add(a: Money, b: Money) -> Money {
+  claim if succeeds { result == a + b }
+
+  a.checked_add(b) else fail TooLarge {}
+}
+
+pub fn evaluate(supplier: Supplier, take policy: Policy, scenario: Scenario) -> Trial {
+  claim if succeeds { is_fair(result, supplier, scenario) }
+  claim if succeeds {
+    result.holding == result.outcomes.sum(outcome => outcome.holding)
+  }
+
+  claim if succeeds { result.cost == result.holding + result.freight }
+
+  run = simulation.play(supplier, policy, scenario)
+  var outcomes = List<Outcome>(), holding = Money(0)
+  for i, item in supplier.items {
+    stock = run.stocks[i]
+    outcome = Outcome {
+      target: item.target,
+      demanded: stock.demanded,
+      from_shelf: stock.from_shelf,
+      cases_ordered: stock.cases_ordered,
+      holding: charge(item.holding_cost, run.unit_nights[i], run.days),
+    }
+
+    holding = add(holding, outcome.holding)
+    outcomes.push(outcome)
+  }
+
+  freight = charge(supplier.freight, i128(run.orders) * days_in_year, run.days)
+  Trial { policy, outcomes, orders: run.orders, holding, freight, cost: add(holding, freight) }
+}
+
+// The trial judges every item, by that item's own target, on all of the scenario's demand.
+pub spec fn is_fair(trial: Trial, supplier: Supplier, scenario: Scenario) -> Bool {
+  trial.outcomes.size == supplier.items.size and every i in 0..supplier.items.size {
+    trial.outcomes[i].target == supplier.items[i].target
+      and trial.outcomes[i].demanded == total_demand(scenario.days, i)
+  }
+}
+
+// The share of demand that was served from the shelf, or none if there was no demand. It's rounded
+// down, so that a miss never looks like a success.
+pub fn Outcome.share(self) -> Percent? {
+  claim (result is none) == (@demanded == 0)
+  claim if result is some(share) { (share >= @target) == is_served(self) }
+
+  if @demanded == 0 { return none }
+  Percent.units(Int(i128(@from_shelf) * 10_000 / @demanded))
+}
+
+// A target's units are hundredths of a percent.
+pub spec fn is_served(outcome: Outcome) -> Bool {
+  outcome.from_shelf * 100 * 100 >= outcome.target.units * outcome.demanded
+}
+
+pub fn Outcome.meets_target(self) -> Bool {
+  claim result == is_served(self)
+
+  if @share() is some(share) { share >= @target } else { true }
+}
+
+pub spec fn serves_all(trial: Trial) -> Bool {
+  every outcome in trial.outcomes { is_served(outcome) }
+}
+
+pub fn Trial.meets_targets(self) -> Bool {
+  claim result == serves_all(self)
+
+  @outcomes.all(outcome => outcome.meets_target())
+}
+
+// Of trials that cost the same, the first one wins.
+pub fn recommend(trials: [Trial]) -> Trial? {
+  claim (result is none) == every trial in trials { not serves_all(trial) }
+  claim if result is some(chosen) { trials.has(chosen) and serves_all(chosen) }
+  claim if result is some(chosen) {
+    every trial in trials {
+      if serves_all(trial) { chosen.cost <= trial.cost }
+    }
+  }
+
+  trials.filter(trial => trial.meets_targets()).min_by(trial => trial.cost)
+}
+
+// Shares the freight among the items, by the value that was ordered of each.
+pub fn Trial.freight_shares(self, items: [Item]) -> List<Money> {
+  require items.size == @outcomes.size
+  claim if succeeds { result.size == items.size and result.sum() == @freight }
+
+  if @freight == 0 { return List.filled(items.size, Money(0)) }
+
+  var values = List<Int>()
+  for i, item in items {
+    value = i128(@outcomes[i].cases_ordered) * item.case_size * item.unit_cost.units
+    values.push(Int.of(value) else fail TooLarge {})
+  }
+
+  @freight.split_by_weights(values) else panic("freight is only paid on an order of something")
+}
