@@ -1,0 +1,77 @@
+// Chooses the methods to test for one supplier, tunes them all on one scenario, and recommends one.
+import parallel
+import ./catalog { Days, Item, Positive, Supplier }
+import ./policy { Method }
+import ./scenario
+import ./trial { Trial, days_in_year, is_fair, serves_all }
+import ./tuning
+
+// The numbers of days that one order might be meant to last.
+const cycles: List<Positive> = [1, 2, 3, 4, 5, 7, 10, 14, 21, 28, 42, 56, 91, 182, 365]
+
+// A cycle that doesn't repeat this often in the run can't be judged by it.
+const fewest_repeats = 10
+
+// The nearest whole number of cases, and at least one.
+fn lot_of(item: Item, units: F64) -> Positive {
+  max(1, (units / F64(item.case_size)).round().to_int() else panic("it's at most a year's sales"))
+}
+
+// The lot for an item that's ordered by itself. That's the economic order quantity, which balances
+// freight against holding, up to a year's sales. It's raised if it doesn't meet the minimum.
+fn solo_lot(supplier: Supplier, item: Item) -> Positive {
+  yearly = item.history.mean * F64(days_in_year)
+  economic = if item.holding_cost == 0 {
+    yearly
+  } else {
+    min(yearly, (2.0 * yearly * F64(supplier.freight) / F64(item.holding_cost)).sqrt())
+  }
+
+  for_minimum = supplier.minimum.units.ceil_div(item.unit_cost.units).ceil_div(item.case_size)
+  max(lot_of(item, economic), for_minimum)
+}
+
+fn methods(supplier: Supplier, length: Days) -> List<Method> {
+  items = supplier.items
+  var all: List<Method> = [:reorder_point(items.map(item => solo_lot(supplier, item)))]
+  for cycle in cycles {
+    if cycle > 1 and cycle * fewest_repeats > length { break }
+
+    all.push_unique(:reorder_point(items.map(item => lot_of(item, item.history.mean * F64(cycle)))))
+    all.push(:periodic(cycle))
+    all.push_unique(:joint(items.map(item => item.history.sales_over(cycle))))
+  }
+
+  all
+}
+
+pub type Comparison {
+  pub readonly supplier: Supplier,
+  pub readonly scenario: scenario.Scenario,
+  pub readonly trials: List<Trial>,
+  pub readonly recommended: Trial?,
+}
+  // Every trial faced the same demand.
+  claim every tried in @trials { is_fair(tried, @supplier, @scenario) }
+
+  claim (@recommended is none) == every tried in @trials { not serves_all(tried) }
+  claim if @recommended is some(chosen) { @trials.has(chosen) and serves_all(chosen) }
+  claim if @recommended is some(chosen) {
+    every tried in @trials {
+      if serves_all(tried) { chosen.cost <= tried.cost }
+    }
+  }
+
+pub fn compare(take supplier: Supplier, length: Days, seed: Int) -> Comparison {
+  future = scenario.draw(supplier, length, seed)
+  var trials = List<Trial>()
+  for batch in parallel.map(
+    methods(supplier, length),
+    method => tuning.tune(supplier, method, future),
+  ) {
+    trials.extend(batch)
+  }
+
+  recommended = trial.recommend(trials)
+  Comparison { supplier, scenario: future, trials, recommended }
+}

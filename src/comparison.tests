@@ -1,0 +1,68 @@
+import ./catalog { Amount, Shortage }
+import ./samples { item, supplier }
+import ./simulation
+
+fn winner(acme: Supplier) -> Trial {
+  compare(acme, 1400, 1).recommended else panic("some policy meets the targets")
+}
+
+test "with steady sales, the cost is close to the textbook's optimum" {
+  // The economic order quantity is 140 units, and by the textbook it costs 511 a year. Stock is
+  // counted at night, which saves half a day's sales, or 18.25.
+  acme = Supplier { ..supplier([Item { ..item([10]), case_size: 10, target: 100 }]), freight: 9.8 }
+  expect 490 <= winner(acme).cost <= 495
+}
+
+test "items are ordered together when freight is dear" {
+  acme = Supplier { ..supplier([item([0, 3, 9]), item([5, 1, 0]), item([2, 2, 8])]), freight: 200 }
+  expect winner(acme).policy.method is :periodic(_) | :joint(_)
+}
+
+test "a lot for one item is large enough to meet the minimum" {
+  acme = Supplier { ..supplier([item([1])]), minimum: 601 }
+  expect solo_lot(acme, acme.items[0]) == 101
+}
+
+test "a short run only tries the cycles that repeat in it" {
+  intervals = methods(supplier([item([1])]), 70)
+    .filter_map(method => if method is :periodic(interval) { interval } else { none })
+  expect intervals == [1, 2, 3, 4, 5, 7]
+}
+
+test "nothing is recommended if an item starts too empty to meet its target" {
+  acme = supplier([item([1]), Item { ..item([5]), target: 100, opening_stock: 0 }])
+  expect compare(acme, 100, 1).recommended is none
+}
+
+type Small = Int where 0 <= it <= 20
+data Setup { sales: [Small; 3], holding: Small, shortage: Shortage, target: catalog.Target }
+
+test "the recommended policy does what its trial says, when it's played again" (
+  setups: [Setup; 2],
+  minimum: u8,
+  freight: u8,
+  seed: Int,
+) {
+  items = setups.map(setup => Item {
+    ..item(setup.sales.map(units => catalog.Units(units))),
+    holding_cost: Amount(setup.holding),
+    shortage: setup.shortage,
+    target: setup.target,
+    opening_stock: 100,
+  })
+
+  acme = Supplier {
+    ..supplier(items),
+    minimum: Amount(minimum),
+    freight: Amount(freight),
+    delays: [0, 3],
+  }
+
+  chosen = compare(acme, 30, seed).recommended else panic("the opening stock outlasts any wait")
+  run = simulation.play(acme, chosen.policy, scenario.draw(acme, 30, seed))
+  expect run.orders == chosen.orders
+  for i, stock in run.stocks {
+    expect stock.from_shelf == chosen.outcomes[i].from_shelf
+    expect setups[i].target * stock.demanded <= catalog.Percent(100) * stock.from_shelf
+  }
+}
