@@ -1,0 +1,143 @@
+// Checks the buyer's three sheets against each other, and builds the catalog from them.
+import csv
+import time
+import ./catalog {
+  CaseSize, Days, Delay, Delays, History, Item, Price, Shortage, Supplier, Target, UnitCost, Units,
+}
+import ./sheet { Problem, Row }
+
+pub const suppliers_file = "suppliers.csv"
+pub const items_file = "items.csv"
+pub const sales_file = "sales.csv"
+
+type Name = Text where not it.is_empty(), "can't be blank"
+
+data SupplierCells {
+  supplier: Name,
+  lead_days: Days,
+  days_late: Text,
+  minimum: Price,
+  freight: Price,
+}
+
+data ItemCells {
+  item: Name,
+  supplier: Name,
+  case_size: CaseSize,
+  unit_cost: UnitCost,
+  holding_cost: Price,
+  shortage: Shortage,
+  target: Target?,
+  opening_stock: Units?,
+}
+
+data SaleCells { date: time.Date, item: Name, units: Units }
+
+SupplierCells is csv.Csv
+ItemCells is csv.Csv
+SaleCells is csv.Csv
+
+// The sales history runs from `first_day` to `last_day`. Every supplier here has an item.
+pub data Catalog { suppliers: List<Supplier>, first_day: time.Date, last_day: time.Date }
+
+// The units that one item sold on each date.
+type Sales = Map<time.Date, Units>
+
+// A blank cell means that the supplier is never late.
+fn parse_delays(text: Str) -> Delays? {
+  var delays = List<Delay>()
+  for word in text.words() { delays.push(try Delay.of(try word.to_int())) }
+  if delays.is_empty() { [0] } else { delays }
+}
+
+fn read_suppliers(text: Str) -> Map<Text, Supplier> {
+  var suppliers = Map<Text, Supplier>()
+  sheet.each_row<SupplierCells>(suppliers_file, text, [], row => {
+    cells = row.cells
+    name = cells.supplier
+    if suppliers.has(name) { fail row.problem("\"{name}\" is listed twice") }
+    delays = parse_delays(cells.days_late)
+      else fail row.problem("days_late must be whole numbers from 0 to 100000, with spaces between")
+
+    suppliers[name] = Supplier {
+      name,
+      minimum: cells.minimum,
+      freight: cells.freight,
+      lead_days: cells.lead_days,
+      delays,
+      items: [],
+    }
+  })
+
+  suppliers
+}
+
+fn read_items(text: Str, suppliers: Map<Text, Supplier>) -> Map<Text, ItemCells> {
+  var items = Map<Text, ItemCells>()
+  sheet.each_row<ItemCells>(items_file, text, ["target", "opening_stock"], row => {
+    cells = row.cells
+    if items.has(cells.item) { fail row.problem("\"{cells.item}\" is listed twice") }
+    if not suppliers.has(cells.supplier) {
+      fail row.problem("\"{cells.supplier}\" isn't in {suppliers_file}")
+    }
+
+    items[cells.item] = cells
+  })
+
+  if items.is_empty() {
+    fail Problem { file: items_file, message: "there are no items" }
+  }
+
+  items
+}
+
+// Returns an entry for every item. Rows for the same item and date are added up.
+fn read_sales(text: Str, items: Map<Text, ItemCells>) -> Map<Text, Sales> {
+  var sales = Map.of(items.keys(), name => (name, Sales()))
+  sheet.each_row<SaleCells>(sales_file, text, [], row => {
+    cells = row.cells
+    edit by_date =
+      sales.get(cells.item) else fail row.problem("\"{cells.item}\" isn't in {items_file}")
+    edit total = by_date.get_or_insert(cells.date, 0)
+    total = Units.of(total + cells.units)
+      else fail row.problem("more than a billion of \"{cells.item}\" were sold in one day")
+  })
+
+  sales
+}
+
+fn history(sales: Sales, first_day: time.Date, last_day: time.Date) -> History {
+  by_age = Map.of_pairs(sales.map((date, units) => (time.days_between(date, last_day), units)))
+  History.new(time.days_between(first_day, last_day) + 1, by_age)
+}
+
+// `target` is for the items that don't give their own.
+pub fn parse(suppliers_text: Str, items_text: Str, sales_text: Str, target: Target) -> Catalog {
+  var suppliers = read_suppliers(suppliers_text)
+  items = read_items(items_text, suppliers)
+  sales = read_sales(sales_text, items)
+
+  dates = sales.map((_, by_date) => by_date.keys()).flat_map(each => each)
+  (some(first_day), some(last_day)) = (dates.min(), dates.max())
+    else fail Problem { file: sales_file, message: "there are no sales" }
+
+  for name, cells in items {
+    edit supplier = suppliers.get(cells.supplier) else panic("read_items checked the supplier")
+    supplier.items.push(Item {
+      name,
+      case_size: cells.case_size,
+      unit_cost: cells.unit_cost,
+      holding_cost: cells.holding_cost,
+      shortage: cells.shortage,
+      target: cells.target else target,
+      history: history(sales.get(name) else panic("every item has an entry"), first_day, last_day),
+      opening_stock: cells.opening_stock,
+    })
+  }
+
+  Catalog {
+    suppliers: suppliers.values().filter(supplier => supplier.items.size > 0),
+    first_day,
+    last_day,
+  }
+}

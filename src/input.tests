@@ -1,0 +1,95 @@
+const suppliers_header = "supplier,lead_days,days_late,minimum,freight\n"
+
+const items_header =
+  "item,supplier,case_size,unit_cost,holding_cost,shortage,target,opening_stock\n"
+
+const sales_header = "date,item,units\n"
+
+const acme = "Acme,3,0 0 2,100,12.50\n"
+const tea = "Tea,Acme,6,1.25,0.3125,lost,,\n"
+const one_sale = "2026-03-01,Tea,4\n"
+
+fn parse_rows(suppliers: Str = acme, items: Str = tea, sales: Str = one_sale) -> Catalog {
+  parse("{suppliers_header}{suppliers}", "{items_header}{items}", "{sales_header}{sales}", 95)
+}
+
+fn refusal(suppliers: Str = acme, items: Str = tea, sales: Str = one_sale) -> Text {
+  _ = parse_rows(suppliers, items, sales) catch e { return "{e.file}: {e.message}" }
+  "accepted"
+}
+
+test "every column reaches its field" {
+  [supplier] = parse_rows(items: "{tea}Jam,Acme,12,2,0.5,backorder,99.5,40\n").suppliers
+    else panic("there's one")
+  expect supplier.lead_days == 3 and supplier.delays == [0, 0, 2]
+  expect supplier.minimum == 100 and supplier.freight == 12.5
+
+  [first, second] = supplier.items else panic("there are two")
+  expect first.case_size == 6 and first.unit_cost == 1.25 and first.holding_cost == 0.3125
+  expect first.shortage is :lost and first.target == 95 and first.opening_stock is none
+  expect second.shortage is :backorder and second.target == 99.5 and second.opening_stock == 40
+}
+
+test "sales may be in any order, a day's rows add up, and a day with no row sold nothing" {
+  found = parse_rows(sales: "2026-03-02,Tea,1\n2026-02-27,Tea,5\n2026-03-02,Tea,2\n")
+  past = found.suppliers[0].items[0].history
+  expect past.days == 4 and past.mean == 2.0
+  expect [0, 1, 2, 3].map(age => past.sold(age)) == [3, 0, 0, 5]
+}
+
+test "a supplier with no items is left out, and one with no delays is never late" {
+  found = parse_rows(suppliers: "Idle,1,0,0,0\nAcme,3,,0,0\n")
+  expect found.suppliers.size == 1 and found.suppliers[0].delays == [0]
+}
+
+test "it reads what a spreadsheet saves" {
+  items = "\u{feff}Supplier, Item,Case_Size,unit_cost,holding_cost,shortage\r\nAcme, Tea ,6,1,1,lost\r\n,,,,,\r\n"
+  sales = "till,date,item,units\r\n7,2026-03-01,Tea,4\r\n"
+  expect parse("{suppliers_header}{acme}", items, sales, 95).suppliers[0].items[0].name == "Tea"
+}
+
+test "a misspelled optional column isn't ignored" {
+  items = items_header.replace("target", "targt")
+  expect parse(
+    "{suppliers_header}{acme}",
+    "{items}{tea}",
+    "{sales_header}{one_sale}",
+    95,
+  ) fails Problem { file: "items.csv", .. }
+}
+
+test "sheets that disagree are refused" {
+  expect refusal(suppliers: "{acme}{acme}") == `suppliers.csv: line 3: "Acme" is listed twice`
+  expect refusal(items: "{tea}{tea}") == `items.csv: line 3: "Tea" is listed twice`
+  expect refusal(suppliers: "") == `items.csv: line 2: "Acme" isn't in suppliers.csv`
+  expect refusal(sales: "2026-03-01,Tee,4") == `sales.csv: line 2: "Tee" isn't in items.csv`
+  expect refusal(items: "") == "items.csv: there are no items"
+  expect refusal(sales: "") == "sales.csv: there are no sales"
+}
+
+test "a value that's out of range is refused, with its file and line" {
+  supplier = each("Acme,0,0,0,0", "Acme,1,0 -1,0,0", "Acme,1,x,0,0", "Acme,1,0,-1,0", ",1,0,0,0")
+  expect refusal(suppliers: supplier).starts_with("suppliers.csv: line 2")
+
+  item =
+    each("0,1,1,lost,,", "6,0,1,lost,,", "6,1,1,maybe,,", "6,1,1,lost,100.01,", "6,1,1,lost,,1.5")
+  expect refusal(items: "Tea,Acme,{item}").starts_with("items.csv: line 2")
+
+  sale =
+    each("2026-02-30,Tea,1", "2026-03-01,Tea,-1", "2026-03-01,Tea,1000000000", "2026-03-01,Tea")
+  expect refusal(sales: "{one_sale}{sale}").starts_with("sales.csv: line 3")
+}
+
+test "a damaged sheet is read or refused, and never panics" (position: u8, byte: Ascii) {
+  var whole = copy "{suppliers_header}{acme}|{items_header}{tea}|{sales_header}{one_sale}".bytes
+  whole[Int(position) % whole.size] = byte
+  [suppliers, items, sales] = whole.utf8_lossy().split('|').list() else return
+  _ = parse(suppliers, items, sales, 95) catch _ { return }
+}
+
+test "a missing column is named" {
+  expect parse("supplier,lead_days\n", "", "", 95) fails Problem {
+    message: "there's no column named days_late",
+    ..,
+  }
+}
