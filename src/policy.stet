@@ -12,6 +12,20 @@ pub type Method =
   // the order is filled out to the supplier's minimum.
   | joint(spans: List<Count>)
 
+pub table Kind  | title: Str {
+  reorder_point | "Fixed reorder point"
+  periodic      | "Periodic top-up"
+  joint         | "Joint order"
+}
+
+pub fn Method.kind(self) -> Kind {
+  match self {
+    :reorder_point(_) => :reorder_point
+    :periodic(_) => :periodic
+    :joint(_) => :joint
+  }
+}
+
 pub data Policy { method: Method, levels: List<Count> }
 
 // Values are in ten-thousandths, like a Price's units.

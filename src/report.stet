@@ -1,0 +1,130 @@
+// Words the results for the buyer.
+import printf
+import unicode
+import ./catalog { Percent, Supplier }
+import ./comparison { Comparison }
+import ./policy { Kind, Method, Policy }
+import ./trial { Money, Trial, days_in_year }
+
+// With fewer orders than this, the start and the end of the run sway its figures.
+const fewest_reliable_orders = 10
+
+fn money(amount: Money) -> Text { amount.text().with_commas() }
+
+fn percent(share: Percent?) -> Text {
+  if share is some(known) { "{known}%" } else { "no demand" }
+}
+
+// The first column is aligned left, and the others right.
+fn table_of(rows: [List<Text>]) -> Text {
+  alignments = List.filled_by(rows[0].size, i => if i == 0 { unicode.Align.left } else { :right })
+  unicode.format_table(rows, alignments)
+}
+
+// One row for each kind of policy, with the cheapest of that kind that meets the targets.
+fn overview(compared: Comparison) -> Text {
+  var rows: List<List<Text>> = [["Policy", "Tested", "Orders", "Holding", "Freight", "Total"]]
+  for kind in Kind.all {
+    trials = compared.trials.filter(tried => tried.policy.method.kind() == kind)
+    var row: List<Text> = [kind.title, trials.size.with_commas()]
+    if trial.recommend(trials) is some(best) {
+      orders = F64(best.orders * days_in_year) / F64(compared.scenario.days.size)
+      row.extend([orders.to_fixed(1), money(best.holding), money(best.freight), money(best.cost)])
+    } else {
+      row.extend(["-", "-", "-", "misses a target"])
+    }
+
+    rows.push(row)
+  }
+
+  table_of(rows)
+}
+
+fn instructions(method: Method, supplier: Supplier) -> Text {
+  rule = match method {
+    :reorder_point(_) =>
+      "Each evening, order enough lots to bring each item back to its reorder point."
+    :periodic(1) => "Each evening, top up each item."
+    :periodic(interval) => "Every {interval} days, top up each item."
+    :joint(_) => "When any item is below its reorder point, top up every item."
+  }
+
+  if supplier.minimum == 0 { return rule }
+  minimum = supplier.minimum.text().without_trailing_zeros().with_commas()
+  remedy = if method is :joint(_) {
+    "add the cases that will sell soonest"
+  } else {
+    "wait until more is due"
+  }
+
+  "{rule}\nIf the order is worth less than {minimum}, {remedy}."
+}
+
+fn setting_names(method: Method) -> List<Text> {
+  match method {
+    :reorder_point(_) => ["Reorder below", "Cases in a lot"]
+    :periodic(_) => ["Top up to"]
+    :joint(_) => ["Reorder below", "Top up to"]
+  }
+}
+
+fn settings(policy: Policy, index: Size) -> List<Int> {
+  level = policy.levels[index]
+  match policy.method {
+    :reorder_point(lots) => [level, lots[index]]
+    :periodic(_) => [level]
+    :joint(spans) => [level, level + spans[index]]
+  }
+}
+
+fn details(chosen: Trial, supplier: Supplier) -> Text {
+  method = chosen.policy.method
+  var header: List<Text> = ["Item", "Case"]
+  header.extend(setting_names(method) + ["Served", "Target", "Holding", "Freight"])
+
+  var rows: List<List<Text>> = [header]
+  freight = chosen.freight_shares(supplier.items)
+  for i, item in supplier.items {
+    outcome = chosen.outcomes[i]
+    var row: List<Text> = [item.name, item.case_size.with_commas()]
+    row.extend(settings(chosen.policy, i).map(number => number.with_commas()))
+    row.extend([
+      percent(outcome.share()),
+      percent(outcome.target),
+      money(outcome.holding),
+      money(freight[i]),
+    ])
+    rows.push(row)
+  }
+
+  var text = "{instructions(method, supplier)}\n\n{table_of(rows)}"
+  if chosen.orders < fewest_reliable_orders {
+    text.add(
+      "\nThis rests on just {chosen.orders.with_noun("order", "orders")}. Raise --days to be surer.\n"
+    )
+  }
+
+  text
+}
+
+// Says how close each item came, in whichever trial served it best.
+fn shortfalls(compared: Comparison) -> Text {
+  var rows: List<List<Text>> = [["Item", "Best served", "Target"]]
+  for i, item in compared.supplier.items {
+    best = compared.trials.filter_map(tried => tried.outcomes[i].share()).max()
+    rows.push([item.name, percent(best), percent(item.target)])
+  }
+
+  table_of(rows)
+}
+
+pub fn section(compared: Comparison) -> Text {
+  supplier = compared.supplier
+  verdict = if compared.recommended is some(chosen) {
+    "Recommended: {chosen.policy.method.kind().title}\n{details(chosen, supplier)}"
+  } else {
+    "Nothing is recommended, since no tested policy meets every target.\n\n{shortfalls(compared)}"
+  }
+
+  "== {printf.replace_control_chars(supplier.name)} ==\n\n{overview(compared)}\n{verdict}"
+}
