@@ -1,8 +1,10 @@
 // Words the results for the buyer.
 import printf
+import time
 import unicode
-import ./catalog { Percent, Supplier }
+import ./catalog { Days, Percent, Supplier }
 import ./comparison { Comparison }
+import ./input { Catalog }
 import ./policy { Kind, Method, Policy }
 import ./trial { Money, Trial, days_in_year }
 
@@ -127,4 +129,29 @@ pub fn section(compared: Comparison) -> Text {
   }
 
   "== {printf.replace_control_chars(supplier.name)} ==\n\n{overview(compared)}\n{verdict}"
+}
+
+pub fn heading(found: Catalog, length: Days, seed: Int) -> Text {
+  on_record = time.days_between(found.first_day, found.last_day) + 1
+  """
+    Sales history: {found.first_day} to {found.last_day} ({on_record.with_noun("day", "days")})
+    Simulated: {length.with_noun("day", "days")}, with seed {seed}
+    Orders and costs are for an average year. Stock levels are in units, and
+    count what's on hand and on order, less back orders.
+
+    """
+}
+
+// `costs` has the recommended policy's cost for each supplier, if there is one.
+pub fn footing(costs: [Money?]) -> Text {
+  var total = Money(0), unserved = 0
+  for cost in costs {
+    if cost is some(known) { total = trial.add(total, known) } else { unserved += 1 }
+  }
+
+  if unserved > 0 {
+    return "No policy is recommended for {unserved.with_noun("supplier", "suppliers")}.\n"
+  }
+
+  "Holding and freight come to {money(total)} a year.\n"
 }
