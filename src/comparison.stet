@@ -1,8 +1,8 @@
-// Chooses the methods to test for one supplier, tunes them all on one scenario, and recommends one.
+// Chooses the methods to test for one supplier, tries them all on one scenario, and recommends one.
 import parallel
 import ./catalog { Days, Item, Positive, Supplier }
-import ./policy { Method }
-import ./scenario
+import ./policy { Method, Policy }
+import ./scenario { Scenario }
 import ./trial { Trial, days_in_year, is_fair, serves_all }
 import ./tuning
 
@@ -45,9 +45,23 @@ fn methods(supplier: Supplier, length: Days) -> List<Method> {
   all
 }
 
+fn try_method(
+  supplier: Supplier,
+  method: Method,
+  practice: Scenario,
+  future: Scenario,
+) -> List<Trial> {
+  claim if succeeds {
+    every tried in result { is_fair(tried, supplier, future) }
+  }
+
+  levels = tuning.fit(supplier, method, practice)
+  tuning.confirm(supplier, Policy { method, levels }, future)
+}
+
 pub type Comparison {
   pub readonly supplier: Supplier,
-  pub readonly scenario: scenario.Scenario,
+  pub readonly scenario: Scenario,
   pub readonly trials: List<Trial>,
   pub readonly recommended: Trial?,
 }
@@ -63,12 +77,17 @@ pub type Comparison {
   }
 
 pub fn compare(take supplier: Supplier, length: Days, seed: Int) -> Comparison {
-  future = scenario.draw(supplier, length, seed)
-  var trials = List<Trial>()
-  for batch in parallel.map(
+  practice = scenario.draw(supplier, length, seed, :practice)
+  future = scenario.draw(supplier, length, seed, :judging)
+  batches = parallel.map(
     methods(supplier, length),
-    method => tuning.tune(supplier, method, future),
-  ) {
+    method => try_method(supplier, method, practice, future),
+  )
+
+  var trials = List<Trial>()
+  for batch in batches {
+    invariant every tried in trials { is_fair(tried, supplier, future) }
+
     trials.extend(batch)
   }
 

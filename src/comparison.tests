@@ -66,3 +66,28 @@ test "the recommended policy does what its trial says, when it's played again" (
     expect setups[i].target * stock.demanded <= catalog.Percent(100) * stock.from_shelf
   }
 }
+
+// A lumpy slow seller that rides along on another item's rare orders is easy to fit to luck.
+test "a recommendation comes within a point of its targets on demand that it has never seen" {
+  filters = Item { ..item([0, 2, 3, 4, 4, 6, 9]), case_size: 24, unit_cost: 1.1, holding_cost: 0.3 }
+  boxes = Item {
+    ..item([0, 0, 0, 1, 1, 1, 4]),
+    case_size: 50,
+    unit_cost: 2.4,
+    holding_cost: 0.65,
+    shortage: :backorder,
+  }
+
+  paper = Supplier {
+    ..supplier([filters, boxes]),
+    minimum: 250,
+    freight: 60,
+    lead_days: 10,
+    delays: [0, 0, 3, 7],
+  }
+
+  chosen =
+    compare(paper, 18_250, each(1..=4)).recommended else panic("some policy meets the targets")
+  fresh = trial.evaluate(paper, chosen.policy, scenario.draw(paper, 100_000, 99))
+  for outcome in fresh.outcomes { expect outcome.share() is some(share) and share >= 94 }
+}

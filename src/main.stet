@@ -15,7 +15,7 @@ import ./trial { Money }
 data Options {
   folder: cli.File,     // has suppliers.csv, items.csv and sales.csv
   target: Target = 95,  // the share of demand to serve from the shelf, unless an item has its own
-  days: Days = 7300,    // how many days to simulate
+  days: Days = 18_250,  // how many days to simulate
   seed: Int = 1,        // chooses the random demand and delays
 }
 

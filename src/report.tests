@@ -12,15 +12,15 @@ test "a section compares the kinds of policy, and spells out the cheapest" {
     == Acme ==
 
     Policy               Tested  Orders  Holding  Freight  Total
-    Fixed reorder point      60    91.3    32.85    54.75  87.60
-    Periodic top-up          71    91.3    32.85    54.75  87.60
-    Joint order              60    91.3    32.85    54.75  87.60
+    Fixed reorder point      10    91.3    32.85    54.75  87.60
+    Periodic top-up          10    91.3    32.85    54.75  87.60
+    Joint order              10    91.3    32.85    54.75  87.60
 
     Recommended: Fixed reorder point
     Each evening, order enough lots to bring each item back to its reorder point.
 
     Item  Case  Reorder below  Cases in a lot   Served   Target  Holding  Freight
-    Tea      6              8               4  100.00%  100.00%    32.85    54.75
+    Tea      6              7               4  100.00%  100.00%    32.85    54.75
 
     """
 }

@@ -10,15 +10,19 @@ pub data Day {
 
 pub data Scenario { days: List<Day> }
 
-// Demand and delays have separate streams, so that editing one doesn't change the other.
-const demand_stream = 0
-const delay_stream = 1
+// Levels are fitted to a practice scenario, and then judged on an independent one. Demand and
+// delays have separate streams of random numbers, so that editing one doesn't change the other.
+pub table Purpose | demand_stream: Int | delay_stream: Int {
+  judging         | 0                  | 1
+  practice        | 2                  | 3
+}
 
 // Each day repeats one past day for all of the items, so those that sell together still do.
-pub fn draw(supplier: Supplier, length: Days, seed: Int) -> Scenario {
+pub fn draw(supplier: Supplier, length: Days, seed: Int, purpose: Purpose = :judging) -> Scenario {
   claim result.days.size == length
 
-  var demand_rng = random.stream(seed, demand_stream), delay_rng = random.stream(seed, delay_stream)
+  var demand_rng = random.stream(seed, purpose.demand_stream)
+  var delay_rng = random.stream(seed, purpose.delay_stream)
   days_on_record = supplier.items.map(item => item.history.days).max() else 1
   var days = List<Day>()
   for _ in 0..length {

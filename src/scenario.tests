@@ -18,6 +18,7 @@ test "the seed decides the scenario" {
   acme = supplier([item([0, 1, 2, 3])])
   expect draw(acme, 50, 1) == draw(acme, 50, 1)
   expect draw(acme, 50, 1) != draw(acme, 50, 2)
+  expect draw(acme, 50, 1) != draw(acme, 50, 1, :practice)
 }
 
 test "demand doesn't depend on the delays" (seed: Int) {

@@ -12,10 +12,12 @@ import ./trial { Trial, is_fair }
 type Bracket { too_low: Int = -1, enough: Count? = none, step: Int, ceiling: Count }
 
 // At this level, the first order alone meets the minimum and covers the whole run.
-fn ceiling(supplier: Supplier, item: Item, demand: Count) -> Count {
+fn ceiling(supplier: Supplier, index: Size, scenario: Scenario) -> Count {
+  item = supplier.items[index]
+  for_minimum = supplier.minimum.units.ceil_div(item.unit_cost.units)
   simulation.opening_stock(supplier, item)
-    + demand
-    + supplier.minimum.units.ceil_div(item.unit_cost.units)
+    + for_minimum
+    + scenario.days.sum(day => day.demand[index])
 }
 
 // A level is settled once it's known to within one unit, or half a percent.
@@ -42,46 +44,52 @@ fn Bracket.learn(edit self, is_enough: Bool) {
   }
 }
 
-fn first_brackets(supplier: Supplier, method: Method, scenario: Scenario) -> List<Bracket> {
-  days_at_risk = supplier.longest_wait() + if method is :periodic(interval) { interval } else { 1 }
-  List.filled_by(supplier.items.size, i => Bracket {
-    step: supplier.items[i].history.sales_over(days_at_risk) + 1,
-    ceiling: ceiling(supplier, supplier.items[i], scenario.days.sum(day => day.demand[i])),
-  })
+// Average sales until the next order could arrive.
+fn first_guess(supplier: Supplier, method: Method, item: Item) -> Count {
+  days_between_reviews = if method is :periodic(interval) { interval } else { 1 }
+  item.history.sales_over(supplier.longest_wait() + days_between_reviews)
 }
 
-// Returns every trial that it made. All of the items' levels are searched at once.
-pub fn tune(supplier: Supplier, method: Method, scenario: Scenario) -> List<Trial> {
+// Returns the lowest level that was enough for each item, or else the first guess. All of the items
+// are searched at once.
+pub fn fit(supplier: Supplier, method: Method, practice: Scenario) -> List<Count> {
+  guesses = supplier.items.map(item => first_guess(supplier, method, item))
+  var brackets = List.filled_by(guesses.size, i => Bracket {
+    step: guesses[i] + 1,
+    ceiling: ceiling(supplier, i, practice),
+  })
+
+  while brackets.any(bracket => not bracket.is_settled()) {
+    levels = brackets.map(bracket => bracket.level())
+    tried = trial.evaluate(supplier, Policy { method: copy method, levels }, practice)
+    for i, edit bracket in brackets { bracket.learn(tried.outcomes[i].meets_target()) }
+  }
+
+  List.filled_by(guesses.size, i => brackets[i].enough else guesses[i])
+}
+
+// Tries a policy, and raises the level of each item that misses its target, until none does or can.
+// It never lowers one, which would reward a policy for its luck in this scenario. Returns every
+// trial.
+pub fn confirm(supplier: Supplier, take policy: Policy, scenario: Scenario) -> List<Trial> {
   claim if succeeds {
     every tried in result { is_fair(tried, supplier, scenario) }
   }
 
-  var trials = List<Trial>(), brackets = first_brackets(supplier, method, scenario)
-  while brackets.any(bracket => not bracket.is_settled()) {
-    tried = trial.evaluate(
-      supplier,
-      Policy { method, levels: brackets.map(bracket => bracket.level()) },
-      scenario,
-    )
-    for i, edit bracket in brackets { bracket.learn(tried.outcomes[i].meets_target()) }
-    trials.push(tried)
-  }
-
-  // Items share orders, so a level that was enough may fall short once the others have moved. From
-  // here on levels only rise, so that two items can't keep unsettling each other.
-  var levels = brackets.map(bracket => bracket.level())
-  var raises = levels.map(level => max(1, level / 100))
+  ceilings = List.filled_by(supplier.items.size, i => ceiling(supplier, i, scenario))
+  var raises = policy.levels.map(level => max(1, level / 100))
+  var trials = List<Trial>()
   loop {
-    tried = trial.evaluate(supplier, Policy { method, levels }, scenario)
+    tried = trial.evaluate(supplier, copy policy, scenario)
     var is_done = true
-    for i, outcome in tried.outcomes {
-      if outcome.meets_target() or levels[i] >= brackets[i].ceiling { continue }
-      levels[i] = min(levels[i] + raises[i], brackets[i].ceiling)
+    for i, edit level in policy.levels {
+      if tried.outcomes[i].meets_target() or level >= ceilings[i] { continue }
+      level = min(level + raises[i], ceilings[i])
       raises[i] *= 2
       is_done = false
     }
 
-    if trials.all(earlier => earlier.policy.levels != tried.policy.levels) { trials.push(tried) }
+    trials.push(tried)
     if is_done { return trials }
   }
 }

@@ -1,14 +1,9 @@
 import ./catalog { Shortage }
 import ./samples { item, supplier }
 
-fn best(acme: Supplier, method: Method) -> Trial? {
-  trial.recommend(tune(acme, method, scenario.draw(acme, 400, 1)))
-}
-
-// The lowest level of the first item in any trial that meets the targets. It isn't always the
-// cheapest, since a higher one may play out the same, or happen to need one order fewer.
-fn lowest_level(trials: [Trial]) -> Count? {
-  trials.filter(tried => tried.meets_targets()).map(tried => tried.policy.levels[0]).min()
+fn best(acme: Supplier, method: Method, length: catalog.Days = 400) -> Trial? {
+  levels = fit(acme, method, scenario.draw(acme, length, 1, :practice))
+  trial.recommend(confirm(acme, Policy { method, levels }, scenario.draw(acme, length, 1)))
 }
 
 test "steady sales need just enough to last until the next delivery" {
@@ -16,10 +11,10 @@ test "steady sales need just enough to last until the next delivery" {
   future = scenario.draw(acme, 400, 1)
 
   // The order that's placed a week from now arrives on the ninth morning, after 8 days of sales.
-  expect lowest_level(tune(acme, :periodic(7), future)) == 40
+  expect fit(acme, :periodic(7), future) == [40]
 
   // The position moves in fives, and it has to order at 5 to cover tomorrow.
-  expect lowest_level(tune(acme, :reorder_point([20]), future)) == 6
+  expect fit(acme, :reorder_point([20]), future) == [6]
 }
 
 test "it finds the level that trying every level finds" {
@@ -34,7 +29,17 @@ test "it finds the level that trying every level finds" {
     80,
     level => trial.evaluate(acme, Policy { method, levels: [level] }, future),
   )
-  expect lowest_level(all) is some(level) and lowest_level(tune(acme, method, future)) == level
+  expect all.find_where(tried => tried.meets_targets()) == fit(acme, method, future)[0]
+}
+
+test "confirming raises a level that falls short, and leaves one that's more than enough" {
+  tea = Item { ..item([5]), case_size: 1, target: 100, opening_stock: 10 }
+  acme = supplier([tea, tea])
+  trials =
+    confirm(acme, Policy { method: :periodic(7), levels: [37, 60] }, scenario.draw(acme, 400, 1))
+  expect trials.map(tried => (tried.policy.levels[0], tried.meets_targets()))
+    == [(37, false), (38, false), (40, true)]
+  expect trials.all(tried => tried.policy.levels[1] == 60)
 }
 
 test "an item that never sells is never ordered" {
@@ -66,7 +71,5 @@ test "with enough opening stock, it meets any target and any minimum" (
 
   acme = Supplier { ..supplier(items), minimum: catalog.Amount(minimum), delays: [0, 3] }
   methods: List<Method> = [:reorder_point([1, 2, 3]), :periodic(7), :joint([0, 5, 20])]
-  for method in methods {
-    expect trial.recommend(tune(acme, method, scenario.draw(acme, 60, 1))) is not none
-  }
+  for method in methods { expect best(acme, method, 60) is not none }
 }
