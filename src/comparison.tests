@@ -48,7 +48,6 @@ test "the recommended policy does what its trial says, when it's played again" (
     holding_cost: Amount(setup.holding),
     shortage: setup.shortage,
     target: setup.target,
-    opening_stock: 100,
   })
 
   acme = Supplier {

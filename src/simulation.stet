@@ -1,5 +1,5 @@
 // Plays one policy through a scenario, day by day.
-import ./catalog { Item, Supplier }
+import ./catalog { Supplier }
 import ./policy { Policy }
 import ./scenario { Day, Scenario }
 import ./stock { Count, Stock }
@@ -13,19 +13,23 @@ pub type Run {
 }
   claim @unit_nights.size == @stocks.size
 
-// Unless the buyer says, an item opens with enough for its average sales over the longest wait.
-pub fn opening_stock(supplier: Supplier, item: Item) -> Count {
-  item.opening_stock else item.history.sales_over(supplier.longest_wait())
+// Unless the buyer says, an item opens with just enough to last until a first order is sure to have
+// arrived. So no policy is blamed for a shortage that it couldn't have prevented.
+pub fn opening_stock(supplier: Supplier, index: Size, scenario: Scenario) -> Count {
+  supplier.items[index].opening_stock
+    else scenario.days.first_items(supplier.longest_wait()).sum(day => day.demand[index])
 }
 
-pub fn Run.new(supplier: Supplier) -> Run {
+pub fn Run.new(supplier: Supplier, scenario: Scenario) -> Run {
   claim result.stocks.size == supplier.items.size and result.days == 0
   claim every stock in result.stocks { stock.demanded == 0 }
 
-  wait = supplier.longest_wait()
-  stocks = supplier.items.map(
-    item => Stock.new(item.case_size, item.shortage, opening_stock(supplier, item), wait)
-  )
+  stocks = List.filled_by(supplier.items.size, i => {
+    item = supplier.items[i]
+    opening = opening_stock(supplier, i, scenario)
+    Stock.new(item.case_size, item.shortage, opening, supplier.longest_wait())
+  })
+
   Run { stocks, unit_nights: List.filled(stocks.size, i128(0)) }
 }
 
@@ -63,7 +67,7 @@ pub fn play(supplier: Supplier, policy: Policy, scenario: Scenario) -> Run {
     result.stocks[i].demanded == total_demand(scenario.days, i)
   }
 
-  var run = Run.new(supplier)
+  var run = Run.new(supplier, scenario)
   for day in scenario.days { run.play_day(supplier, policy, day) }
   run
 }

@@ -1,4 +1,4 @@
-import ./catalog { Amount, Shortage }
+import ./catalog { Amount, Item, Shortage }
 import ./samples { item, supplier }
 
 test "a week, worked by hand" {
@@ -12,13 +12,14 @@ test "a week, worked by hand" {
   expect (stock.received, stock.on_order, stock.from_shelf, stock.lost) == (6, 6, 11, 3)
 }
 
-test "the opening stock covers average sales over the longest wait, unless it's given" {
+test "the opening stock covers the demand during the longest wait, unless it's given" {
   acme = Supplier {
     ..supplier([item([1, 2]), Item { ..item([9]), opening_stock: 0 }]),
     delays: [0, 3],
   }
 
-  expect Run.new(acme).stocks.map(stock => stock.on_hand) == [8, 0]
+  days = [1, 2, 2, 1, 90, 2].map(units => Day { demand: [units, 9], wait: 2 })
+  expect Run.new(acme, Scenario { days }).stocks.map(stock => stock.on_hand) == [96, 0]
 }
 
 // The rest of this file is a slow model of the README's rules, which shares no code with the

@@ -15,7 +15,7 @@ type Bracket { too_low: Int = -1, enough: Count? = none, step: Int, ceiling: Cou
 fn ceiling(supplier: Supplier, index: Size, scenario: Scenario) -> Count {
   item = supplier.items[index]
   for_minimum = supplier.minimum.units.ceil_div(item.unit_cost.units)
-  simulation.opening_stock(supplier, item)
+  simulation.opening_stock(supplier, index, scenario)
     + for_minimum
     + scenario.days.sum(day => day.demand[index])
 }

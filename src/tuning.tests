@@ -56,18 +56,14 @@ test "it gives up on a target that no level can meet" {
 
 type Sold = Int where 0 <= it <= 20
 
-test "with enough opening stock, it meets any target and any minimum" (
+test "with the usual opening stock, it meets any target and any minimum" (
   sales: [[Sold; 3]; 3],
   shortage: Shortage,
   minimum: u16,
   target: catalog.Target,
 ) {
-  items = sales.map(days => Item {
-    ..item(days.map(units => catalog.Units(units))),
-    shortage,
-    target,
-    opening_stock: 100,
-  })
+  items =
+    sales.map(days => Item { ..item(days.map(units => catalog.Units(units))), shortage, target })
 
   acme = Supplier { ..supplier(items), minimum: catalog.Amount(minimum), delays: [0, 3] }
   methods: List<Method> = [:reorder_point([1, 2, 3]), :periodic(7), :joint([0, 5, 20])]
