@@ -29,6 +29,7 @@ data ItemCells {
   shortage: Shortage,
   target: Target?,
   opening_stock: Units?,
+  on_sale_from: time.Date?,
 }
 
 data SaleCells { date: time.Date, item: Name, units: Units }
@@ -74,7 +75,7 @@ fn read_suppliers(text: Str) -> Map<Text, Supplier> {
 
 fn read_items(text: Str, suppliers: Map<Text, Supplier>) -> Map<Text, ItemCells> {
   var items = Map<Text, ItemCells>()
-  sheet.each_row<ItemCells>(items_file, text, ["target", "opening_stock"], row => {
+  sheet.each_row<ItemCells>(items_file, text, ["target", "opening_stock", "on_sale_from"], row => {
     cells = row.cells
     if items.has(cells.item) { fail row.problem("\"{cells.item}\" is listed twice") }
     if not suppliers.has(cells.supplier) {
@@ -98,6 +99,11 @@ fn read_sales(text: Str, items: Map<Text, ItemCells>) -> Map<Text, Sales> {
     cells = row.cells
     edit by_date =
       sales.get(cells.item) else fail row.problem("\"{cells.item}\" isn't in {items_file}")
+    if items.get(cells.item)?.on_sale_from is some(start) and cells.date < start {
+      if cells.units == 0 { return }
+      fail row.problem("\"{cells.item}\" wasn't on sale until {start}")
+    }
+
     edit total = by_date.get_or_insert(cells.date, 0)
     total = Units.of(total + cells.units)
       else fail row.problem("more than a billion of \"{cells.item}\" were sold in one day")
@@ -122,6 +128,11 @@ pub fn parse(suppliers_text: Str, items_text: Str, sales_text: Str, target: Targ
     else fail Problem { file: sales_file, message: "there are no sales" }
 
   for name, cells in items {
+    start = if cells.on_sale_from is some(date) and date > first_day { date } else { first_day }
+    if start > last_day {
+      fail Problem { file: items_file, message: "\"{name}\" goes on sale after the history ends" }
+    }
+
     edit supplier = suppliers.get(cells.supplier) else panic("read_items checked the supplier")
     supplier.items.push(Item {
       name,
@@ -130,7 +141,7 @@ pub fn parse(suppliers_text: Str, items_text: Str, sales_text: Str, target: Targ
       holding_cost: cells.holding_cost,
       shortage: cells.shortage,
       target: cells.target else target,
-      history: history(sales.get(name) else panic("every item has an entry"), first_day, last_day),
+      history: history(sales.get(name) else panic("every item has an entry"), start, last_day),
       opening_stock: cells.opening_stock,
     })
   }

@@ -93,3 +93,31 @@ test "a missing column is named" {
     ..,
   }
 }
+
+fn parse_new_item(on_sale_from: Str, sales: Str) -> History {
+  items = """
+    item,supplier,case_size,unit_cost,holding_cost,shortage,on_sale_from
+    Tea,Acme,6,1,1,lost,
+    Jam,Acme,6,1,1,lost,{on_sale_from}
+    """
+  found = parse("{suppliers_header}{acme}", items, "{sales_header}{one_sale}{sales}", 95)
+  found.suppliers[0].items[1].history
+}
+
+test "the days before an item went on sale don't count as days that it didn't sell" {
+  sales = "2026-03-02,Jam,0\n2026-03-10,Jam,20\n"
+  expect parse_new_item("2026-03-09", sales).mean == 10.0
+  expect parse_new_item(each("", "1999-01-01"), sales).mean == 2.0
+}
+
+test "an item can't sell before it's on sale, or go on sale after the history" {
+  expect parse_new_item("2026-03-09", "2026-03-08,Jam,1") fails Problem {
+    message: `line 3: "Jam" wasn't on sale until 2026-03-09`,
+    ..,
+  }
+
+  expect parse_new_item("2026-03-02", "") fails Problem {
+    message: `"Jam" goes on sale after the history ends`,
+    ..,
+  }
+}

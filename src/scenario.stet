@@ -27,7 +27,15 @@ pub fn draw(supplier: Supplier, length: Days, seed: Int, purpose: Purpose = :jud
   var days = List<Day>()
   for _ in 0..length {
     age = demand_rng.below(days_on_record)
-    demand = supplier.items.map(item => item.history.sold(age))
+    var demand = List<Units>()
+    for item in supplier.items {
+      // An item that wasn't on sale yet repeats one of its own days instead.
+      history = item.history
+      demand.push(
+        history.sold(if age < history.days { age } else { demand_rng.below(history.days) })
+      )
+    }
+
     delay = supplier.delays[delay_rng.below(supplier.delays.size)]
     days.push(Day { demand, wait: supplier.lead_days + delay })
   }

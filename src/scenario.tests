@@ -27,3 +27,10 @@ test "demand doesn't depend on the delays" (seed: Int) {
   expect draw(prompt, 20, seed).days.map(day => day.demand)
     == draw(late, 20, seed).days.map(day => day.demand)
 }
+
+test "a newer item's own days come up about equally often" {
+  days = draw(supplier([item([1, 2, 3]), item([0, 0, 0, 0])]), 3000, 1).days
+  for units in 1..=3 {
+    expect 900 < days.count(day => day.demand[0] == units) < 1100
+  }
+}
