@@ -3,10 +3,12 @@
 // Reads the buyer's sheets, compares policies for each supplier, and prints the results.
 import cli
 import io
+import printf
 import system
 import ./catalog { Days, Target }
 import ./comparison
 import ./input { Catalog }
+import ./ledger
 import ./report
 import ./sheet
 import ./trial { Money }
@@ -17,6 +19,7 @@ data Options {
   target: Target = 95,  // the share of demand to serve from the shelf, unless an item has its own
   days: Days = 18_250,  // how many days to simulate
   seed: Int = 1,        // chooses the random demand and delays
+  ledger: Bool,         // instead of the report, print the recommended policies' daily books as CSV
 }
 
 Options is cli.Cli { folder as "FOLDER", target as "--target PERCENT" }
@@ -46,6 +49,25 @@ fn print_report(found: Catalog, options: Options) -> Bool {
   not costs.has(none)
 }
 
+// Returns whether every supplier has a recommended policy.
+fn print_ledger(found: Catalog, options: Options) -> Bool {
+  io.write_stdout(ledger.header())
+  var is_complete = true
+  for supplier in found.suppliers {
+    compared = comparison.compare(supplier, options.days, options.seed)
+    if compared.recommended is some(chosen) {
+      io.with_stdout(add => ledger.write(compared, chosen.policy, add))
+    } else {
+      io.print_error(
+        "reorder: no policy is recommended for {printf.replace_control_chars(supplier.name)}"
+      )
+      is_complete = false
+    }
+  }
+
+  is_complete
+}
+
 // Prints the message on standard error, with any control characters escaped, and returns the code.
 fn report_error(exit_code: u8, message: Str) -> u8 {
   io.report(exit_code, "reorder: {system.unquoted_line(message)}")
@@ -60,7 +82,11 @@ fn main() -> u8 {
     }
   }
 
-  is_complete = print_report(found, options) catch e {
+  is_complete = (if options.ledger {
+    print_ledger(found, options)
+  } else {
+    print_report(found, options)
+  }) catch e {
     return match e {
       io.Error(failure) => report_error(exit_output_lost, "the output is incomplete: {failure}")
       trial.TooLarge(_) =>

@@ -77,3 +77,26 @@ test "output that's lost exits with 3" with scenarios {
     expect process.wait_for_exit(1m) == 3
   })
 }
+
+test "the ledger has a row for each item and day" with scenarios {
+  with_tool(() => {
+    // Both are bought in their economic lot. Nails cost nothing to hold, so theirs is a year's
+    // sales.
+    expect run_command("shop --days 3 --ledger --target 30") == CommandResult {
+      stdout: """
+        supplier,item,day,opening,received,shipped,closing,demand,from_shelf,lost,ordered,backordered,on_order
+        Acme,Tea,1,12,0,6,6,6,6,0,24,0,24
+        Acme,Tea,2,6,0,6,0,6,6,0,0,0,24
+        Acme,Tea,3,0,24,6,18,6,6,0,0,0,0
+        Bolt,Nails,1,0,0,0,0,5,0,0,1825,5,1825
+        Bolt,Nails,2,0,0,0,0,5,0,0,0,10,1825
+        Bolt,Nails,3,0,1825,15,1810,5,5,0,0,0,0
+
+        """,
+    }
+
+    result = run_command("shop --days 3 --ledger")
+    expect result.exit_code == 1 and not result.stdout.contains("Bolt")
+    expect result.stderr == "reorder: no policy is recommended for Bolt\n"
+  })
+}
