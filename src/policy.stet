@@ -68,6 +68,8 @@ fn days_to_sell(item: Item, units: Int) -> F64 {
   if item.history.mean > 0.0 { F64(units) / item.history.mean } else { F64.infinity() }
 }
 
+const picks_before_doubling = 32
+
 // Adds cases until the order meets the minimum, each time of the item whose next case would be sold
 // soonest. `spare` is how far each item's position is above its level.
 fn fill_out(supplier: Supplier, spare: [Int], edit cases: List<Count>) {
@@ -79,6 +81,7 @@ fn fill_out(supplier: Supplier, spare: [Int], edit cases: List<Count>) {
 
   items = supplier.items
   daily_value = items.sum(item => item.history.mean * F64(item.unit_cost.units))
+  var picks = List.filled(items.size, 0)
   loop {
     gap = supplier.minimum.units - order_value(items, cases)
     if gap <= 0 { return }
@@ -96,7 +99,13 @@ fn fill_out(supplier: Supplier, spare: [Int], edit cases: List<Count>) {
     days_of_gap = if daily_value > 0.0 { F64(gap) / daily_value } else { 0.0 }
     share = (days_of_gap * item.history.mean / F64(item.case_size)).to_int()
       else panic("a share is no more than the gap")
-    cases[next] += max(share, 1)
+
+    // A very cheap item's share is tiny, so the steps also grow for one that's picked again and
+    // again.
+    step = max(share, 1 << (picks[next] / picks_before_doubling))
+    to_close_gap = Int((gap + case_value(item) - 1) / case_value(item))
+    picks[next] += 1
+    cases[next] += min(step, to_close_gap)
   }
 }
 

@@ -55,6 +55,14 @@ test "a huge minimum is filled out quickly with tiny cases" {
   expect (cases[0] - cases[1]).abs() <= 1
 }
 
+test "a cheap item fills a huge gap quickly, beside a dear one that isn't needed" {
+  pin = Item { ..item([25]), case_size: 1, unit_cost: 3 }
+  jet = Item { ..pin, unit_cost: 1_000_000_000 }
+  acme = Supplier { ..supplier([pin, jet]), minimum: 1_000_000_000 }
+  policy = Policy { method: :joint([0, 0]), levels: [1, 0] }
+  expect policy.order(acme, 0, [0, 1_000_000_000]) == [333_333_334, 0]
+}
+
 type Sold = Int where 0 <= it <= 40
 type Cost = Int where 1 <= it <= 500
 
