@@ -27,6 +27,7 @@ Options is cli.Cli { folder as "FOLDER", target as "--target PERCENT" }
 const exit_no_policy = 1
 const exit_bad_input = 2
 const exit_output_lost = 3
+const exit_closed_pipe = 141  // what a shell reports for other tools after `| head`
 
 fn read_catalog(folder: Path, target: Target) -> Catalog {
   suppliers = io.read_text("{folder}/{input.suppliers_file}")
@@ -88,6 +89,7 @@ fn main() -> u8 {
     print_report(found, options)
   }) catch e {
     return match e {
+      io.Error(failure) if failure.reason is :closed => exit_closed_pipe
       io.Error(failure) => report_error(exit_output_lost, "the output is incomplete: {failure}")
       trial.TooLarge(_) =>
         report_error(exit_bad_input, "the amounts of money are too large to add up")

@@ -70,11 +70,11 @@ test "costs that are too large to count exit with 2" with scenarios {
   })
 }
 
-test "output that's lost exits with 3" with scenarios {
+test "a reader that goes away ends the tool with 141" with scenarios {
   with_tool(() => {
-    process = start_command("shop --days 10")
+    process = start_command(each("shop --days 10", "shop --days 10 --ledger"))
     process.close_output()
-    expect process.wait_for_exit(1m) == 3
+    expect process.wait_for_exit(1m) == 141
   })
 }
 

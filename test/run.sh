@@ -44,6 +44,11 @@ diff first out
 expect_exit 0 "$PROGRAM" shop --seed 2
 [ "$(grep Tea first)" != "$(grep Tea out)" ]
 
+if [ -w /dev/full ]; then
+  expect_exit 3 sh -c '"$PROGRAM" shop --days 100 > /dev/full'
+  expect_text err 'the output is incomplete'
+fi
+
 expect_exit 2 "$PROGRAM" missing
 expect_text err 'no such file or folder'
 
