@@ -1,5 +1,5 @@
 // Plays one policy through a scenario, day by day.
-import ./catalog { Supplier }
+import ./catalog { Item, Supplier }
 import ./policy { Policy }
 import ./scenario { Day, Scenario }
 import ./stock { Count, Stock }
@@ -13,6 +13,13 @@ pub type Run {
 }
   claim @unit_nights.size == @stocks.size
 
+// Each item's books use its own case size, and treat a shortage as it specifies.
+spec fn follow(stocks: [Stock], items: [Item]) -> Bool {
+  stocks.size == items.size and every i in 0..items.size {
+    stocks[i].case_size == items[i].case_size and stocks[i].shortage == items[i].shortage
+  }
+}
+
 // Unless the buyer says, an item opens with just enough to last until a first order is sure to have
 // arrived. So no policy is blamed for a shortage that it couldn't have prevented.
 pub fn opening_stock(supplier: Supplier, index: Size, scenario: Scenario) -> Count {
@@ -21,7 +28,7 @@ pub fn opening_stock(supplier: Supplier, index: Size, scenario: Scenario) -> Cou
 }
 
 pub fn Run.new(supplier: Supplier, scenario: Scenario) -> Run {
-  claim result.stocks.size == supplier.items.size and result.days == 0
+  claim follow(result.stocks, supplier.items) and result.days == 0
   claim every stock in result.stocks { stock.demanded == 0 }
 
   stocks = List.filled_by(supplier.items.size, i => {
@@ -37,6 +44,7 @@ pub fn Run.new(supplier: Supplier, scenario: Scenario) -> Run {
 pub fn Run.play_day(edit self, supplier: Supplier, policy: Policy, day: Day) {
   require day.demand.size == @stocks.size
   claim @stocks.size == old @stocks.size and @days == old @days + 1
+  claim if follow(old @stocks, supplier.items) { follow(@stocks, supplier.items) }
   claim every i in 0..@stocks.size {
     @stocks[i].demanded == (old @stocks)[i].demanded + day.demand[i]
   }
@@ -60,7 +68,7 @@ pub spec fn total_demand(days: [Day], index: Int) -> Int {
 }
 
 pub fn play(supplier: Supplier, policy: Policy, scenario: Scenario) -> Run {
-  claim result.stocks.size == supplier.items.size and result.days == scenario.days.size
+  claim follow(result.stocks, supplier.items) and result.days == scenario.days.size
 
   // Whatever the policy, each item faces all of the scenario's demand and no more.
   claim every i in 0..result.stocks.size {

@@ -47,6 +47,14 @@ pub fn add(a: Money, b: Money) -> Money {
 }
 
 pub fn evaluate(supplier: Supplier, take policy: Policy, scenario: Scenario) -> Trial {
+  // The service that's judged is what this policy gave.
+  claim if succeeds {
+    result.policy == old policy and every i in 0..supplier.items.size {
+      result.outcomes[i].from_shelf
+        == simulation.play(supplier, old policy, scenario).stocks[i].from_shelf
+    }
+  }
+
   claim if succeeds { is_fair(result, supplier, scenario) }
   claim if succeeds {
     result.holding == result.outcomes.sum(outcome => outcome.holding)
