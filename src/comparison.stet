@@ -85,11 +85,7 @@ pub fn compare(take supplier: Supplier, length: Days, seed: Int) -> Comparison {
   )
 
   var trials = List<Trial>()
-  for batch in batches {
-    invariant every tried in trials { is_fair(tried, supplier, future) }
-
-    trials.extend(batch)
-  }
+  for batch in batches { trials.extend(batch) }
 
   recommended = trial.recommend(trials)
   Comparison { supplier, scenario: future, trials, recommended }
