@@ -77,6 +77,10 @@ pub type Comparison {
   }
 
 pub fn compare(take supplier: Supplier, length: Days, seed: Int) -> Comparison {
+  claim if succeeds {
+    identical(result.supplier, old supplier) and result.scenario.days.size == length
+  }
+
   practice = scenario.draw(supplier, length, seed, :practice)
   future = scenario.draw(supplier, length, seed, :judging)
   batches = parallel.map(
