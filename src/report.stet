@@ -53,10 +53,10 @@ fn instructions(method: Method, supplier: Supplier) -> Text {
 
   if supplier.minimum == 0 { return rule }
   minimum = supplier.minimum.text().without_trailing_zeros().with_commas()
-  remedy = if method is :joint(_) {
-    "add the cases that will sell soonest"
-  } else {
-    "wait until more is due"
+  remedy = match method {
+    :reorder_point(_) => "wait until more is due"
+    :periodic(_) => "skip it until the next time"
+    :joint(_) => "add the cases that will sell soonest"
   }
 
   "{rule}\nIf the order is worth less than {minimum}, {remedy}."
@@ -137,7 +137,7 @@ pub fn heading(found: Catalog, length: Days, seed: Int) -> Text {
     Sales history: {found.first_day} to {found.last_day} ({on_record.with_noun("day", "days")})
     Simulated: {length.with_noun("day", "days")}, with seed {seed}
     Orders and costs are for an average year. Stock levels are in units, and
-    count what's on hand and on order, less back orders.
+    count what's on hand and on order, less back orders. Round up to whole cases.
 
     """
 }

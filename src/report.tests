@@ -40,7 +40,8 @@ test "when nothing meets the targets, it says how close each item came" {
 test "the instructions say what to do about a minimum" {
   acme = Supplier { ..steady(), minimum: 1500 }
   expect instructions(:periodic(7), acme)
-    == "Every 7 days, top up each item.\nIf the order is worth less than 1,500, wait until more is due."
+    == "Every 7 days, top up each item.\nIf the order is worth less than 1,500, skip it until the next time."
+  expect instructions(:reorder_point([1]), acme).ends_with("1,500, wait until more is due.")
   expect instructions(:joint([1]), acme).ends_with("1,500, add the cases that will sell soonest.")
 }
 
