@@ -18,3 +18,22 @@
 5. All policies face identical demand, and the same delay for an order placed on the same day.
 6. No policy that misses an item's service target is recommended.
 7. No tested policy that meets the targets is cheaper than the one that's recommended.
+
+## Other rules
+- Of policies that cost the same to the cent, the one that was tested first is recommended.
+- The share served is shown rounded down. An item with no demand meets any target.
+- Holding is charged on each night's stock, freight when an order is placed, and a year is 365 days.
+- Freight is shared among a supplier's items by the value ordered of each over the whole run.
+- The history runs from the first date in sales.csv to the last, for all items. A row of 0 units can
+  extend it. Rows for the same item and date add up.
+- Sales are taken to be demand, so past days with an empty shelf understate it.
+- A later order may arrive before an earlier one.
+- An order cycle is only tried if it fits in the run ten times, apart from the daily one and each
+  item's economic lot. A recommendation that rests on fewer than ten orders says so.
+- Names are matched exactly, apart from spaces around them. A supplier with no items is left out.
+- Refused: a repeated or unknown name, negative sales, a sale before `on_sale_from`, an
+  `on_sale_from` after the history, and an unknown column in items.csv. The other sheets may have
+  extra columns.
+- So that arithmetic stays exact, units and prices go up to a billion, prices have at most four
+  decimal places, and lead times, delays and `--days` go up to 100,000. If a total of money is
+  too large to hold, the run stops with exit code 2.
