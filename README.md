@@ -62,11 +62,12 @@ Each kind is tried with orders that last from a day to a year. Its levels are fi
 run, and then tested on fresh draws that every policy shares, and raised where they fall short.
 
 A run is 50 years, or `--days`. That takes about a minute for 1,000 items on four cores. The figures
-are still a sample: on other draws, the example's items fall short of their targets by up to 0.8 of
+are still a sample: on other draws, the example's items fall short of their targets by up to about
 a point, and a shorter run can be off by several. Seasons and trends aren't modeled.
 
 ## What's proved
-- Opening stock plus receipts minus shipments is closing stock, in whole units, and never negative.
+- Opening stock plus receipts minus shipments is closing stock, in whole units. That it's never
+  negative is checked on every change.
 - Each unit of demand is shipped, back-ordered or lost, as its item specifies. Only what's on hand
   when it's asked for counts as served from the shelf.
 - Orders are whole cases, and every case has arrived or is still on its way.

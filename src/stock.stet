@@ -98,7 +98,7 @@ pub fn Stock.serve(edit self, demand: Units) {
 pub fn Stock.order(edit self, cases: Count, wait: Int) {
   require 1 <= wait <= @arrivals.size
   claim @position() == (old self).position() + cases * @case_size
-  claim @on_hand == old @on_hand and @demanded == old @demanded
+  claim @on_hand == old @on_hand and @demanded == old @demanded and @from_shelf == old @from_shelf
 
   units = cases * @case_size
   @arrivals[(@next_morning + wait - 1) % @arrivals.size] += units
