@@ -58,6 +58,10 @@ day, and orders go out in the evening. Policies count stock on hand and on order
 - **Joint order:** when any item is below its point, all are topped up, and the order is filled out
   to the minimum.
 
+Filling out adds one case at a time, and stops as soon as the order meets the minimum. Each case goes
+to the item that, with that case, would be back down to its reorder point soonest at its average
+rate of sales. A tie goes to the item that's listed first.
+
 Each kind is tried with orders that last from a day to a year. Its levels are fitted on a practice
 run, and then tested on fresh draws that every policy shares, and raised where they fall short.
 

@@ -12,6 +12,7 @@ pub type Percent = Decimal(2)
 pub type Target = Percent where 0 <= it <= 100
 
 pub type Positive = Int where it >= 1
+type Total = Int where it >= 0
 pub type Delays = List<Delay> where it.size > 0
 
 // What becomes of demand that the shelf can't serve.
@@ -21,7 +22,7 @@ pub type Shortage = backorder | lost
 pub type History {
   pub readonly days: Positive,
   by_age: Map<Int, Units>,
-  total: Int,
+  pub readonly total: Total,
   pub readonly mean: F64,
 }
 

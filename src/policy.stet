@@ -1,6 +1,7 @@
 // The rules for what to order from a supplier each evening. Every list here has one entry for each
 // of the supplier's items. A position is an item's stock on hand and on order, less back orders.
 import ./catalog { Item, Positive, Supplier }
+import ./minimum { exact_value, fill_out, order_value }
 import ./stock { Count }
 
 pub type Method =
@@ -28,23 +29,6 @@ pub fn Method.kind(self) -> Kind {
 
 pub data Policy { method: Method, levels: List<Count> }
 
-// Values are in ten-thousandths, like a Price's units.
-pub spec fn exact_value(items: [Item], cases: [Count]) -> Int {
-  range_list(0, items.size)
-    .sum(i => (cases.get(i) else 0) * items[i].case_size * items[i].unit_cost.units)
-}
-
-fn case_value(item: Item) -> i128 { i128(item.case_size) * item.unit_cost.units }
-
-fn order_value(items: [Item], cases: [Count]) -> i128 {
-  require cases.size == items.size
-  claim result == exact_value(items, cases)
-
-  var value: i128 = 0
-  for i, item in items { value += case_value(item) * cases[i] }
-  value
-}
-
 // Returns the fewest packs of this size that bring the position up to the goal.
 fn packs_to_reach(goal: Int, position: Int, pack_size: Positive) -> Count {
   claim position + result * pack_size >= goal
@@ -60,52 +44,6 @@ fn Policy.cases_wanted(self, index: Size, item: Item, position: Int) -> Count {
       packs_to_reach(level, position, lots[index] * item.case_size) * lots[index]
     :periodic(_) => packs_to_reach(level, position, item.case_size)
     :joint(spans) => packs_to_reach(level + spans[index], position, item.case_size)
-  }
-}
-
-// How many days it would take to sell this many units. It's forever for an item that never sells.
-fn days_to_sell(item: Item, units: Int) -> F64 {
-  if item.history.mean > 0.0 { F64(units) / item.history.mean } else { F64.infinity() }
-}
-
-const picks_before_doubling = 32
-
-// Adds cases until the order meets the minimum, each time of the item whose next case would be sold
-// soonest. `spare` is how far each item's position is above its level.
-fn fill_out(supplier: Supplier, spare: [Int], edit cases: List<Count>) {
-  require cases.size == supplier.items.size and cases.size > 0
-  claim cases.size == old cases.size
-  claim exact_value(supplier.items, cases) >= supplier.minimum.units
-  claim every i in 0..cases.size { cases[i] >= (old cases)[i] }
-  claim if exact_value(supplier.items, old cases) >= supplier.minimum.units { cases == old cases }
-
-  items = supplier.items
-  daily_value = items.sum(item => item.history.mean * F64(item.unit_cost.units))
-  var picks = List.filled(items.size, 0)
-  loop {
-    gap = supplier.minimum.units - order_value(items, cases)
-    if gap <= 0 { return }
-
-    next = List
-        .filled_by(
-          items.size,
-          i => days_to_sell(items[i], spare[i] + (cases[i] + 1) * items[i].case_size),
-        )
-        .find_min_by(days => days)
-      else panic("there's at least one item")
-
-    // The item takes its whole share of the gap at once, since that may be thousands of cases.
-    item = items[next]
-    days_of_gap = if daily_value > 0.0 { F64(gap) / daily_value } else { 0.0 }
-    share = (days_of_gap * item.history.mean / F64(item.case_size)).to_int()
-      else panic("a share is no more than the gap")
-
-    // A very cheap item's share is tiny, so the steps also grow for one that's picked again and
-    // again.
-    step = max(share, 1 << (picks[next] / picks_before_doubling))
-    to_close_gap = Int((gap + case_value(item) - 1) / case_value(item))
-    picks[next] += 1
-    cases[next] += min(step, to_close_gap)
   }
 }
 

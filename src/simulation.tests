@@ -27,11 +27,13 @@ test "the opening stock covers the demand during the longest wait, unless it's g
 type Small = Int where 0 <= it <= 12
 type Few = Int where 1 <= it <= 4
 type Kind = reorder_point | periodic | joint
-data Setup { case_size: Few, shortage: Shortage, opening: Small, level: Small, lot: Few }
+
+// A unit costs 1, and `pace` units are sold in an average week. A lot doubles as a joint order's
+// span.
+data Setup { case_size: Few, shortage: Shortage, opening: Small, level: Small, lot: Few, pace: Few }
 data Shipment { item: Int, units: Int, due: Int }
 data Books { shelf: Int, waiting: Int = 0, from_shelf: Int = 0, lost: Int = 0, nights: Int = 0 }
 
-// A unit costs 1, and each item sells 1 a day on average. A lot doubles as a joint order's span.
 fn model_order(kind: Kind, setups: [Setup], minimum: Int, positions: [Int]) -> List<Int> {
   var units = List.filled(setups.size, 0)
   if (every i in 0..setups.size { positions[i] >= setups[i].level }) { return units }
@@ -40,6 +42,16 @@ fn model_order(kind: Kind, setups: [Setup], minimum: Int, positions: [Int]) -> L
     goal = setup.level + if kind is :joint { setup.lot } else { 0 }
     step = setup.case_size * if kind is :reorder_point { setup.lot } else { 1 }
     while positions[i] + units[i] < goal { units[i] += step }
+  }
+
+  while kind is :joint and units.sum() < minimum {
+    // These are in twelfths of a week, which is exact at any pace.
+    times = List.filled_by(setups.size, i => {
+      (positions[i] + units[i] + setups[i].case_size - setups[i].level) * 12 / setups[i].pace
+    })
+
+    next = times.find_min_by(time => time) else panic("there are items")
+    units[next] += setups[next].case_size
   }
 
   if units.sum() >= minimum { units } else { List.filled(setups.size, 0) }
@@ -91,18 +103,18 @@ fn model(
   (books, orders)
 }
 
-// Filling out has its own tests, so here a joint order has no minimum.
 test "matches a slow model" (
   kind: Kind,
   interval: Few,
   setups: [Setup; 2],
   least: Small,
+  scale: Few,
   draws: List<(Small, Small, Few)>,
 ) {
-  minimum = if kind is :joint { 0 } else { least }
+  minimum = least * scale
   days = draws.map(((a, b, wait)) => Day { demand: [a, b], wait })
   items = setups.map(setup => Item {
-    ..item([1]),
+    ..item([setup.pace, 0, 0, 0, 0, 0, 0]),
     case_size: setup.case_size,
     shortage: setup.shortage,
     opening_stock: setup.opening,

@@ -7,7 +7,9 @@ import os
 import random
 import re
 import subprocess
+from collections import Counter
 from decimal import ROUND_DOWN, ROUND_HALF_UP, Decimal
+from fractions import Fraction
 
 DAYS = 1500
 CENT = Decimal("0.01")
@@ -43,12 +45,31 @@ def audit_books(item, rows, supplier):
         assert not row["received"] or any(rows[today - wait]["ordered"] for wait in waits if wait <= today)
 
 
+def value(order, items):
+    return sum(units * item["unit_cost"] for units, item in zip(order, items))
+
+
+def filled_out(order, spare, items, minimum):
+    """Adds one case at a time, of the first item that would be back at its reorder point soonest."""
+    order = list(order)
+
+    def days_to_sell(i):
+        return (spare[i] + order[i] + items[i]["case_size"]) / daily_sales[items[i]["item"]]
+
+    while value(order, items) < minimum:
+        soonest = min(range(len(items)), key=days_to_sell)
+        order[soonest] += items[soonest]["case_size"]
+    return order
+
+
 def audit_orders(section, supplier, items, books, printed):
-    """Checks each evening's order against the report's instructions, and returns their kind."""
+    """Checks each evening's order against the report's instructions, and returns their kind and
+    how many orders were filled out."""
     kind = re.search(r"Recommended: (.*)", section)[1]
     interval = re.search(r"Every (\d+) days", section)
+    fills = 0
     for day in range(DAYS):
-        ordered, wanted, is_due = [], [], False
+        ordered, wanted, spare, is_due = [], [], [], False
         for item, rows, cells in zip(items, books, printed):
             row, level = rows[day], cells[1]
             position = row["closing"] + row["on_order"] - row["ordered"] - row["backordered"]
@@ -59,20 +80,19 @@ def audit_orders(section, supplier, items, books, printed):
                 units += step
             is_due |= position < level
             wanted.append(units)
+            spare.append(int(position - level))
             ordered.append(row["ordered"])
-
-        def value(order):
-            return sum(units * item["unit_cost"] for units, item in zip(order, items))
 
         if not is_due or (interval and day % int(interval[1])):
             assert not any(ordered)
-        elif value(wanted) >= supplier["minimum"]:
+        elif value(wanted, items) >= supplier["minimum"]:
             assert ordered == wanted
         elif kind == "Joint order":
-            assert value(ordered) >= supplier["minimum"] and all(a >= b for a, b in zip(ordered, wanted))
+            assert ordered == filled_out(wanted, spare, items, supplier["minimum"]), (supplier, day)
+            fills += 1
         else:
             assert not any(ordered)
-    return kind
+    return kind, fills
 
 
 def audit_figures(section, supplier, items, books, printed):
@@ -104,19 +124,24 @@ items = [
          shortage=rng.choice(["lost", "backorder"]), target=rng.choice([80, 95, 99, 100]))
     for n in range(72)
 ]
-write("suppliers.csv", suppliers)
-write("items.csv", items)
-write("sales.csv", [
+sales = [
     dict(date=f"2026-03-{day:02}", item=item["item"], units=rng.randint(0, 1 + n % 17))
     for n, item in enumerate(items) for day in range(1, 32)
-])
+]
+daily_sales = Counter()
+for sale in sales:
+    daily_sales[sale["item"]] += Fraction(sale["units"], 31)
+
+write("suppliers.csv", suppliers)
+write("items.csv", items)
+write("sales.csv", sales)
 
 report, ledger = run(), {}
 for row in csv.DictReader(io.StringIO(run("--ledger"))):
     row.pop("supplier")
     ledger.setdefault(row.pop("item"), []).append({name: int(cell) for name, cell in row.items()})
 
-kinds, total = set(), 0
+kinds, all_fills, total = set(), 0, 0
 for supplier, section in zip(suppliers, report.split("\n== ")[1:]):
     own = [item for item in items if item["supplier"] == supplier["supplier"]]
     books = [ledger[item["item"]] for item in own]
@@ -125,8 +150,11 @@ for supplier, section in zip(suppliers, report.split("\n== ")[1:]):
     for item, rows in zip(own, books):
         assert len(rows) == DAYS
         audit_books(item, rows, supplier)
-    kinds.add(audit_orders(section, supplier, own, books, printed))
+    kind, fills = audit_orders(section, supplier, own, books, printed)
+    kinds.add(kind)
+    all_fills += fills
     total += audit_figures(section, supplier, own, books, printed)
 
 assert len(kinds) == 3, kinds
+assert all_fills >= 100, all_fills
 assert report.endswith(f"come to {total:,} a year.\n")
