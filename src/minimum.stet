@@ -3,6 +3,8 @@
 import ./catalog { History, Item, Positive, Supplier }
 import ./stock { Count }
 
+part minimum_lemmas
+
 // Values are in ten-thousandths, like a Price's units.
 pub spec fn exact_value(items: [Item], cases: [Count]) -> Int {
   range_list(0, items.size)
@@ -21,15 +23,65 @@ pub fn order_value(items: [Item], cases: [Count]) -> i128 {
 }
 
 // Whether `a_units` of one item take less time to sell than `b_units` of another, at their average
-// rates. It's worked out in whole numbers, so that rounding can't decide a tie.
+// rates. An item that never sells takes forever.
+spec fn sells_quicker(a: History, a_units: Int, b: History, b_units: Int) -> Bool {
+  a.total > 0 and (b.total == 0 or a_units * a.days * b.total < b_units * b.days * a.total)
+}
+
+// Whether the order's `m`th case of item `i` would be sold before its `n`th case of item `j`. A tie
+// goes to the item that's listed first.
+spec fn sells_before(items: [Item], spare: [Int], i: Int, m: Int, j: Int, n: Int) -> Bool {
+  opaque
+  if not (0 <= i < items.size and 0 <= j < items.size and spare.size == items.size) { return false }
+  if i == j { return m < n }
+
+  (a, a_units) = (items[i].history, spare[i] + m * items[i].case_size)
+  (b, b_units) = (items[j].history, spare[j] + n * items[j].case_size)
+  sells_quicker(a, a_units, b, b_units) or (i < j and not sells_quicker(b, b_units, a, a_units))
+}
+
+// Cases were added to `wanted`, ending with one of item `last`. The others that were added sell
+// before that one, and all that were left out sell after it.
+spec fn ends_with(items: [Item], spare: [Int], wanted: [Count], cases: [Count], last: Int) -> Bool {
+  wanted.size == cases.size == items.size
+    and 0 <= last < items.size
+    and cases[last] > wanted[last]
+    and every i in 0..items.size {
+      cases[i] >= wanted[i]
+        and sells_before(items, spare, last, cases[last], i, cases[i] + 1)
+        and if i != last and cases[i] > wanted[i] {
+          sells_before(items, spare, i, cases[i], last, cases[last])
+        }
+    }
+}
+
+// The soonest-selling cases were added to `wanted`, and the order meets the minimum, but wouldn't
+// without the last of them.
+pub spec fn is_filled_out(
+  supplier: Supplier,
+  spare: [Int],
+  wanted: [Count],
+  cases: [Count],
+) -> Bool {
+  items = supplier.items
+  excess = exact_value(items, cases) - supplier.minimum.units
+  any last in 0..items.size {
+    ends_with(items, spare, wanted, cases, last)
+      and 0 <= excess < items[last].case_size * items[last].unit_cost.units
+  }
+}
+
+// This is worked out in whole numbers, so that rounding can't decide a tie.
 fn is_quicker(a: History, a_units: Int, b: History, b_units: Int) -> Bool {
+  claim result == sells_quicker(a, a_units, b, b_units)
+
   if a.total == 0 or b.total == 0 { return a.total > 0 }
   i128(a_units) * a.days * b.total < i128(b_units) * b.days * a.total
 }
 
-// Whether the order's `m`th case of item `i` would be sold before its `n`th case of item `j`.
 fn comes_first(items: [Item], spare: [Int], i: Size, m: Int, j: Size, n: Int) -> Bool {
-  require i != j
+  proved require i != j and spare.size == items.size
+  claim result == sells_before(items, spare, i, m, j, n)
 
   (a, a_units) = (items[i].history, spare[i] + m * items[i].case_size)
   (b, b_units) = (items[j].history, spare[j] + n * items[j].case_size)
@@ -38,8 +90,19 @@ fn comes_first(items: [Item], spare: [Int], i: Size, m: Int, j: Size, n: Int) ->
 
 // Returns the item whose next case would be sold first.
 fn next_to_sell(items: [Item], spare: [Int], cases: [Count]) -> Size {
+  proved require spare.size == cases.size == items.size and items.size > 0
+  claim result < items.size
+  claim every i in 0..items.size {
+    i == result or sells_before(items, spare, result, cases[result] + 1, i, cases[i] + 1)
+  }
+
   var first: Size = 0
   for i in 1..items.size {
+    invariant first < i
+    invariant every k in 0..i {
+      k == first or sells_before(items, spare, first, cases[first] + 1, k, cases[k] + 1)
+    }
+
     if comes_first(items, spare, i, cases[i] + 1, first, cases[first] + 1) { first = i }
   }
 
@@ -57,8 +120,17 @@ fn count_before(
   j: Size,
   n: Int,
 ) -> Count {
+  proved require i != j and spare.size == items.size and fewest <= most
+  claim fewest <= result <= most
+  claim result == fewest or sells_before(items, spare, i, result, j, n)
+  claim result == most or not sells_before(items, spare, i, result + 1, j, n)
+
   var low = fewest, high = most
   while low < high {
+    invariant fewest <= low <= high <= most
+    invariant low == fewest or sells_before(items, spare, i, low, j, n)
+    invariant high == most or not sells_before(items, spare, i, high + 1, j, n)
+
     middle = high - (high - low) / 2
     if comes_first(items, spare, i, middle, j, n) { low = middle } else { high = middle - 1 }
   }
@@ -76,6 +148,17 @@ fn order_through(
   j: Size,
   n: Count,
 ) -> List<Count> {
+  proved require spare.size == low.size == high.size == items.size and j < items.size
+  proved require every i in 0..items.size { low[i] <= high[i] }
+  claim result.size == items.size and result[j] == n
+  claim every i in 0..items.size {
+    if i != j {
+      low[i] <= result[i] <= high[i]
+        and (result[i] == low[i] or sells_before(items, spare, i, result[i], j, n))
+        and (result[i] == high[i] or not sells_before(items, spare, i, result[i] + 1, j, n))
+    }
+  }
+
   List.filled_by(items.size, i => if i == j {
     n
   } else {
@@ -85,13 +168,26 @@ fn order_through(
 
 // Adds cases in the order that they'd be sold, until one item's alone are worth the `gap`.
 fn overfilled(items: [Item], spare: [Int], cases: [Count], gap: Positive) -> List<Count> {
+  proved require spare.size == cases.size == items.size and items.size > 0
+  claim skips_none(items, spare, cases, result)
+  claim exact_value(items, result) >= exact_value(items, cases) + gap
+
   limits = List.filled_by(items.size, i => Count(cases[i] + Int((gap - 1) / case_value(items[i]))))
   last = next_to_sell(items, spare, limits)
-  order_through(items, spare, cases, limits, last, limits[last] + 1)
+  enough = order_through(items, spare, cases, limits, last, limits[last] + 1)
+  prove ends_with(items, spare, cases, enough, last)
+  proof ending_skips_none(items, spare, cases, enough, last)
+  proof value_grows(items, cases, enough, last)
+  prove (enough[last] - cases[last]) * items[last].case_size * items[last].unit_cost.units >= gap
+  enough
 }
 
 // Returns the item whose counts are furthest apart.
 fn widest(low: [Count], high: [Count]) -> Size {
+  proved require low.size == high.size and low.size > 0
+  claim result < low.size
+  claim every i in 0..low.size { high[i] - low[i] <= high[result] - low[result] }
+
   var found: Size = 0
   for i in 1..low.size {
     if high[i] - low[i] > high[found] - low[found] { found = i }
@@ -105,24 +201,51 @@ fn widest(low: [Count], high: [Count]) -> Size {
 // and one that's enough.
 pub fn fill_out(supplier: Supplier, spare: [Int], edit cases: List<Count>) {
   require cases.size == supplier.items.size and cases.size > 0
+  proved require spare.size == cases.size
+  claim terminates
   claim cases.size == old cases.size
   claim exact_value(supplier.items, cases) >= supplier.minimum.units
   claim every i in 0..cases.size { cases[i] >= (old cases)[i] }
   claim if exact_value(supplier.items, old cases) >= supplier.minimum.units { cases == old cases }
+  claim if exact_value(supplier.items, old cases) < supplier.minimum.units {
+    is_filled_out(supplier, spare, old cases, cases)
+  }
 
   (items, minimum) = (supplier.items, supplier.minimum.units)
   gap = minimum - order_value(items, cases)
   if gap <= 0 { return }
 
+  spec wanted = cases
   var enough = overfilled(items, spare, cases, Int(gap))
   loop {
+    invariant skips_none(items, spare, wanted, cases) and skips_none(items, spare, wanted, enough)
+    invariant every i in 0..items.size { cases[i] <= enough[i] }
+    invariant exact_value(items, cases) < minimum <= exact_value(items, enough)
+    decreases exact_value(items, enough) - exact_value(items, cases)
+
     last = widest(cases, enough)
+    prove cases != enough
+    prove cases[last] < enough[last]
     count = enough[last] - (enough[last] - cases[last]) / 2
     tried = order_through(items, spare, cases, enough, last, count)
+    prove ends_with(items, spare, wanted, tried, last) by {
+      prove every i in 0..items.size {
+        sells_before(items, spare, last, count, i, enough[i] + 1)
+          and if cases[i] > wanted[i] { sells_before(items, spare, i, cases[i], last, count) }
+      } by {
+        between(items, spare, wanted, cases, enough, last, count, i)
+      }
+    }
+
+    proof ending_skips_none(items, spare, wanted, tried, last)
+    proof value_grows(items, cases, tried, last)
+    proof value_grows(items, tried, enough, last)
     excess = order_value(items, tried) - minimum
     if excess >= case_value(items[last]) {
+      spec whole = tried
       enough = tried
       enough[last] -= 1
+      proof without_last(items, spare, wanted, whole, enough, last)
     } else {
       cases = tried
       if excess >= 0 { return }
