@@ -6,7 +6,7 @@ import ./stock { Count }
 part minimum_lemmas
 
 // Values are in ten-thousandths, like a Price's units.
-pub spec fn exact_value(items: [Item], cases: [Count]) -> Int {
+pub spec fn exact_value(items: [Item], cases: [Int]) -> Int {
   range_list(0, items.size)
     .sum(i => (cases.get(i) else 0) * items[i].case_size * items[i].unit_cost.units)
 }
@@ -42,7 +42,7 @@ spec fn sells_before(items: [Item], spare: [Int], i: Int, m: Int, j: Int, n: Int
 
 // Cases were added to `wanted`, ending with one of item `last`. The others that were added sell
 // before that one, and all that were left out sell after it.
-spec fn ends_with(items: [Item], spare: [Int], wanted: [Count], cases: [Count], last: Int) -> Bool {
+spec fn ends_with(items: [Item], spare: [Int], wanted: [Int], cases: [Int], last: Int) -> Bool {
   wanted.size == cases.size == items.size
     and 0 <= last < items.size
     and cases[last] > wanted[last]
@@ -57,12 +57,7 @@ spec fn ends_with(items: [Item], spare: [Int], wanted: [Count], cases: [Count], 
 
 // The soonest-selling cases were added to `wanted`, and the order meets the minimum, but wouldn't
 // without the last of them.
-pub spec fn is_filled_out(
-  supplier: Supplier,
-  spare: [Int],
-  wanted: [Count],
-  cases: [Count],
-) -> Bool {
+pub spec fn is_filled_out(supplier: Supplier, spare: [Int], wanted: [Int], cases: [Int]) -> Bool {
   items = supplier.items
   excess = exact_value(items, cases) - supplier.minimum.units
   any last in 0..items.size {

@@ -1,7 +1,7 @@
 // The rules for what to order from a supplier each evening. Every list here has one entry for each
 // of the supplier's items. A position is an item's stock on hand and on order, less back orders.
 import ./catalog { Item, Positive, Supplier }
-import ./minimum { exact_value, fill_out, order_value }
+import ./minimum { exact_value, fill_out, is_filled_out, order_value }
 import ./stock { Count }
 
 pub type Method =
@@ -29,6 +29,51 @@ pub fn Method.kind(self) -> Kind {
 
 pub data Policy { method: Method, levels: List<Count> }
 
+// The fewest whole cases, or whole lots, that bring an item's position up to the policy's goal.
+spec fn shortfall(policy: Policy, index: Int, item: Item, position: Int) -> Int {
+  gap = (policy.levels.get(index) else 0) - position
+  match policy.method {
+    :reorder_point(lots) => {
+      lot = lots.get(index) else 1
+      max(gap, 0).ceil_div(lot * item.case_size) * lot
+    }
+    :periodic(_) => max(gap, 0).ceil_div(item.case_size)
+    :joint(spans) => max(gap + (spans.get(index) else 0), 0).ceil_div(item.case_size)
+  }
+}
+
+spec fn shortfalls(policy: Policy, items: [Item], positions: [Int]) -> [Int] {
+  range_list(0, items.size).map(i => shortfall(policy, i, items[i], positions.get(i) else 0))
+}
+
+spec fn above_levels(policy: Policy, positions: [Int]) -> [Int] {
+  range_list(0, positions.size).map(i => positions[i] - (policy.levels.get(i) else 0))
+}
+
+// Whether the policy orders on this evening. Days are counted from 0.
+pub spec fn is_order_due(policy: Policy, supplier: Supplier, day: Int, positions: [Int]) -> Bool {
+  wanted = shortfalls(policy, supplier.items, positions)
+  is_accepted = exact_value(supplier.items, wanted) >= supplier.minimum.units
+  (any spare in above_levels(policy, positions) { spare < 0 }) and match policy.method {
+    :reorder_point(_) => is_accepted
+    :periodic(interval) => day % interval == 0 and is_accepted
+    :joint(_) => true
+  }
+}
+
+// An order that's due has each item's shortfall, and is filled out only if that's under the
+// minimum.
+pub spec fn is_right_order(
+  policy: Policy,
+  supplier: Supplier,
+  positions: [Int],
+  cases: [Int],
+) -> Bool {
+  wanted = shortfalls(policy, supplier.items, positions)
+  if exact_value(supplier.items, wanted) >= supplier.minimum.units { return cases == wanted }
+  is_filled_out(supplier, above_levels(policy, positions), wanted, cases)
+}
+
 // Returns the fewest packs of this size that bring the position up to the goal.
 fn packs_to_reach(goal: Int, position: Int, pack_size: Positive) -> Count {
   claim position + result * pack_size >= goal
@@ -38,6 +83,8 @@ fn packs_to_reach(goal: Int, position: Int, pack_size: Positive) -> Count {
 }
 
 fn Policy.cases_wanted(self, index: Size, item: Item, position: Int) -> Count {
+  claim result == shortfall(self, index, item, position)
+
   level = @levels[index]
   match @method {
     :reorder_point(lots) =>
@@ -56,6 +103,14 @@ fn Policy.is_review_day(self, day: Size) -> Bool {
 pub fn Policy.order(self, supplier: Supplier, day: Size, positions: [Int]) -> List<Count>? {
   require positions.size == supplier.items.size and @levels.size == positions.size
   spec items = supplier.items
+
+  claim (result is not none) == is_order_due(self, supplier, day, positions)
+  claim if result is some(cases) { is_right_order(self, supplier, positions, cases) }
+
+  // No freight is paid on an empty order.
+  claim if result is some(cases) {
+    any count in cases { count > 0 }
+  }
 
   claim if result is some(cases) {
     cases.size == items.size and exact_value(items, cases) >= supplier.minimum.units
@@ -76,13 +131,20 @@ pub fn Policy.order(self, supplier: Supplier, day: Size, positions: [Int]) -> Li
   // A joint order never waits for the minimum.
   claim if @method is :joint(_) and not is_covered { result is not none }
 
+  prove every i in 0..items.size {
+    above_levels(self, positions)[i] == positions[i] - @levels[i]
+  }
+
   if not @is_review_day(day) { return none }
   if not (any i in 0..positions.size { positions[i] < @levels[i] }) { return none }
 
   var cases = List.filled_by(positions.size, i => @cases_wanted(i, supplier.items[i], positions[i]))
+  prove cases == shortfalls(self, items, positions)
   if order_value(supplier.items, cases) < supplier.minimum.units {
     if @method is not :joint(_) { return none }
-    fill_out(supplier, List.filled_by(positions.size, i => positions[i] - @levels[i]), edit cases)
+    spare = List.filled_by(positions.size, i => positions[i] - @levels[i])
+    prove spare == above_levels(self, positions)
+    fill_out(supplier, spare, edit cases)
   }
 
   cases
