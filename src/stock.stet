@@ -1,6 +1,6 @@
 // One item's books during a simulation. Only this module can change them, so the claims on Stock
 // hold under every policy.
-import ./catalog { CaseSize, Shortage, Units }
+import ./catalog { CaseSize, Positive, Shortage, Units }
 
 pub type Count = Int where it >= 0
 
@@ -39,6 +39,13 @@ pub type Stock {
   claim @on_order == @arrivals.sum()
   claim @next_morning < @arrivals.size
 
+// The units that will arrive this many mornings from now.
+pub spec fn Stock.due_in(self, mornings: Int) -> Int {
+  if not (1 <= mornings <= @arrivals.size) { return 0 }
+  slot = @next_morning + mornings - 1
+  @arrivals[if slot < @arrivals.size { slot } else { slot - @arrivals.size }]
+}
+
 pub fn Stock.new(
   case_size: CaseSize,
   shortage: Shortage,
@@ -48,7 +55,7 @@ pub fn Stock.new(
   require longest_wait >= 1
   claim result.opening == opening and result.on_hand == opening and result.demanded == 0
   claim result.case_size == case_size and result.shortage == shortage
-  claim result.cases_ordered == 0
+  claim result.cases_ordered == 0 and result.on_order == 0
 
   Stock { case_size, shortage, opening, on_hand: opening, arrivals: List.filled(longest_wait, 0) }
 }
@@ -65,6 +72,9 @@ pub fn Stock.position(self) -> Int {
 pub fn Stock.receive(edit self) {
   claim @position() == (old self).position()
   claim @demanded == old @demanded and @from_shelf == old @from_shelf
+  claim @received == old @received + (old self).due_in(1)
+  claim @shipped == old @shipped + min((old self).due_in(1), old @backordered)
+  claim every mornings: Positive { @due_in(mornings) == (old self).due_in(mornings + 1) }
 
   units = replace(edit @arrivals[@next_morning], 0)
   @next_morning = if @next_morning + 1 == @arrivals.size { 0 } else { @next_morning + 1 }
@@ -81,6 +91,7 @@ pub fn Stock.serve(edit self, demand: Units) {
   claim @demanded == old @demanded + demand
   claim @from_shelf == old @from_shelf + min(demand, old @on_hand)
   claim @shipped - old @shipped == @from_shelf - old @from_shelf
+  claim every mornings: Positive { @due_in(mornings) == (old self).due_in(mornings) }
 
   served = min(demand, @on_hand)
   @demanded += demand
@@ -99,6 +110,11 @@ pub fn Stock.order(edit self, cases: Count, wait: Int) {
   require 1 <= wait <= @arrivals.size
   claim @position() == (old self).position() + cases * @case_size
   claim @on_hand == old @on_hand and @demanded == old @demanded and @from_shelf == old @from_shelf
+  claim @cases_ordered == old @cases_ordered + cases
+  claim every mornings: Positive {
+    @due_in(mornings)
+      == (old self).due_in(mornings) + if mornings == wait { cases * @case_size } else { 0 }
+  }
 
   units = cases * @case_size
   @arrivals[(@next_morning + wait - 1) % @arrivals.size] += units
