@@ -1,6 +1,6 @@
 // Plays one policy through a scenario, day by day.
-import ./catalog { Item, Supplier }
-import ./policy { Policy }
+import ./catalog { Item, Positive, Supplier }
+import ./policy { Policy, is_order_due, is_right_order }
 import ./scenario { Day, Scenario }
 import ./stock { Count, Stock }
 
@@ -40,9 +40,70 @@ pub fn Run.new(supplier: Supplier, scenario: Scenario) -> Run {
   Run { stocks, unit_nights: List.filled(stocks.size, i128(0)) }
 }
 
+// One item took in what was due, faced this demand, and will get what it ordered after this wait.
+spec fn has_traded(before: Stock, after: Stock, demand: Int, wait: Int) -> Bool {
+  delivered = before.due_in(1)
+  late = min(delivered, before.backordered)
+  served = min(demand, before.on_hand + delivered - late)
+  ordered = (after.cases_ordered - before.cases_ordered) * before.case_size
+  after.opening == before.opening
+    and after.case_size == before.case_size
+    and after.shortage == before.shortage
+    and after.received == before.received + delivered
+    and after.demanded == before.demanded + demand
+    and after.shipped == before.shipped + late + served
+    and after.from_shelf == before.from_shelf + served
+    and every mornings: Positive {
+      after.due_in(mornings)
+        == before.due_in(mornings + 1) + if mornings == wait { ordered } else { 0 }
+    }
+}
+
+// The cases of each item that were ordered between two nights.
+spec fn placed(before: [Stock], after: [Stock]) -> [Int] {
+  range_list(0, min(before.size, after.size))
+    .map(i => after[i].cases_ordered - before[i].cases_ordered)
+}
+
+// Each item's stock on hand and on order, less back orders, just before those cases were ordered.
+spec fn evening_positions(before: [Stock], after: [Stock]) -> [Int] {
+  range_list(0, min(before.size, after.size)).map(i => {
+    ordered = (after[i].cases_ordered - before[i].cases_ordered) * after[i].case_size
+    after[i].on_hand + (after[i].on_order - ordered) - after[i].backordered
+  })
+}
+
+// What was ordered is just what the policy calls for, given what was already on its way.
+spec fn has_ordered(before: Run, after: Run, supplier: Supplier, policy: Policy) -> Bool {
+  cases = placed(before.stocks, after.stocks)
+  positions = evening_positions(before.stocks, after.stocks)
+  if is_order_due(policy, supplier, before.days, positions) {
+    after.orders == before.orders + 1 and is_right_order(policy, supplier, positions, cases)
+  } else {
+    after.orders == before.orders and every count in cases { count == 0 }
+  }
+}
+
+spec fn is_next_night(
+  before: Run,
+  after: Run,
+  supplier: Supplier,
+  policy: Policy,
+  day: Day,
+) -> Bool {
+  after.days == before.days + 1
+    and before.stocks.size == after.stocks.size == day.demand.size
+    and has_ordered(before, after, supplier, policy)
+    and every i, stock in after.stocks {
+      has_traded(before.stocks[i], stock, day.demand[i], day.wait)
+        and after.unit_nights[i] == before.unit_nights[i] + stock.on_hand
+    }
+}
+
 // Deliveries come in the morning, customers during the day, and orders go out in the evening.
 pub fn Run.play_day(edit self, supplier: Supplier, policy: Policy, day: Day) {
   require day.demand.size == @stocks.size
+  claim is_next_night(old self, self, supplier, policy, day)
   claim @stocks.size == old @stocks.size and @days == old @days + 1
   claim if follow(old @stocks, supplier.items) { follow(@stocks, supplier.items) }
   claim every i in 0..@stocks.size {
@@ -55,10 +116,24 @@ pub fn Run.play_day(edit self, supplier: Supplier, policy: Policy, day: Day) {
     @unit_nights[i] += stock.on_hand
   }
 
-  if policy.order(supplier, @days, @stocks.map(stock => stock.position())) is some(cases) {
+  spec evening = @stocks
+  prove every i, stock in evening {
+    has_traded((old @stocks)[i], stock, day.demand[i], day.wait)
+      and stock.cases_ordered == (old @stocks)[i].cases_ordered
+  }
+
+  positions = @stocks.map(stock => stock.position())
+  prove every i, stock in evening {
+    positions[i] == stock.on_hand + stock.on_order - stock.backordered
+  }
+
+  if policy.order(supplier, @days, positions) is some(cases) {
     for i, edit stock in @stocks { stock.order(cases[i], day.wait) }
     @orders += 1
+    prove placed(old @stocks, @stocks) == cases
   }
+
+  prove evening_positions(old @stocks, @stocks) == positions
 
   @days += 1
 }
