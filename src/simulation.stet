@@ -20,14 +20,37 @@ spec fn follow(stocks: [Stock], items: [Item]) -> Bool {
   }
 }
 
+pub spec fn total_demand(days: [Day], index: Int) -> Int {
+  days.sum(day => day.demand.get(index) else 0)
+}
+
+pub spec fn starting_units(supplier: Supplier, index: Int, scenario: Scenario) -> Int {
+  longest_wait = supplier.lead_days + (supplier.delays.max() else 0)
+  supplier.items.get(index)?.opening_stock
+    else total_demand(scenario.days[..min(longest_wait, scenario.days.size)], index)
+}
+
 // Unless the buyer says, an item opens with just enough to last until a first order is sure to have
 // arrived. So no policy is blamed for a shortage that it couldn't have prevented.
 pub fn opening_stock(supplier: Supplier, index: Size, scenario: Scenario) -> Count {
+  claim result == starting_units(supplier, index, scenario)
+
   supplier.items[index].opening_stock
     else scenario.days.first_items(supplier.longest_wait()).sum(day => day.demand[index])
 }
 
+spec fn is_at_start(run: Run, supplier: Supplier, scenario: Scenario) -> Bool {
+  follow(run.stocks, supplier.items) and run.orders == 0 and every i, stock in run.stocks {
+    stock.opening == starting_units(supplier, i, scenario)
+      and stock.demanded == 0
+      and stock.cases_ordered == 0
+      and run.unit_nights[i] == 0
+      and every mornings: Positive { stock.due_in(mornings) == 0 }
+  }
+}
+
 pub fn Run.new(supplier: Supplier, scenario: Scenario) -> Run {
+  claim is_at_start(result, supplier, scenario)
   claim follow(result.stocks, supplier.items) and result.days == 0
   claim every stock in result.stocks { stock.demanded == 0 }
 
@@ -91,6 +114,7 @@ spec fn is_next_night(
   policy: Policy,
   day: Day,
 ) -> Bool {
+  opaque
   after.days == before.days + 1
     and before.stocks.size == after.stocks.size == day.demand.size
     and has_ordered(before, after, supplier, policy)
@@ -138,11 +162,21 @@ pub fn Run.play_day(edit self, supplier: Supplier, policy: Policy, day: Day) {
   @days += 1
 }
 
-pub spec fn total_demand(days: [Day], index: Int) -> Int {
-  days.sum(day => day.demand.get(index) else 0)
+// The run is what comes of following the policy through the scenario's days, in order, as far as it
+// has got. Only the orders depend on the policy: the start, the demand and the waits don't.
+pub spec fn has_played(run: Run, supplier: Supplier, policy: Policy, scenario: Scenario) -> Bool {
+  decreases run.days
+
+  if run.days == 0 { return is_at_start(run, supplier, scenario) }
+  run.days <= scenario.days.size and any before: Run {
+    before.days == run.days - 1
+      and has_played(before, supplier, policy, scenario)
+      and is_next_night(before, run, supplier, policy, scenario.days[before.days])
+  }
 }
 
 pub fn play(supplier: Supplier, policy: Policy, scenario: Scenario) -> Run {
+  claim has_played(result, supplier, policy, scenario)
   claim follow(result.stocks, supplier.items) and result.days == scenario.days.size
 
   // Whatever the policy, each item faces all of the scenario's demand and no more.
@@ -151,6 +185,11 @@ pub fn play(supplier: Supplier, policy: Policy, scenario: Scenario) -> Run {
   }
 
   var run = Run.new(supplier, scenario)
-  for day in scenario.days { run.play_day(supplier, policy, day) }
+  for today, day in scenario.days {
+    invariant run.days == today and has_played(run, supplier, policy, scenario)
+
+    run.play_day(supplier, policy, day)
+  }
+
   run
 }

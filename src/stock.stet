@@ -56,6 +56,7 @@ pub fn Stock.new(
   claim result.opening == opening and result.on_hand == opening and result.demanded == 0
   claim result.case_size == case_size and result.shortage == shortage
   claim result.cases_ordered == 0 and result.on_order == 0
+  claim every mornings: Positive { result.due_in(mornings) == 0 }
 
   Stock { case_size, shortage, opening, on_hand: opening, arrivals: List.filled(longest_wait, 0) }
 }
