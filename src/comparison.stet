@@ -3,7 +3,7 @@ import parallel
 import ./catalog { Days, Item, Positive, Supplier }
 import ./policy { Method, Policy }
 import ./scenario { Scenario }
-import ./trial { Trial, days_in_year, is_fair, serves_all }
+import ./trial { Trial, days_in_year, is_earned, is_fair, serves_all }
 import ./tuning
 
 // The numbers of days that one order might be meant to last.
@@ -52,7 +52,9 @@ fn try_method(
   future: Scenario,
 ) -> List<Trial> {
   claim if succeeds {
-    every tried in result { is_fair(tried, supplier, future) }
+    every tried in result {
+      is_fair(tried, supplier, future) and is_earned(tried, supplier, future)
+    }
   }
 
   levels = tuning.fit(supplier, method, practice)
@@ -67,6 +69,9 @@ pub type Comparison {
 }
   // Every trial faced the same demand.
   claim every tried in @trials { is_fair(tried, @supplier, @scenario) }
+
+  // Each trial's service and costs were earned by the very policy that it names.
+  claim every tried in @trials { is_earned(tried, @supplier, @scenario) }
 
   claim (@recommended is none) == every tried in @trials { not serves_all(tried) }
   claim if @recommended is some(chosen) { @trials.has(chosen) and serves_all(chosen) }

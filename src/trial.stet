@@ -2,8 +2,8 @@
 import ./catalog { Item, Percent, Price, Supplier, Target }
 import ./policy { Policy }
 import ./scenario { Scenario }
-import ./simulation { total_demand }
-import ./stock { Count }
+import ./simulation { Run, has_played, total_demand }
+import ./stock { Count, Stock }
 
 pub type Money = Decimal(2)
 
@@ -31,9 +31,17 @@ pub data Trial {
 
 pub const days_in_year = 365
 
+// The exact amount is `ten_thousandths / divisor`, and half a cent rounds up.
+spec fn is_nearest_cent(amount: Money, ten_thousandths: Int, divisor: Int) -> Bool {
+  (amount.units * 100 - 50) * divisor <= ten_thousandths < (amount.units * 100 + 50) * divisor
+}
+
 // Returns `price` times `numerator / denominator`, to the nearest cent.
 fn charge(price: Price, numerator: i128, denominator: Int) -> Money {
   require numerator >= 0 and denominator >= 1
+  claim if succeeds {
+    is_nearest_cent(result, numerator * price.units, denominator)
+  }
 
   cents = (numerator * price.units).div_round(i128(denominator) * 100, :half_up)
     else panic("the divisor is positive")
@@ -46,6 +54,42 @@ pub fn add(a: Money, b: Money) -> Money {
   a.checked_add(b) else fail TooLarge {}
 }
 
+spec fn is_outcome_of(
+  outcome: Outcome,
+  item: Item,
+  stock: Stock,
+  unit_nights: Int,
+  days: Int,
+) -> Bool {
+  outcome.demanded == stock.demanded
+    and outcome.from_shelf == stock.from_shelf
+    and outcome.cases_ordered == stock.cases_ordered
+    and is_nearest_cent(outcome.holding, item.holding_cost.units * unit_nights, days)
+}
+
+// The trial's service and costs are those of this run.
+spec fn is_score_of(trial: Trial, run: Run, supplier: Supplier) -> Bool {
+  trial.outcomes.size == run.stocks.size == supplier.items.size
+    and trial.orders == run.orders
+    and is_nearest_cent(trial.freight, supplier.freight.units * run.orders * 365, run.days)
+    and trial.holding == trial.outcomes.sum(outcome => outcome.holding)
+    and trial.cost == trial.holding + trial.freight
+    and every i, outcome in trial.outcomes {
+      is_outcome_of(outcome, supplier.items[i], run.stocks[i], run.unit_nights[i], run.days)
+    }
+}
+
+// The trial's figures come of following its own policy through the whole scenario.
+pub spec fn is_earned(trial: Trial, supplier: Supplier, scenario: Scenario) -> Bool {
+  opaque
+
+  any run: Run {
+    run.days == scenario.days.size
+      and has_played(run, supplier, trial.policy, scenario)
+      and is_score_of(trial, run, supplier)
+  }
+}
+
 pub fn evaluate(supplier: Supplier, take policy: Policy, scenario: Scenario) -> Trial {
   // The service that's judged is what this policy gave.
   claim if succeeds {
@@ -55,6 +99,7 @@ pub fn evaluate(supplier: Supplier, take policy: Policy, scenario: Scenario) -> 
     }
   }
 
+  claim if succeeds { is_earned(result, supplier, scenario) }
   claim if succeeds { is_fair(result, supplier, scenario) }
   claim if succeeds {
     result.holding == result.outcomes.sum(outcome => outcome.holding)
@@ -65,6 +110,11 @@ pub fn evaluate(supplier: Supplier, take policy: Policy, scenario: Scenario) -> 
   run = simulation.play(supplier, policy, scenario)
   var outcomes = List<Outcome>(), holding = Money(0)
   for i, item in supplier.items {
+    invariant outcomes.size == i
+    invariant every k, done in outcomes {
+      is_outcome_of(done, supplier.items[k], run.stocks[k], run.unit_nights[k], run.days)
+    }
+
     stock = run.stocks[i]
     outcome = Outcome {
       target: item.target,
@@ -79,7 +129,18 @@ pub fn evaluate(supplier: Supplier, take policy: Policy, scenario: Scenario) -> 
   }
 
   freight = charge(supplier.freight, i128(run.orders) * days_in_year, run.days)
-  Trial { policy, outcomes, orders: run.orders, holding, freight, cost: add(holding, freight) }
+  scored = Trial {
+    policy,
+    outcomes,
+    orders: run.orders,
+    holding,
+    freight,
+    cost: add(holding, freight),
+  }
+
+  prove is_score_of(scored, run, supplier)
+  prove has_played(run, supplier, scored.policy, scenario)
+  scored
 }
 
 // The trial judges every item, by that item's own target, on all of the scenario's demand.
@@ -129,6 +190,10 @@ pub fn recommend(trials: [Trial]) -> Trial? {
     every trial in trials {
       if serves_all(trial) { chosen.cost <= trial.cost }
     }
+  }
+
+  claim if result is some(chosen) {
+    trials.first_where(trial => serves_all(trial) and trial.cost == chosen.cost) == chosen
   }
 
   trials.filter(trial => trial.meets_targets()).min_by(trial => trial.cost)

@@ -5,7 +5,7 @@ import ./policy { Method, Policy }
 import ./scenario { Scenario }
 import ./simulation
 import ./stock { Count }
-import ./trial { Trial, is_fair }
+import ./trial { Trial, is_earned, is_fair }
 
 // The search for one item's level. It climbs in growing steps until a level is enough, and then
 // halves the range. It gives up at the ceiling.
@@ -73,7 +73,9 @@ pub fn fit(supplier: Supplier, method: Method, practice: Scenario) -> List<Count
 // trial.
 pub fn confirm(supplier: Supplier, take policy: Policy, scenario: Scenario) -> List<Trial> {
   claim if succeeds {
-    every tried in result { is_fair(tried, supplier, scenario) }
+    every tried in result {
+      is_fair(tried, supplier, scenario) and is_earned(tried, supplier, scenario)
+    }
   }
 
   ceilings = List.filled_by(supplier.items.size, i => ceiling(supplier, i, scenario))
