@@ -1,10 +1,10 @@
 // Chooses the methods to test for one supplier, tries them all on one scenario, and recommends one.
 import parallel
 import ./catalog { Days, Item, Positive, Supplier }
-import ./policy { Method, Policy }
+import ./policy { Kind, Method, Policy }
 import ./scenario { Scenario }
 import ./trial { Trial, days_in_year, is_earned, is_fair, serves_all }
-import ./tuning
+import ./tuning { is_conclusive }
 
 // The numbers of days that one order might be meant to last.
 const cycles: List<Positive> = [1, 2, 3, 4, 5, 7, 10, 14, 21, 28, 42, 56, 91, 182, 365]
@@ -32,6 +32,10 @@ fn solo_lot(supplier: Supplier, item: Item) -> Positive {
 }
 
 fn methods(supplier: Supplier, length: Days) -> List<Method> {
+  claim every kind: Kind {
+    any method in result { method.kind() == kind }
+  }
+
   items = supplier.items
   var all: List<Method> = [:reorder_point(items.map(item => solo_lot(supplier, item)))]
   for cycle in cycles {
@@ -45,6 +49,17 @@ fn methods(supplier: Supplier, length: Days) -> List<Method> {
   all
 }
 
+spec fn has_verdict(
+  trials: [Trial],
+  method: Method,
+  supplier: Supplier,
+  scenario: Scenario,
+) -> Bool {
+  any tried in trials {
+    tried.policy.method == method and is_conclusive(tried, supplier, scenario)
+  }
+}
+
 fn try_method(
   supplier: Supplier,
   method: Method,
@@ -56,6 +71,8 @@ fn try_method(
       is_fair(tried, supplier, future) and is_earned(tried, supplier, future)
     }
   }
+
+  claim if succeeds { has_verdict(result, method, supplier, future) }
 
   levels = tuning.fit(supplier, method, practice)
   tuning.confirm(supplier, Policy { method, levels }, future)
@@ -73,6 +90,13 @@ pub type Comparison {
   // Each trial's service and costs were earned by the very policy that it names.
   claim every tried in @trials { is_earned(tried, @supplier, @scenario) }
 
+  // Every kind of policy was tried, and none was given up on while a level was less than ample.
+  claim every kind: Kind {
+    any tried in @trials {
+      tried.policy.method.kind() == kind and is_conclusive(tried, @supplier, @scenario)
+    }
+  }
+
   claim (@recommended is none) == every tried in @trials { not serves_all(tried) }
   claim if @recommended is some(chosen) { @trials.has(chosen) and serves_all(chosen) }
   claim if @recommended is some(chosen) {
@@ -84,6 +108,13 @@ pub type Comparison {
 pub fn compare(take supplier: Supplier, length: Days, seed: Int) -> Comparison {
   claim if succeeds {
     identical(result.supplier, old supplier) and result.scenario.days.size == length
+  }
+
+  // No method is dropped on the way, though it might have been the cheapest.
+  claim if succeeds {
+    every method in methods(old supplier, length) {
+      has_verdict(result.trials, method, result.supplier, result.scenario)
+    }
   }
 
   practice = scenario.draw(supplier, length, seed, :practice)

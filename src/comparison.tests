@@ -29,6 +29,15 @@ test "a short run only tries the cycles that repeat in it" {
   expect intervals == [1, 2, 3, 4, 5, 7]
 }
 
+test "even a run of one day tries every kind of policy, and so does a supplier with no sales" {
+  compared = compare(supplier([item(each([0], [3]))]), each(1, 9, 20), 1)
+  for kind in Kind.all {
+    expect compared.trials.any(
+      tried => tried.policy.method.kind() == kind and tried.meets_targets()
+    )
+  }
+}
+
 test "nothing is recommended if an item starts too empty to meet its target" {
   acme = supplier([item([1]), Item { ..item([5]), target: 100, opening_stock: 0 }])
   expect compare(acme, 100, 1).recommended is none

@@ -3,16 +3,33 @@
 import ./catalog { Item, Supplier }
 import ./policy { Method, Policy }
 import ./scenario { Scenario }
-import ./simulation
+import ./simulation { starting_units, total_demand }
 import ./stock { Count }
-import ./trial { Trial, is_earned, is_fair }
+import ./trial { Trial, is_earned, is_fair, is_served }
 
 // The search for one item's level. It climbs in growing steps until a level is enough, and then
 // halves the range. It gives up at the ceiling.
 type Bracket { too_low: Int = -1, enough: Count? = none, step: Int, ceiling: Count }
 
-// At this level, the first order alone meets the minimum and covers the whole run.
+// At such a level, the first order alone meets the minimum and covers the whole run.
+spec fn is_ample(level: Int, supplier: Supplier, index: Int, scenario: Scenario) -> Bool {
+  extra = level - starting_units(supplier, index, scenario) - total_demand(scenario.days, index)
+  0 <= index < supplier.items.size
+    and extra * supplier.items[index].unit_cost.units >= supplier.minimum.units
+}
+
+// The search didn't give up early: any item that still misses its target had an ample level.
+pub spec fn is_conclusive(tried: Trial, supplier: Supplier, scenario: Scenario) -> Bool {
+  every i, outcome in tried.outcomes {
+    is_served(outcome) or is_ample(tried.policy.levels.get(i) else 0, supplier, i, scenario)
+  }
+}
+
 fn ceiling(supplier: Supplier, index: Size, scenario: Scenario) -> Count {
+  claim every level: Count {
+    is_ample(level, supplier, index, scenario) == (level >= result)
+  }
+
   item = supplier.items[index]
   for_minimum = supplier.minimum.units.ceil_div(item.unit_cost.units)
   simulation.opening_stock(supplier, index, scenario)
@@ -72,19 +89,43 @@ pub fn fit(supplier: Supplier, method: Method, practice: Scenario) -> List<Count
 // It never lowers one, which would reward a policy for its luck in this scenario. Returns every
 // trial.
 pub fn confirm(supplier: Supplier, take policy: Policy, scenario: Scenario) -> List<Trial> {
+  require policy.levels.size == supplier.items.size
   claim if succeeds {
     every tried in result {
       is_fair(tried, supplier, scenario) and is_earned(tried, supplier, scenario)
     }
   }
 
+  claim if succeeds {
+    every tried in result { tried.policy.method == (old policy).method }
+  }
+
+  claim if succeeds { result.size > 0 and result[0].policy == old policy }
+  claim if succeeds { is_conclusive(result[result.size - 1], supplier, scenario) }
+
   ceilings = List.filled_by(supplier.items.size, i => ceiling(supplier, i, scenario))
+  prove every i in 0..ceilings.size {
+    every level: Count {
+      if level >= ceilings[i] { is_ample(level, supplier, i, scenario) }
+    }
+  }
+
   var raises = policy.levels.map(level => max(1, level / 100))
   var trials = List<Trial>()
   loop {
+    invariant if trials.size == 0 { policy == old policy } else { trials[0].policy == old policy }
+    invariant policy.levels.size == supplier.items.size
+
     tried = trial.evaluate(supplier, copy policy, scenario)
     var is_done = true
     for i, edit level in policy.levels {
+      invariant every k in i..policy.levels.size { policy.levels[k] == tried.policy.levels[k] }
+      invariant if is_done {
+        every k in 0..i {
+          is_served(tried.outcomes[k]) or tried.policy.levels[k] >= ceilings[k]
+        }
+      }
+
       if tried.outcomes[i].meets_target() or level >= ceilings[i] { continue }
       level = min(level + raises[i], ceilings[i])
       raises[i] *= 2
