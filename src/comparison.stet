@@ -110,6 +110,11 @@ pub fn compare(take supplier: Supplier, length: Days, seed: Int) -> Comparison {
     identical(result.supplier, old supplier) and result.scenario.days.size == length
   }
 
+  // Policies aren't judged on the draws that their levels were fitted to.
+  claim if succeeds {
+    result.scenario == scenario.draw(old supplier, length, seed, :judging)
+  }
+
   // No method is dropped on the way, though it might have been the cheapest.
   claim if succeeds {
     every method in methods(old supplier, length) {

@@ -17,9 +17,19 @@ pub table Purpose | demand_stream: Int | delay_stream: Int {
   practice        | 2                  | 3
 }
 
+// Each item's demand is what it sold on some past day, and the wait is one that a delivery has had.
+spec fn is_from_history(day: Day, supplier: Supplier) -> Bool {
+  day.demand.size == supplier.items.size
+    and (any delay in supplier.delays { day.wait == supplier.lead_days + delay })
+    and every i, item in supplier.items {
+      any age in 0..item.history.days { day.demand[i] == item.history.sold(age) }
+    }
+}
+
 // Each day repeats one past day for all of the items, so those that sell together still do.
 pub fn draw(supplier: Supplier, length: Days, seed: Int, purpose: Purpose = :judging) -> Scenario {
   claim result.days.size == length
+  claim every day in result.days { is_from_history(day, supplier) }
 
   var demand_rng = random.stream(seed, purpose.demand_stream)
   var delay_rng = random.stream(seed, purpose.delay_stream)
