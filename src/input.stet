@@ -99,8 +99,9 @@ fn read_sales(text: Str, items: Map<Text, ItemCells>) -> Map<Text, Sales> {
     cells = row.cells
     edit by_date =
       sales.get(cells.item) else fail row.problem("\"{cells.item}\" isn't in {items_file}")
-    if items.get(cells.item)?.on_sale_from is some(start) and cells.date < start {
-      if cells.units == 0 { return }
+    if items.get(cells.item)?.on_sale_from is some(start)
+        and cells.date < start
+        and cells.units > 0 {
       fail row.problem("\"{cells.item}\" wasn't on sale until {start}")
     }
 
@@ -112,8 +113,13 @@ fn read_sales(text: Str, items: Map<Text, ItemCells>) -> Map<Text, Sales> {
   sales
 }
 
+// Any rows before `first_day` are of 0 units, from before the item went on sale.
 fn history(sales: Sales, first_day: time.Date, last_day: time.Date) -> History {
-  by_age = Map.of_pairs(sales.map((date, units) => (time.days_between(date, last_day), units)))
+  var by_age = Map<Int, Units>()
+  for date, units in sales {
+    if date >= first_day { by_age[time.days_between(date, last_day)] = units }
+  }
+
   History.new(time.days_between(first_day, last_day) + 1, by_age)
 }
 

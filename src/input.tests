@@ -110,6 +110,18 @@ test "the days before an item went on sale don't count as days that it didn't se
   expect parse_new_item(each("", "1999-01-01"), sales).mean == 2.0
 }
 
+test "a row of 0 units extends the history, even if its item wasn't on sale yet" {
+  // The first date is 2026-02-20, so an item that was always on sale has 10 days.
+  items = """
+    item,supplier,case_size,unit_cost,holding_cost,shortage,on_sale_from
+    Tea,Acme,6,1,1,lost,
+    Jam,Acme,6,1,1,lost,2026-02-28
+    """
+  sales = "{sales_header}2026-02-20,Jam,0\n{one_sale}"
+  found = parse("{suppliers_header}{acme}", items, sales, 95)
+  expect found.suppliers[0].items.map(item => item.history.days) == [10, 2]
+}
+
 test "an item can't sell before it's on sale, or go on sale after the history" {
   expect parse_new_item("2026-03-09", "2026-03-08,Jam,1") fails Problem {
     message: `line 3: "Jam" wasn't on sale until 2026-03-09`,
