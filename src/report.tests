@@ -1,5 +1,6 @@
 import ./catalog { Item }
 import ./samples { item, supplier }
+import ./trial { Outcome }
 
 // It sells a case a day.
 fn steady() -> Supplier {
@@ -45,12 +46,61 @@ test "the instructions say what to do about a minimum" {
   expect instructions(:joint([1]), acme).ends_with("1,500, add the cases that will sell soonest.")
 }
 
+// Tea's orders are worth 60 in all, and jam's 240.
+fn details_of(take method: Method, orders: Size = 10) -> Text {
+  jam = Item { ..item([1]), name: "Jam", case_size: 12, unit_cost: 2 }
+  chosen = Trial {
+    policy: Policy { method, levels: [30, 4] },
+    outcomes: [
+      Outcome { target: 95, demanded: 300, from_shelf: 290, cases_ordered: 10, holding: 7 },
+      Outcome { target: 80, demanded: 10, from_shelf: 9, cases_ordered: 10, holding: 3 },
+    ],
+    orders,
+    holding: 10,
+    freight: 50,
+    cost: 60,
+  }
+
+  details(chosen, supplier([item([1]), jam]))
+}
+
+test "a joint order's settings are under the right headings, beside each item's own figures" {
+  expect details_of(:joint([5, 7])) == """
+    When any item is below its reorder point, top up every item.
+
+    Item  Case  Reorder below  Top up to  Served  Target  Holding  Freight
+    Tea      6             30         35  96.66%  95.00%     7.00    10.00
+    Jam     12              4         11  90.00%  80.00%     3.00    40.00
+
+    """
+}
+
+test "a daily top-up's level is what to top up to" {
+  expect details_of(:periodic(1)) == """
+    Each evening, top up each item.
+
+    Item  Case  Top up to  Served  Target  Holding  Freight
+    Tea      6         30  96.66%  95.00%     7.00    10.00
+    Jam     12          4  90.00%  80.00%     3.00    40.00
+
+    """
+}
+
+test "the best that an item was served is from whichever trial served it best" {
+  // Tea's level has to be raised in some trials, and nothing can save jam.
+  jam = Item { ..item([5]), name: "Jam", target: 100, opening_stock: 0 }
+  compared = comparison.compare(supplier([Item { ..item([0, 1, 9]), target: 100 }, jam]), 100, 1)
+  expect compared.trials.any(tried => not tried.outcomes[0].meets_target())
+  expect shortfalls(compared).contains("Tea       100.00%  100.00%")
+}
+
 test "a joint order tops up to the level plus the span" {
   expect settings(Policy { method: :joint([5, 7]), levels: [1, 2] }, 1) == [2, 9]
 }
 
 test "a run with few orders is flagged" {
   expect section(comparison.compare(steady(), 5, 1)).contains("Raise --days")
+  expect details_of(:periodic(1), 9).ends_with("just 9 orders. Raise --days to be surer.\n")
 }
 
 test "a name can't put control characters on the terminal" {

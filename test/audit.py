@@ -23,8 +23,16 @@ def write(name, rows):
 
 
 def run(*options):
-    command = [os.environ["PROGRAM"], ".", "--days", str(DAYS), *options]
+    command = [os.environ["PROGRAM"], ".", "--days", str(DAYS), "--seed", "7", *options]
     return subprocess.run(command, check=True, capture_output=True, text=True).stdout
+
+
+def read_ledger():
+    ledger = {}
+    for row in csv.DictReader(io.StringIO(run("--ledger"))):
+        row.pop("supplier")
+        ledger.setdefault(row.pop("item"), []).append({name: int(cell) for name, cell in row.items()})
+    return ledger
 
 
 def number(text):
@@ -36,6 +44,9 @@ def audit_books(item, rows, supplier):
     closing, backordered, on_order = rows[0]["opening"], 0, 0
     for today, row in enumerate(rows):
         assert row["opening"] == closing
+        late = min(backordered, row["received"])
+        assert row["from_shelf"] == min(row["demand"], closing + row["received"] - late)
+        assert row["shipped"] == late + row["from_shelf"]
         closing += row["received"] - row["shipped"]
         backordered += row["demand"] - row["shipped"] - row["lost"]
         on_order += row["ordered"] - row["received"]
@@ -106,6 +117,9 @@ def audit_figures(section, supplier, items, books, printed):
     orders = sum(any(rows[day]["ordered"] for rows in books) for day in range(DAYS))
     freight = (Decimal(supplier["freight"]) * orders * 365 / DAYS).quantize(CENT, ROUND_HALF_UP)
     assert freight == sum(cells[-1] for cells in printed)
+    values = [sum(row["ordered"] for row in rows) * item["unit_cost"] for item, rows in zip(items, books)]
+    for own, cells in zip(values, printed):
+        assert abs(cells[-1] - freight * own / sum(values)) < CENT
     cost = freight + sum(cells[-2] for cells in printed)
     totals = re.findall(r"^(?:Fixed|Periodic|Joint).* ([\d,.]+)$", section, re.M)
     assert len(totals) == 3 and cost == min(map(number, totals))
@@ -136,11 +150,7 @@ write("suppliers.csv", suppliers)
 write("items.csv", items)
 write("sales.csv", sales)
 
-report, ledger = run(), {}
-for row in csv.DictReader(io.StringIO(run("--ledger"))):
-    row.pop("supplier")
-    ledger.setdefault(row.pop("item"), []).append({name: int(cell) for name, cell in row.items()})
-
+report, ledger = run(), read_ledger()
 kinds, all_fills, total = set(), 0, 0
 for supplier, section in zip(suppliers, report.split("\n== ")[1:]):
     own = [item for item in items if item["supplier"] == supplier["supplier"]]
@@ -158,3 +168,11 @@ for supplier, section in zip(suppliers, report.split("\n== ")[1:]):
 assert len(kinds) == 3, kinds
 assert all_fills >= 100, all_fills
 assert report.endswith(f"come to {total:,} a year.\n")
+
+# Other terms mostly call for other policies, and those face the same demand on the same days.
+write("suppliers.csv", [dict(supplier, minimum=0, freight=500) for supplier in suppliers])
+changed = 0
+for name, rows in read_ledger().items():
+    assert [row["demand"] for row in rows] == [row["demand"] for row in ledger[name]]
+    changed += [row["ordered"] for row in rows] != [row["ordered"] for row in ledger[name]]
+assert changed > len(items) / 2, changed
