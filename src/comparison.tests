@@ -38,6 +38,15 @@ test "even a run of one day tries every kind of policy, and so does a supplier w
   }
 }
 
+test "each method's first trial has the levels that were fitted on the practice run" {
+  acme = Supplier { ..supplier([item([0, 3, 20])]), delays: [0, 4] }
+  trials = compare(acme, 100, 1).trials
+  for method in methods(acme, 100) {
+    first = trials.first_where(tried => tried.policy.method == method) else panic("it's tried")
+    expect first.policy.levels == tuning.fit(acme, method, scenario.draw(acme, 100, 1, :practice))
+  }
+}
+
 test "nothing is recommended if an item starts too empty to meet its target" {
   acme = supplier([item([1]), Item { ..item([5]), target: 100, opening_stock: 0 }])
   expect compare(acme, 100, 1).recommended is none

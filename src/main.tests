@@ -36,6 +36,15 @@ test "it recommends a policy for each supplier, and adds up their costs" with sc
   })
 }
 
+test "by default, the target is 95% and the seed is 1" with scenarios {
+  with_tool(() => {
+    // Nails miss two days' sales, which is 5% of 40 days.
+    expect run_command("shop --days 40").exit_code == 0
+    expect run_command("shop --days 39").exit_code == 1
+    expect run_command("shop --days 40").stdout.contains("with seed 1\n")
+  })
+}
+
 test "a supplier with no policy exits with 1, and the others still get theirs" with scenarios {
   with_tool(() => {
     expect run_command("shop --days 400 --target 99.5").exit_code == 0

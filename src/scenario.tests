@@ -21,6 +21,24 @@ test "the seed decides the scenario" {
   expect draw(acme, 50, 1) != draw(acme, 50, 1, :practice)
 }
 
+test "demand and delays are independent, within a scenario and between the two" {
+  acme = Supplier { ..supplier([item([0, 1])]), delays: [0, 1] }
+  var tosses = List<List<Int>>()
+  for purpose in Purpose.all {
+    days = draw(acme, 1000, 1, purpose).days
+    tosses.push(days.map(day => Int(day.demand[0])))
+    tosses.push(days.map(day => day.wait - acme.lead_days))
+  }
+
+  for i, first in tosses {
+    for second in tosses[..i] {
+      expect 430
+        < List.filled_by(1000, day => first[day] == second[day]).count(is_same => is_same)
+        < 570
+    }
+  }
+}
+
 test "demand doesn't depend on the delays" (seed: Int) {
   prompt = supplier([item([0, 1, 2, 3])])
   late = Supplier { ..prompt, delays: [0, 3, 9] }

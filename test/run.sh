@@ -38,6 +38,7 @@ END
 # A run repeats exactly, though its work is shared among cores, and another seed gives another.
 expect_exit 0 "$PROGRAM" shop
 expect_text out 'Recommended: '
+expect_text out 'Simulated: 18,250 days'
 mv out first
 expect_exit 0 "$PROGRAM" shop
 diff first out
