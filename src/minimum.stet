@@ -93,11 +93,6 @@ fn next_to_sell(items: [Item], spare: [Int], cases: [Count]) -> Size {
 
   var first: Size = 0
   for i in 1..items.size {
-    invariant first < i
-    invariant every k in 0..i {
-      k == first or sells_before(items, spare, first, cases[first] + 1, k, cases[k] + 1)
-    }
-
     if comes_first(items, spare, i, cases[i] + 1, first, cases[first] + 1) { first = i }
   }
 
@@ -122,10 +117,6 @@ fn count_before(
 
   var low = fewest, high = most
   while low < high {
-    invariant fewest <= low <= high <= most
-    invariant low == fewest or sells_before(items, spare, i, low, j, n)
-    invariant high == most or not sells_before(items, spare, i, high + 1, j, n)
-
     middle = high - (high - low) / 2
     if comes_first(items, spare, i, middle, j, n) { low = middle } else { high = middle - 1 }
   }
@@ -170,10 +161,7 @@ fn overfilled(items: [Item], spare: [Int], cases: [Count], gap: Positive) -> Lis
   limits = List.filled_by(items.size, i => Count(cases[i] + Int((gap - 1) / case_value(items[i]))))
   last = next_to_sell(items, spare, limits)
   enough = order_through(items, spare, cases, limits, last, limits[last] + 1)
-  prove ends_with(items, spare, cases, enough, last)
-  proof ending_skips_none(items, spare, cases, enough, last)
   proof value_grows(items, cases, enough, last)
-  prove (enough[last] - cases[last]) * items[last].case_size * items[last].unit_cost.units >= gap
   enough
 }
 
@@ -232,7 +220,6 @@ pub fn fill_out(supplier: Supplier, spare: [Int], edit cases: List<Count>) {
       }
     }
 
-    proof ending_skips_none(items, spare, wanted, tried, last)
     proof value_grows(items, cases, tried, last)
     proof value_grows(items, tried, enough, last)
     excess = order_value(items, tried) - minimum

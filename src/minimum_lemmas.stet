@@ -59,23 +59,11 @@ proof fn order_chains(items: [Item], spare: [Int], i: Int, m: Int, j: Int, n: In
   (b, y) = (items[j].history, spare[j] + n * items[j].case_size)
   (c, z) = (items[k].history, spare[k] + p * items[k].case_size)
   more_takes_longer(a, x, z)
-  more_takes_longer(a, z, x)
   more_takes_longer(b, y, x)
   more_takes_longer(c, z, y)
   if sells_quicker(a, x, b, y) { quicker_splits(a, x, c, z, b, y) }
   if sells_quicker(b, y, c, z) { quicker_splits(b, y, a, x, c, z) }
   if sells_quicker(c, z, a, x) { quicker_splits(c, z, b, y, a, x) }
-}
-
-proof fn ending_skips_none(
-  items: [Item],
-  spare: [Int],
-  wanted: [Count],
-  cases: [Count],
-  last: Int,
-) {
-  require spare.size == items.size and ends_with(items, spare, wanted, cases, last)
-  claim skips_none(items, spare, wanted, cases)
 }
 
 proof fn without_last(
@@ -97,9 +85,6 @@ proof fn without_last(
     == exact_value(items, cases) - items[last].case_size * items[last].unit_cost.units
 
   one_count_differs(items, cases, fewer, last)
-  prove if fewer[last] > wanted[last] {
-    sells_before(items, spare, last, fewer[last], last, cases[last])
-  }
 }
 
 // A case that's in `high` but not in `low` sells after all of `low`, and before all that `high`
@@ -118,9 +103,6 @@ proof fn between(
   require 0 <= i < items.size and 0 <= j < items.size and low[j] < n <= high[j]
   claim sells_before(items, spare, j, n, i, high[i] + 1)
   claim if low[i] > wanted[i] { sells_before(items, spare, i, low[i], j, n) }
-
-  prove n == high[j] or sells_before(items, spare, j, n, j, high[j])
-  prove n == low[j] + 1 or sells_before(items, spare, j, low[j] + 1, j, n)
 }
 
 proof fn value_grows(items: [Item], low: [Count], high: [Count], j: Int) {
@@ -140,8 +122,6 @@ proof fn value_grows(items: [Item], low: [Count], high: [Count], j: Int) {
     raised[i] * items[i].case_size * items[i].unit_cost.units
       <= high[i] * items[i].case_size * items[i].unit_cost.units
   }
-
-  prove exact_value(items, raised) <= exact_value(items, high)
 }
 
 proof fn one_count_differs(items: [Item], a: [Count], b: [Count], j: Int) {

@@ -143,7 +143,6 @@ pub fn Policy.order(self, supplier: Supplier, day: Size, positions: [Int]) -> Li
   if order_value(supplier.items, cases) < supplier.minimum.units {
     if @method is not :joint(_) { return none }
     spare = List.filled_by(positions.size, i => positions[i] - @levels[i])
-    prove spare == above_levels(self, positions)
     fill_out(supplier, spare, edit cases)
   }
 

@@ -186,6 +186,7 @@ pub fn play(supplier: Supplier, policy: Policy, scenario: Scenario) -> Run {
 
   var run = Run.new(supplier, scenario)
   for today, day in scenario.days {
+    // Each night's run is the `before` that has_played needs on the next.
     invariant run.days == today and has_played(run, supplier, policy, scenario)
 
     run.play_day(supplier, policy, day)

@@ -139,7 +139,6 @@ pub fn evaluate(supplier: Supplier, take policy: Policy, scenario: Scenario) -> 
   }
 
   prove is_score_of(scored, run, supplier)
-  prove has_played(run, supplier, scored.policy, scenario)
   scored
 }
 

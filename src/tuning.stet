@@ -104,22 +104,14 @@ pub fn confirm(supplier: Supplier, take policy: Policy, scenario: Scenario) -> L
   claim if succeeds { is_conclusive(result[result.size - 1], supplier, scenario) }
 
   ceilings = List.filled_by(supplier.items.size, i => ceiling(supplier, i, scenario))
-  prove every i in 0..ceilings.size {
-    every level: Count {
-      if level >= ceilings[i] { is_ample(level, supplier, i, scenario) }
-    }
-  }
-
   var raises = policy.levels.map(level => max(1, level / 100))
   var trials = List<Trial>()
   loop {
     invariant if trials.size == 0 { policy == old policy } else { trials[0].policy == old policy }
-    invariant policy.levels.size == supplier.items.size
 
     tried = trial.evaluate(supplier, copy policy, scenario)
     var is_done = true
     for i, edit level in policy.levels {
-      invariant every k in i..policy.levels.size { policy.levels[k] == tried.policy.levels[k] }
       invariant if is_done {
         every k in 0..i {
           is_served(tried.outcomes[k]) or tried.policy.levels[k] >= ceilings[k]
