@@ -105,6 +105,10 @@ pub type Comparison {
     }
   }
 
+  claim if @recommended is some(chosen) {
+    @trials.first_where(tried => serves_all(tried) and tried.cost == chosen.cost) == chosen
+  }
+
 pub fn compare(take supplier: Supplier, length: Days, seed: Int) -> Comparison {
   claim if succeeds {
     identical(result.supplier, old supplier) and result.scenario.days.size == length
