@@ -5,6 +5,8 @@
   item, so that a best seller can't hide an empty shelf beside it.
 - **What happens to an order that's under the supplier's minimum?** The supplier is taken to refuse
   it. A joint order is filled out. Under the other two policies, the order waits until enough is due.
+- **Which cases fill out a joint order?** Those that will sell soonest, by the rule in README.md. It
+  doesn't look at their price or holding cost, so one dear case can go well past the minimum.
 - **What does "cheapest" count?** Holding and freight. It leaves out the price of the goods, and puts
   no price on a shortage, since the service target is what limits those.
 
@@ -16,8 +18,12 @@
 3. Every order is in whole cases, and meets its supplier's minimum.
 4. Stock that's already on its way isn't ordered again.
 5. All policies face identical demand, and the same delay for an order placed on the same day.
-6. No policy that misses an item's service target is recommended.
+6. No policy that misses an item's service target is recommended, and a policy's figures are the
+   ones that its own levels earned.
 7. No tested policy that meets the targets is cheaper than the one that's recommended.
+8. Every kind of policy is tested, and nothing is recommended only if no tested policy meets the
+   targets.
+9. Filling out adds no case ahead of one that would sell sooner, and none once the minimum is met.
 
 ## Other rules
 - Of policies that cost the same to the cent, the one that was tested first is recommended.
@@ -25,7 +31,7 @@
 - Holding is charged on each night's stock, freight when an order is placed, and a year is 365 days.
 - Freight is shared among a supplier's items by the value ordered of each over the whole run.
 - The history runs from the first date in sales.csv to the last, for all items. A row of 0 units can
-  extend it. Rows for the same item and date add up.
+  extend it, even from before its item's `on_sale_from`. Rows for the same item and date add up.
 - Sales are taken to be demand, so past days with an empty shelf understate it.
 - A later order may arrive before an earlier one.
 - An order cycle is only tried if it fits in the run ten times, apart from the daily one and each

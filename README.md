@@ -58,9 +58,9 @@ day, and orders go out in the evening. Policies count stock on hand and on order
 - **Joint order:** when any item is below its point, all are topped up, and the order is filled out
   to the minimum.
 
-Filling out adds one case at a time, and stops as soon as the order meets the minimum. Each case goes
-to the item that, with that case, would be back down to its reorder point soonest at its average
-rate of sales. A tie goes to the item that's listed first.
+Filling out adds one case at a time, and stops as soon as the order meets the minimum. Each case
+goes to the item that, with that case, would be back down to its reorder point soonest at its
+average rate of sales. A tie goes to the item that's listed first.
 
 Each kind is tried with orders that last from a day to a year. Its levels are fitted on a practice
 run, and then tested on fresh draws that every policy shares, and raised where they fall short.
@@ -70,23 +70,47 @@ are still a sample: on other draws, the example's items fall short of their targ
 a point, and a shorter run can be off by several. Seasons and trends aren't modeled.
 
 ## What's proved
-- Opening stock plus receipts minus shipments is closing stock, in whole units. That it's never
-  negative is checked on every change.
-- Each unit of demand is shipped, back-ordered or lost, as its item specifies. Only what's on hand
-  when it's asked for counts as served from the shelf.
-- Orders are whole cases, and every case has arrived or is still on its way.
-- A policy never returns an order that's under the minimum, or any order while stock on hand and on
-  order, less back orders, covers every item's level. Except in a joint order, it orders only the
-  items that aren't covered. That the simulation gives it those figures, and places just what it
-  returns, is only tested.
-- Every tested policy faces the same total demand for each item. That it comes on the same days,
-  with the same delays, follows from their sharing one list of days, and is only tested.
+The proofs start from a supplier as it was read from the sheets, and end at the comparison that's
+handed to the report. They cover every run that finishes.
+
+**The books**
+- Opening stock plus receipts minus shipments is closing stock, in whole units.
+- Each unit of demand is shipped, back-ordered or lost, as its item specifies. Deliveries go to back
+  orders first, and only what's then on hand counts as served from the shelf.
+- Orders are whole cases. Each arrives in full after its day's wait, and until then it's on order.
+
+**The orders**
+- Each evening's order is decided from the stock that's on hand and on order, less back orders, so
+  what's on its way isn't ordered again. A run places just the orders that its policy calls for.
+- Before any filling out, an order has the fewest cases, or lots, that bring each item to its
+  reorder point or its top-up level. No order is empty or under the minimum.
+- A joint order that's under the minimum gets the soonest-selling cases, as described above, and
+  wouldn't meet the minimum without the last of them. Filling out always ends.
+
+**The comparison**
+- Every tested policy starts with the same stock, and faces the same demand on the same days, and
+  the same wait for an order that's placed on the same day. Each day's demand for an item, and each
+  wait, is one from the history.
+- A tested policy's service and costs come from following that very policy, with its own levels,
+  through the whole run. Each item's holding, and the freight, are right to the nearest cent.
 - The recommended policy met every item's target in the test, and no tested policy that did costs
-  less. Nothing is recommended only if none did.
+  less. Of those that cost the same, it's the one that was tested first.
+- Nothing is recommended only if no tested policy met the targets. All three kinds are always
+  tested. None is given up on until each item that misses its target has a level that covers its
+  opening stock, the minimum and the whole run's demand. A policy that wasn't tested may still be
+  cheaper, or meet the targets.
 - The items' shares of the freight add up to it.
 
+## What's checked as it runs
+No count of stock is ever negative, and arithmetic doesn't overflow. If either check failed, the
+program would stop with a panic.
+
 ## What's only tested
-Reading the sheets, resampling, the days on which orders go out and arrive, the costs, the search
-for good levels, and the printed report and ledger. The simulation is compared with a slow model,
-and test/audit.py follows the printed instructions through the ledger and works out the figures
-again. Arithmetic is checked for overflow as it runs.
+- Reading the sheets, and adding up each item's history from them.
+- That past days and delays come up equally often, and that the draws are independent.
+- Which order cycles and lots are tried, that the search finds low levels, and that it ends.
+- That freight is shared by value.
+- The printed report, the ledger and the exit codes.
+
+The simulation and filling out are also compared with slow models. test/audit.py follows the printed
+instructions through the ledger, case by case, and works out the report's figures again.
