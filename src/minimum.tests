@@ -40,6 +40,12 @@ test "the largest sales, spare stock and minimum don't overflow" {
   expect filled([rare, sand], 1_000_000_000, [0, 1_000_000_000_000_000]) == [0, 10_000_000_000_000]
 }
 
+test "a long list of items that tie is filled out quickly" {
+  // Each case is worth 6, so the first half of the list gets one each.
+  cases = filled(List.filled(100_000, item([1])), 300_000, List.filled(100_000, 0))
+  expect cases == List.filled(50_000, Count(1)) + List.filled(50_000, Count(0))
+}
+
 type Few = Int where 1 <= it <= 5
 type Small = Int where 0 <= it <= 30
 type Minimum = Int where 0 <= it <= 2000
