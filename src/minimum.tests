@@ -1,3 +1,4 @@
+import random
 import ./catalog { Amount }
 import ./samples { item, supplier }
 
@@ -44,6 +45,35 @@ test "a long list of items that tie is filled out quickly" {
   // Each case is worth 6, so the first half of the list gets one each.
   cases = filled(List.filled(100_000, item([1])), 300_000, List.filled(100_000, 0))
   expect cases == List.filled(50_000, Count(1)) + List.filled(50_000, Count(0))
+}
+
+// The order in which a sheet lists its items, by how soon each would sell a case.
+type Listing = soonest_first | soonest_last | soonest_at_ends | in_sections | three_ties | shuffled
+
+fn ranks(listing: Listing, size: Positive) -> List<Int> {
+  var rng = random.new(1)
+  List.filled_by(size, i => match listing {
+    :soonest_first => i
+    :soonest_last => size - i
+    :soonest_at_ends => min(i, size - i)
+    :in_sections => i % (size / 2)
+    :three_ties => rng.below(3)
+    :shuffled => rng.below(size)
+  })
+}
+
+// A search that took a pass over the list for each item would run out of time here.
+test "filling out is quick, however a long list is ordered and however many cases each item gets" {
+  (size, rounds) = (40_000, each(0, 5))
+  spare = ranks(each(Listing.all), size)
+
+  // A case outlasts any spare stock, so the items take turns. The minimum ends halfway through one.
+  crate = Item { ..item([1]), case_size: 100_000, unit_cost: 0.0001 }
+  cases = filled(List.filled(size, crate), Amount(10 * (rounds * size + size / 2)), spare)
+
+  turns = List.filled_by(size, i => i).sorted_by(i => spare[i])
+  expect turns[..size / 2].all(i => cases[i] == rounds + 1)
+  expect turns[size / 2..].all(i => cases[i] == rounds)
 }
 
 type Few = Int where 1 <= it <= 5
