@@ -165,18 +165,33 @@ fn overfilled(items: [Item], spare: [Int], cases: [Count], gap: Positive) -> Lis
   enough
 }
 
-// Returns the item whose counts are furthest apart.
-fn widest(low: [Count], high: [Count]) -> Size {
-  proved require low.size == high.size and low.size > 0
-  claim result < low.size
-  claim every i in 0..low.size { high[i] - low[i] <= high[result] - low[result] }
+// Returns the item and the case to try next, between two orders. Of the items whose counts are
+// furthest apart, it's the one whose middle case sells in the middle. So each try narrows the range
+// of at least half of those items, wherever they're listed.
+fn middle_case(items: [Item], spare: [Int], low: [Count], high: [Count]) -> (Size, Count) {
+  proved require spare.size == low.size == high.size == items.size
+  proved require any i in 0..items.size { low[i] < high[i] }
+  claim result.0 < items.size and low[result.0] < result.1 <= high[result.0]
 
-  var found: Size = 0
-  for i in 1..low.size {
-    if high[i] - low[i] > high[found] - low[found] { found = i }
+  var width = 0, widest = List<Size>()
+  for i in 0..items.size {
+    invariant every k in 0..i { high[k] - low[k] <= width }
+    invariant every k in widest { k < items.size and high[k] - low[k] == width }
+
+    if high[i] - low[i] > width {
+      width = high[i] - low[i]
+      widest.clear()
+    }
+
+    if high[i] - low[i] == width { widest.push(i) }
   }
 
-  found
+  half = width / 2
+  widest.sort_with(
+    (i, j) => i != j and comes_first(items, spare, i, high[i] - half, j, high[j] - half)
+  )
+  middle = widest[widest.size / 2]
+  (middle, high[middle] - half)
 }
 
 // Adds the case that would be sold soonest, again and again, until the order meets the minimum.
@@ -206,10 +221,8 @@ pub fn fill_out(supplier: Supplier, spare: [Int], edit cases: List<Count>) {
     invariant exact_value(items, cases) < minimum <= exact_value(items, enough)
     decreases exact_value(items, enough) - exact_value(items, cases)
 
-    last = widest(cases, enough)
     prove cases != enough
-    prove cases[last] < enough[last]
-    count = enough[last] - (enough[last] - cases[last]) / 2
+    (last, count) = middle_case(items, spare, cases, enough)
     tried = order_through(items, spare, cases, enough, last, count)
     prove ends_with(items, spare, wanted, tried, last) by {
       prove every i in 0..items.size {
