@@ -58,6 +58,14 @@ test "a misspelled optional column isn't ignored" {
   ) fails Problem { file: "items.csv", .. }
 }
 
+test "a target in a column with no heading isn't ignored" {
+  items = "item,supplier,case_size,unit_cost,holding_cost,shortage,\nTea,Acme,6,1,1,lost,99\n"
+  expect parse("{suppliers_header}{acme}", items, "{sales_header}{one_sale}", 95) fails Problem {
+    file: "items.csv",
+    message: "line 2: column 7 has no heading",
+  }
+}
+
 test "sheets that disagree are refused" {
   expect refusal(suppliers: "{acme}{acme}") == `suppliers.csv: line 3: "Acme" is listed twice`
   expect refusal(items: "{tea}{tea}") == `items.csv: line 3: "Tea" is listed twice`
