@@ -66,6 +66,32 @@ test "a target in a column with no heading isn't ignored" {
   }
 }
 
+test "wherever a column is added to items.csv, what's typed in it is read or refused" {
+  heading = each("", " ", `""`, "note", "targt", "target", " Opening_Stock")
+  (position, filled_row, cell) = (each(0..=6), each(1, 2), each("", " ", "0", "99"))
+  lines = [
+    "item,supplier,case_size,unit_cost,holding_cost,shortage",
+    "Tea,Acme,6,1,1,lost",
+    "Jam,Acme,6,1,1,lost",
+  ]
+
+  var items = ""
+  for row, line in lines {
+    var cells = line.split(',').list()
+    cells.insert(position, if row == 0 { heading } else if row == filled_row { cell } else { "" })
+    items.add("{cells.join(",")}\n")
+  }
+
+  (suppliers, sales) = ("{suppliers_header}{acme}", "{sales_header}{one_sale}")
+  found = parse(suppliers, items, sales, 95) catch e {
+    // An empty column, as a spreadsheet may save, is no mistake.
+    expect e.file == items_file and (heading is "note" | "targt" or not cell.is_blank())
+    return
+  }
+
+  expect (found == parse(suppliers, lines.join("\n"), sales, 95)) == cell.is_blank()
+}
+
 test "sheets that disagree are refused" {
   expect refusal(suppliers: "{acme}{acme}") == `suppliers.csv: line 3: "Acme" is listed twice`
   expect refusal(items: "{tea}{tea}") == `items.csv: line 3: "Tea" is listed twice`
