@@ -38,8 +38,8 @@
   item's economic lot. A recommendation that rests on fewer than ten orders says so.
 - Names are matched exactly, apart from spaces around them. A supplier with no items is left out.
 - Refused: a repeated or unknown name, negative sales, a sale before `on_sale_from`, an
-  `on_sale_from` after the history, and an unknown column in items.csv. The other sheets may have
-  extra columns.
+  `on_sale_from` after the history, and a column in items.csv that's unknown, or that has a value
+  but no heading. The other sheets may have extra columns.
 - So that arithmetic stays exact, units and prices go up to a billion, prices have at most four
   decimal places, and lead times, delays and `--days` go up to 100,000. If a total of money is
   too large to hold, the run stops with exit code 2.

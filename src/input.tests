@@ -48,6 +48,12 @@ test "it reads what a spreadsheet saves" {
   expect parse("{suppliers_header}{acme}", items, sales, 95).suppliers[0].items[0].name == "Tea"
 }
 
+test "the other sheets may have an extra column with no heading" {
+  found =
+    parse(",{suppliers_header}0,{acme}", "{items_header}{tea}", ",{sales_header}0,{one_sale}", 95)
+  expect found == parse_rows()
+}
+
 test "a misspelled optional column isn't ignored" {
   items = items_header.replace("target", "targt")
   expect parse(

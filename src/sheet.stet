@@ -25,6 +25,15 @@ fn check_columns<T: csv.Csv>(file: Str, names: [Text], optional: [Str]) {
   }
 }
 
+// A spreadsheet may save empty columns with no heading. One that has a value in it is unknown too.
+fn check_headings(file: Str, reader: csv.Reader) {
+  for i, name in reader.names {
+    if name == "" and not reader.row[i].is_blank() {
+      fail problem_at(file, reader.line, "column {i + 1} has no heading")
+    }
+  }
+}
+
 pub fn each_row<T: csv.Csv + Owned>(
   file: Str,
   text: Str,
@@ -38,6 +47,7 @@ pub fn each_row<T: csv.Csv + Owned>(
     check_columns<T>(file, reader.names, optional)
     while reader.next() {
       if reader.row.all(cell => cell.is_blank()) { continue }
+      if optional.size > 0 { check_headings(file, reader) }
       handle(Row { file, line: reader.line, cells: reader.decode<T>(options) })
     }
   } catch e {
