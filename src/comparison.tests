@@ -29,6 +29,15 @@ test "a short run only tries the cycles that repeat in it" {
   expect intervals == [1, 2, 3, 4, 5, 7]
 }
 
+test "a long run tries every kind with orders that last from a day to a year" {
+  // It sells a case a day.
+  all = methods(supplier([item([6])]), 3650)
+  days: Positive = each(1, 7, 28, 91, 365)
+  expect all.has(:reorder_point([days]))
+    and all.has(:periodic(days))
+    and all.has(:joint([6 * days]))
+}
+
 test "even a run of one day tries every kind of policy, and so does a supplier with no sales" {
   compared = compare(supplier([item(each([0], [3]))]), each(1, 9, 20), 1)
   for kind in Kind.all {
