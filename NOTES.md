@@ -9,6 +9,18 @@
   doesn't look at their price or holding cost, so one dear case can go well past the minimum.
 - **What does "cheapest" count?** Holding and freight. It leaves out the price of the goods, and puts
   no price on a shortage, since the service target is what limits those.
+- **Should the start of the run count toward the target?** It does. With ten months' opening stock
+  and `--days 365`, levels that showed 95.8% went on to serve 79%. With none, one late first delivery
+  can leave a supplier with no recommendation at 99.9%. A warm-up could be left out instead.
+- **Should a stray date in sales.csv be refused?** It isn't, since a day with no row sold nothing.
+  One row dated 2062 for 2026 thins out every item's demand, and the example's House blend is then
+  topped up to 53 and not 263. Only the report's first line shows it. A long gap could be refused.
+- **May a later order arrive before an earlier one?** It may, since each is late by itself. That
+  flatters frequent small orders if a supplier's delays really hold up everything behind them.
+- **How hard should the search look for low levels?** It fits all items at once, so under a large
+  minimum a slow seller can keep a level that's too high. In 100 random shops, a slower search saved
+  about 1% on most, and 13% on one.
+- **Is a target of 0.95 a mistake for 95?** It's taken as 0.95%, and the report shows it so.
 
 ## Rules that must always hold
 1. Stock adds up: opening stock plus receipts minus shipments is closing stock, in whole units, and
@@ -33,7 +45,7 @@
 - The history runs from the first date in sales.csv to the last, for all items. A row of 0 units can
   extend it, even from before its item's `on_sale_from`. Rows for the same item and date add up.
 - Sales are taken to be demand, so past days with an empty shelf understate it.
-- A later order may arrive before an earlier one.
+- The ledger puts a ' before a name that a spreadsheet would change or run, such as 007 or =A1.
 - An order cycle is only tried if it fits in the run ten times, apart from the daily one and each
   item's economic lot. A recommendation that rests on fewer than ten orders says so.
 - Names are matched exactly, apart from spaces around them. A supplier with no items is left out.

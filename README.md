@@ -65,9 +65,14 @@ average rate of sales. A tie goes to the item that's listed first.
 Each kind is tried with orders that last from a day to a year. Its levels are fitted on a practice
 run, and then tested on fresh draws that every policy shares, and raised where they fall short.
 
-A run is 50 years, or `--days`. That takes about a minute for 1,000 items on four cores. The figures
-are still a sample: on other draws, the example's items fall short of their targets by up to about
-a point, and a shorter run can be off by several. Seasons and trends aren't modeled.
+A run is 50 years, or `--days`. That takes about a minute for 1,000 items on four cores, or a few
+minutes if they share one large minimum. The figures are still a sample: on other draws, the
+example's items fall short of their targets by up to about two points. An item that seldom sells, or
+a shorter run, can be off by several. Seasons and trends aren't modeled.
+
+The days that `opening_stock` covers count toward the target. So a large one lets the levels be too
+low for the days after it's gone, and a small one can put a high target out of reach. Leave it blank
+to choose levels for the long run.
 
 ## What's proved
 The proofs start from a supplier as it was read from the sheets, and end at the comparison that's
