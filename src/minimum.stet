@@ -224,14 +224,7 @@ pub fn fill_out(supplier: Supplier, spare: [Int], edit cases: List<Count>) {
     prove cases != enough
     (last, count) = middle_case(items, spare, cases, enough)
     tried = order_through(items, spare, cases, enough, last, count)
-    prove ends_with(items, spare, wanted, tried, last) by {
-      prove every i in 0..items.size {
-        sells_before(items, spare, last, count, i, enough[i] + 1)
-          and if cases[i] > wanted[i] { sells_before(items, spare, i, cases[i], last, count) }
-      } by {
-        between(items, spare, wanted, cases, enough, last, count, i)
-      }
-    }
+    prove ends_with(items, spare, wanted, tried, last)
 
     proof value_grows(items, cases, tried, last)
     proof value_grows(items, tried, enough, last)

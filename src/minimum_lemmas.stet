@@ -87,24 +87,6 @@ proof fn without_last(
   one_count_differs(items, cases, fewer, last)
 }
 
-// A case that's in `high` but not in `low` sells after all of `low`, and before all that `high`
-// leaves out.
-proof fn between(
-  items: [Item],
-  spare: [Int],
-  wanted: [Count],
-  low: [Count],
-  high: [Count],
-  j: Int,
-  n: Int,
-  i: Int,
-) {
-  require skips_none(items, spare, wanted, low) and skips_none(items, spare, wanted, high)
-  require 0 <= i < items.size and 0 <= j < items.size and low[j] < n <= high[j]
-  claim sells_before(items, spare, j, n, i, high[i] + 1)
-  claim if low[i] > wanted[i] { sells_before(items, spare, i, low[i], j, n) }
-}
-
 proof fn value_grows(items: [Item], low: [Count], high: [Count], j: Int) {
   require low.size == high.size == items.size and 0 <= j < items.size
   require every i in 0..items.size { low[i] <= high[i] }
