@@ -109,3 +109,118 @@ test "the ledger has a row for each item and day" with scenarios {
     expect result.stderr == "reorder: no policy is recommended for Bolt\n"
   })
 }
+
+// Makes it a shop with only tea, which arrives in 2 days. `cells` start at its case size.
+fn sell_only_tea(cells: Str, sold: Str = "2026-01-01,Tea,10") {
+  write_file("shop/suppliers.csv", "{suppliers.lines()[0]}\nAcme,2,,0,0\n")
+  write_file("shop/items.csv", "{items.lines()[0]}\nTea,Acme,{cells}\n")
+  write_file("shop/sales.csv", "{sales.lines()[0]}\n{sold}\n")
+}
+
+const ten_day_heading = """
+  Sales history: 2026-01-01 to 2026-01-01 (1 day)
+  Simulated: 10 days, with seed 1
+  Orders and costs are for an average year. Stock levels are in units, and
+  count what's on hand and on order, less back orders. Round up to whole cases.
+
+  == Acme ==
+
+
+  """
+
+test "an opening stock of 95% of the demand doesn't earn a target of 95%" with scenarios {
+  with_tool(() => {
+    sell_only_tea("10,1,1,lost,,95")
+    expect run_command("shop --days 10 --target 95 --ledger") == CommandResult {
+      stdout: """
+        supplier,item,day,opening,received,shipped,closing,demand,from_shelf,lost,ordered,backordered,on_order
+        Acme,Tea,1,95,0,10,85,10,10,0,0,0,0
+        Acme,Tea,2,85,0,10,75,10,10,0,0,0,0
+        Acme,Tea,3,75,0,10,65,10,10,0,0,0,0
+        Acme,Tea,4,65,0,10,55,10,10,0,0,0,0
+        Acme,Tea,5,55,0,10,45,10,10,0,0,0,0
+        Acme,Tea,6,45,0,10,35,10,10,0,0,0,0
+        Acme,Tea,7,35,0,10,25,10,10,0,0,0,0
+        Acme,Tea,8,25,0,10,15,10,10,0,10,0,10
+        Acme,Tea,9,15,0,10,5,10,10,0,10,0,20
+        Acme,Tea,10,5,10,10,5,10,10,0,10,0,20
+
+        """,
+    }
+  })
+}
+
+test "service is judged on the demand beyond the opening stock" with scenarios {
+  with_tool(() => {
+    sell_only_tea("1,1,1,lost,,60")
+    expect run_command("shop --days 10 --target 80") == CommandResult {
+      stdout: ten_day_heading + """
+        Policy               Tested  Orders  Holding  Freight  Total
+        Fixed reorder point       2   219.0    15.00     0.00  15.00
+        Periodic top-up           1   219.0    15.00     0.00  15.00
+        Joint order               1   109.5    16.20     0.00  16.20
+
+        Recommended: Fixed reorder point
+        Each evening, order enough lots to bring each item back to its reorder point.
+
+        Item  Case  Reorder below  Cases in a lot  Served  Target  Holding  Freight
+        Tea      1             16               1  80.00%  80.00%    15.00     0.00
+
+        This rests on just 6 orders. Raise --days to be surer.
+
+        Holding and freight come to 15.00 a year.
+
+        """,
+    }
+  })
+}
+
+test "the stock that a blank opening_stock gives is left out too" with scenarios {
+  with_tool(() => {
+    sell_only_tea("1,1,1,lost,,")
+    expect run_command("shop --days 10 --target 80") == CommandResult {
+      stdout: ten_day_heading + """
+        Policy               Tested  Orders  Holding  Freight  Total
+        Fixed reorder point       2   365.0     1.00     0.00   1.00
+        Periodic top-up           1   365.0     1.00     0.00   1.00
+        Joint order               1   182.5     3.40     0.00   3.40
+
+        Recommended: Fixed reorder point
+        Each evening, order enough lots to bring each item back to its reorder point.
+
+        Item  Case  Reorder below  Cases in a lot  Served  Target  Holding  Freight
+        Tea      1             16               1  80.00%  80.00%     1.00     0.00
+
+        Holding and freight come to 1.00 a year.
+
+        """,
+    }
+  })
+}
+
+test "an item that sells no more than its opening stock is untested" with scenarios {
+  with_tool(() => {
+    sell_only_tea("10,1,1,lost,,100")
+    expect run_command("shop --days 10 --target 1.01") == CommandResult {
+      stdout: ten_day_heading + """
+        Policy               Tested  Orders  Holding  Freight  Total
+        Fixed reorder point       1     0.0    45.00     0.00  45.00
+        Periodic top-up           1     0.0    45.00     0.00  45.00
+        Joint order               1     0.0    45.00     0.00  45.00
+
+        Recommended: Fixed reorder point
+        Each evening, order enough lots to bring each item back to its reorder point.
+
+        Item  Case  Reorder below  Cases in a lot    Served  Target  Holding  Freight
+        Tea     10              0               1  untested   1.01%    45.00     0.00
+
+        An untested item never sold more than its opening stock. Raise --days to test its levels.
+
+        This rests on just 0 orders. Raise --days to be surer.
+
+        Holding and freight come to 45.00 a year.
+
+        """,
+    }
+  })
+}
