@@ -3,6 +3,7 @@ import parallel
 import ./catalog { Days, Item, Positive, Supplier }
 import ./policy { Kind, Method, Policy }
 import ./scenario { Scenario }
+import ./simulation { starting_units, total_demand }
 import ./trial { Trial, days_in_year, is_earned, is_fair, serves_all }
 import ./tuning { is_conclusive }
 
@@ -78,6 +79,18 @@ fn try_method(
   tuning.confirm(supplier, Policy { method, levels }, future)
 }
 
+// No item goes short by more than its target allows, whether that's taken as a share of the demand
+// beyond its opening stock, or of all its demand. A target's units are hundredths of a percent.
+spec fn keeps_shelves_stocked(tried: Trial, supplier: Supplier, scenario: Scenario) -> Bool {
+  tried.outcomes.size == supplier.items.size and every i, item in supplier.items {
+    demand = total_demand(scenario.days, i)
+    beyond_opening = max(demand - starting_units(supplier, i, scenario), 0)
+    missed = demand - tried.outcomes[i].from_shelf
+    allowed = 10_000 - item.target.units
+    missed * 10_000 <= allowed * beyond_opening and missed * 10_000 <= allowed * demand
+  }
+}
+
 pub type Comparison {
   pub readonly supplier: Supplier,
   pub readonly scenario: Scenario,
@@ -99,6 +112,7 @@ pub type Comparison {
 
   claim (@recommended is none) == every tried in @trials { not serves_all(tried) }
   claim if @recommended is some(chosen) { @trials.has(chosen) and serves_all(chosen) }
+  claim if @recommended is some(chosen) { keeps_shelves_stocked(chosen, @supplier, @scenario) }
   claim if @recommended is some(chosen) {
     every tried in @trials {
       if serves_all(tried) { chosen.cost <= tried.cost }
