@@ -9,9 +9,6 @@
   doesn't look at their price or holding cost, so one dear case can go well past the minimum.
 - **What does "cheapest" count?** Holding and freight. It leaves out the price of the goods, and puts
   no price on a shortage, since the service target is what limits those.
-- **Should the start of the run count toward the target?** It does. With ten months' opening stock
-  and `--days 365`, levels that showed 95.8% went on to serve 79%. With none, one late first delivery
-  can leave a supplier with no recommendation at 99.9%. A warm-up could be left out instead.
 - **Should a stray date in sales.csv be refused?** It isn't, since a day with no row sold nothing.
   One row dated 2062 for 2026 thins out every item's demand, and the example's House blend is then
   topped up to 53 and not 263. Only the report's first line shows it. A long gap could be refused.
@@ -30,8 +27,8 @@
 3. Every order is in whole cases, and meets its supplier's minimum.
 4. Stock that's already on its way isn't ordered again.
 5. All policies face identical demand, and the same delay for an order placed on the same day.
-6. No policy that misses an item's service target is recommended, and a policy's figures are the
-   ones that its own levels earned.
+6. No policy is recommended that misses an item's target on the demand beyond its opening stock, or
+   on the run as a whole. A policy's figures are the ones that its own levels earned.
 7. No tested policy that meets the targets is cheaper than the one that's recommended.
 8. Every kind of policy is tested, and nothing is recommended only if no tested policy meets the
    targets.

@@ -70,9 +70,15 @@ minutes if they share one large minimum. The figures are still a sample: on othe
 example's items fall short of their targets by up to about two points. An item that seldom sells, or
 a shorter run, can be off by several. Seasons and trends aren't modeled.
 
-The days that `opening_stock` covers count toward the target. So a large one lets the levels be too
-low for the days after it's gone, and a small one can put a high target out of reach. Leave it blank
-to choose levels for the long run.
+An item's first units of demand, up to its opening stock, count neither as demand nor as served when
+its service is judged. That goes for the stock that a blank `opening_stock` gives, too. With an
+opening stock of 60, demand of 100 and 92 served from the shelf, it served 32 of 40, or 80.00%. That
+share has to meet the target, and is the one in the report. Costs and the ledger cover the whole run,
+opening stock included.
+
+An item that had demand, but no more than its opening stock, shows `untested`. It doesn't block a
+recommendation, but raise `--days` before you use its levels. Shortages before the first delivery
+count, so a small `opening_stock` can put a high target out of reach.
 
 ## What's proved
 The proofs start from a supplier as it was read from the sheets, and end at the comparison that's
@@ -98,8 +104,9 @@ handed to the report. They cover every run that finishes.
   wait, is one from the history.
 - A tested policy's service and costs come from following that very policy, with its own levels,
   through the whole run. Each item's holding, and the freight, are right to the nearest cent.
-- The recommended policy met every item's target in the test, and no tested policy that did costs
-  less. Of those that cost the same, it's the one that was tested first.
+- The recommended policy met every item's target in the test, both on any demand beyond its opening
+  stock and on the run as a whole. No tested policy that did costs less. Of those that cost the
+  same, it's the one that was tested first.
 - Nothing is recommended only if no tested policy met the targets. All three kinds are always
   tested. None is given up on until each item that misses its target has a level that covers its
   opening stock, the minimum and the whole run's demand. A policy that wasn't tested may still be

@@ -90,6 +90,8 @@ test "the recommended policy does what its trial says, when it's played again" (
   for i, stock in run.stocks {
     expect stock.from_shelf == chosen.outcomes[i].from_shelf
     expect setups[i].target * stock.demanded <= catalog.Percent(100) * stock.from_shelf
+    expect setups[i].target * (stock.demanded - stock.opening)
+      <= catalog.Percent(100) * (stock.from_shelf - stock.opening)
   }
 }
 

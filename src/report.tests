@@ -1,6 +1,5 @@
 import ./catalog { Item }
 import ./samples { item, supplier }
-import ./trial { Outcome }
 
 // It sells a case a day.
 fn steady() -> Supplier {
@@ -38,6 +37,38 @@ test "when nothing meets the targets, it says how close each item came" {
     """)
 }
 
+const untested_line =
+  "An untested item never sold more than its opening stock. Raise --days to test its levels."
+
+test "the best served leaves out the opening stock, and untested items get one note" {
+  // Jam misses 7 units before the first delivery, so it serves 490 of the 497 beyond its opening 3.
+  jam = Item { ..item([5]), name: "Jam", target: 100, opening_stock: 3 }
+  teas = [99, 100, 101].map(opening => Item { ..item([1]), opening_stock: opening })
+  expect section(comparison.compare(supplier([jam] + teas), 100, 1)).ends_with("""
+    Item  Best served   Target
+    Jam        98.59%  100.00%
+    Tea       100.00%   95.00%
+    Tea      untested   95.00%
+    Tea      untested   95.00%
+
+    {untested_line}
+
+    """)
+}
+
+test "an untested item doesn't block a recommendation for the others" {
+  idle = Item { ..item([1]), name: "Jam", target: 100, opening_stock: 400 }
+  text = section(comparison.compare(supplier([idle, item([60]), idle]), 400, 1))
+  expect text.contains("Recommended: ") and text.count("untested  100.00%") == 2
+  expect text.count(untested_line) == 1 and text.ends_with("\n\n{untested_line}\n")
+}
+
+test "an item with no demand isn't untested, whatever its opening stock" {
+  idle = Item { ..item([0]), opening_stock: each(0, 5) }
+  text = section(comparison.compare(supplier([idle]), 20, 1))
+  expect text.contains("no demand") and not text.contains("untested")
+}
+
 test "the instructions say what to do about a minimum" {
   acme = Supplier { ..steady(), minimum: 1500 }
   expect instructions(:periodic(7), acme)
@@ -52,8 +83,22 @@ fn details_of(take method: Method, orders: Size = 10) -> Text {
   chosen = Trial {
     policy: Policy { method, levels: [30, 4] },
     outcomes: [
-      Outcome { target: 95, demanded: 300, from_shelf: 290, cases_ordered: 10, holding: 7 },
-      Outcome { target: 80, demanded: 10, from_shelf: 9, cases_ordered: 10, holding: 3 },
+      Outcome {
+        target: 95,
+        opening: 0,
+        demanded: 300,
+        from_shelf: 290,
+        cases_ordered: 10,
+        holding: 7,
+      },
+      Outcome {
+        target: 80,
+        opening: 0,
+        demanded: 10,
+        from_shelf: 9,
+        cases_ordered: 10,
+        holding: 3,
+      },
     ],
     orders,
     holding: 10,

@@ -31,6 +31,9 @@ pub type Stock {
   claim @from_shelf <= @shipped
   claim if @shortage is :lost { @backordered == 0 } else { @lost == 0 }
 
+  // The first units of demand, up to the opening stock, are always served from the shelf.
+  claim @from_shelf >= min(@demanded, @opening)
+
   // Nobody waits for an item that's on the shelf.
   claim @backordered == 0 or @on_hand == 0
 

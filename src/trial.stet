@@ -2,7 +2,7 @@
 import ./catalog { Item, Percent, Price, Supplier, Target }
 import ./policy { Policy }
 import ./scenario { Scenario }
-import ./simulation { Run, has_played, total_demand }
+import ./simulation { Run, has_played, starting_units, total_demand }
 import ./stock { Count, Stock }
 
 pub type Money = Decimal(2)
@@ -13,11 +13,12 @@ pub data TooLarge {}
 // What happened to one item. The counts are for the whole run, and the cost is for a year.
 pub data Outcome {
   target: Target,
+  opening: Count,
   demanded: Count,
   from_shelf: Count,
   cases_ordered: Count,
   holding: Money,
-}
+} where from_shelf >= min(demanded, opening)
 
 // The costs are for a year.
 pub data Trial {
@@ -61,7 +62,8 @@ spec fn is_outcome_of(
   unit_nights: Int,
   days: Int,
 ) -> Bool {
-  outcome.demanded == stock.demanded
+  outcome.opening == stock.opening
+    and outcome.demanded == stock.demanded
     and outcome.from_shelf == stock.from_shelf
     and outcome.cases_ordered == stock.cases_ordered
     and is_nearest_cent(outcome.holding, item.holding_cost.units * unit_nights, days)
@@ -118,6 +120,7 @@ pub fn evaluate(supplier: Supplier, take policy: Policy, scenario: Scenario) -> 
     stock = run.stocks[i]
     outcome = Outcome {
       target: item.target,
+      opening: stock.opening,
       demanded: stock.demanded,
       from_shelf: stock.from_shelf,
       cases_ordered: stock.cases_ordered,
@@ -142,27 +145,34 @@ pub fn evaluate(supplier: Supplier, take policy: Policy, scenario: Scenario) -> 
   scored
 }
 
-// The trial judges every item, by that item's own target, on all of the scenario's demand.
+// The trial judges every item, by its own target and opening stock, on all of the scenario's
+// demand.
 pub spec fn is_fair(trial: Trial, supplier: Supplier, scenario: Scenario) -> Bool {
   trial.outcomes.size == supplier.items.size and every i in 0..supplier.items.size {
     trial.outcomes[i].target == supplier.items[i].target
+      and trial.outcomes[i].opening == starting_units(supplier, i, scenario)
       and trial.outcomes[i].demanded == total_demand(scenario.days, i)
   }
 }
 
-// The share of demand that was served from the shelf, or none if there was no demand. It's rounded
-// down, so that a miss never looks like a success.
+// The share of the demand beyond the opening stock that was served from the shelf, or none if there
+// was no such demand. It's rounded down, so that a miss never looks like a success.
 pub fn Outcome.share(self) -> Percent? {
-  claim (result is none) == (@demanded == 0)
+  claim (result is none) == (@demanded <= @opening)
   claim if result is some(share) { (share >= @target) == is_served(self) }
 
-  if @demanded == 0 { return none }
-  Percent.units(Int(i128(@from_shelf) * 10_000 / @demanded))
+  if @demanded <= @opening { return none }
+  Percent.units(Int(i128(@from_shelf - @opening) * 10_000 / (@demanded - @opening)))
 }
+
+// The item had demand, but its opening stock would have served that under any policy.
+pub fn Outcome.is_untested(self) -> Bool { 0 < @demanded <= @opening }
 
 // A target's units are hundredths of a percent.
 pub spec fn is_served(outcome: Outcome) -> Bool {
-  outcome.from_shelf * 100 * 100 >= outcome.target.units * outcome.demanded
+  demanded = outcome.demanded - outcome.opening
+  served = outcome.from_shelf - outcome.opening
+  demanded <= 0 or served * 100 * 100 >= outcome.target.units * demanded
 }
 
 pub fn Outcome.meets_target(self) -> Bool {

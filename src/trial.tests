@@ -27,14 +27,21 @@ test "a cost that's too large to count is a failure" {
   expect evaluate(supplier([gold]), policy, steady([0], 1)) fails TooLarge {}
 }
 
-fn outcome(from_shelf: Count, demanded: Count) -> Outcome {
-  Outcome { target: 95, demanded, from_shelf, cases_ordered: 0, holding: 0 }
+fn outcome(from_shelf: Count, demanded: Count, opening: Count = 0) -> Outcome {
+  Outcome { target: 95, opening, demanded, from_shelf, cases_ordered: 0, holding: 0 }
 }
 
 test "a target is met exactly, and not by rounding" {
   expect outcome(19, 20).meets_target() and outcome(0, 0).meets_target()
   expect not outcome(949_999, 1_000_000).meets_target()
   expect outcome(949_999, 1_000_000).share() == 94.99
+}
+
+test "the opening stock counts neither as demand nor as served" {
+  expect outcome(92, 100, opening: 60).share() == 80
+  expect outcome(98, 100, opening: 60).meets_target()
+  expect not outcome(97, 100, opening: 60).meets_target()
+  expect outcome(99, 100, opening: 99).share() == 0
 }
 
 // `level` tells one trial from another.

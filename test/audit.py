@@ -106,11 +106,18 @@ def audit_orders(section, supplier, items, books, printed):
     return kind, fills
 
 
+def share_served(rows, left_out):
+    """Lists whether each unit of demand came from the shelf, in order, and leaves out the first."""
+    units = [unit < row["from_shelf"] for row in rows for unit in range(row["demand"])][left_out:]
+    return Decimal(100) * sum(units) / len(units)
+
+
 def audit_figures(section, supplier, items, books, printed):
     for item, rows, cells in zip(items, books, printed):
         served, target, holding = cells[-4:-1]
-        share = Decimal(100) * sum(row["from_shelf"] for row in rows) / sum(row["demand"] for row in rows)
+        share = share_served(rows, left_out=rows[0]["opening"])
         assert served == share.quantize(CENT, ROUND_DOWN) and share >= target == item["target"]
+        assert share_served(rows, left_out=0) >= target
         nights = sum(row["closing"] for row in rows)
         assert holding == (item["holding_cost"] * nights / DAYS).quantize(CENT, ROUND_HALF_UP)
 
