@@ -224,3 +224,27 @@ test "an item that sells no more than its opening stock is untested" with scenar
     }
   })
 }
+
+test "a mistyped year in sales.csv is refused, and so is a gap of 91 days" with scenarios {
+  with_tool(() => {
+    arguments = each("shop", "shop --ledger")
+    sell_only_tea("1,1,1,lost,,", "2026-10-05,Tea,10\n2062-10-05,Tea,1")
+    result = run_command("{arguments} --days 10")
+    expect result.exit_code == 2 and result.stdout == ""
+
+    sell_only_tea("1,1,1,lost,,", "2062-01-02,Tea,10\n2026-04-02,Tea,10\n2026-01-01,Tea,10")
+    expect run_command(arguments) == CommandResult {
+      exit_code: 2,
+      stderr: "reorder: sales.csv: there are no rows between 2026-01-01 and 2026-04-02, which are "
+        + "more than 90 days apart. If the gap is real, rows of 0 units can bridge it\n",
+    }
+  })
+}
+
+test "dates may be exactly 90 days apart" with scenarios {
+  with_tool(() => {
+    sell_only_tea("1,1,1,lost,,3", "2026-06-30,Tea,0\n2026-01-01,Tea,0\n2026-04-01,Tea,0")
+    expect run_command("shop --days 1 --ledger")
+      == CommandResult { stdout: "{ledger.header()}Acme,Tea,1,3,0,0,3,0,0,0,0,0,0\n" }
+  })
+}
