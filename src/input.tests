@@ -37,6 +37,40 @@ test "sales may be in any order, a day's rows add up, and a day with no row sold
   expect [0, 1, 2, 3].map(age => past.sold(age)) == [3, 0, 0, 5]
 }
 
+table Step | days: Int {
+  same_day | 0
+  next_day | 1
+  half     | 45
+  longest  | 90
+  too_long | 91
+  decades  | 13_149
+}
+
+// A row is a step later than the one before it. The sheet lists the rows by their `place`.
+data DrawnSale { step: Step, is_jam: Bool, is_zero: Bool, place: u8 }
+
+test "a history is refused just when it has a gap, and the earliest is named" (
+  drawn: [DrawnSale; 5],
+) {
+  var date = time.Date { year: 2023, month: 12, day: 31 }
+  var rows = List<(u8, Text)>(), gaps = List<Text>()
+  for i, sale in drawn {
+    next = date.plus_days(sale.step.days) else panic("it's within a few centuries")
+    if i > 0 and sale.step is :too_long | :decades { gaps.push("between {date} and {next},") }
+    date = next
+    name = if sale.is_jam { "Jam" } else { "Tea" }
+    rows.push((sale.place, "{date},{name},{if sale.is_zero { 0 } else { 4 }}\n"))
+  }
+
+  sales = rows.sorted_by(row => row.0).map(row => row.1).join("")
+  answer = refusal("{acme}Bolt,1,,0,0\n", "{tea}Jam,Bolt,6,1,1,lost,,\n", sales)
+  if gaps.first() is some(earliest) {
+    expect answer.starts_with("sales.csv: there are no rows {earliest}")
+  } else {
+    expect answer == "accepted"
+  }
+}
+
 test "a supplier with no items is left out, and one with no delays is never late" {
   found = parse_rows(suppliers: "Idle,1,0,0,0\nAcme,3,,0,0\n")
   expect found.suppliers.size == 1 and found.suppliers[0].delays == [0]
