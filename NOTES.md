@@ -9,9 +9,6 @@
   doesn't look at their price or holding cost, so one dear case can go well past the minimum.
 - **What does "cheapest" count?** Holding and freight. It leaves out the price of the goods, and puts
   no price on a shortage, since the service target is what limits those.
-- **Should a stray date in sales.csv be refused?** It isn't, since a day with no row sold nothing.
-  One row dated 2062 for 2026 thins out every item's demand, and the example's House blend is then
-  topped up to 53 and not 263. Only the report's first line shows it. A long gap could be refused.
 - **May a later order arrive before an earlier one?** It may, since each is late by itself. That
   flatters frequent small orders if a supplier's delays really hold up everything behind them.
 - **How hard should the search look for low levels?** It fits all items at once, so under a large
@@ -33,6 +30,7 @@
 8. Every kind of policy is tested, and nothing is recommended only if no tested policy meets the
    targets.
 9. Filling out adds no case ahead of one that would sell sooner, and none once the minimum is met.
+10. No advice comes from a history with a gap of more than 90 days.
 
 ## Other rules
 - Of policies that cost the same to the cent, the one that was tested first is recommended.

@@ -48,6 +48,10 @@ Put three CSV files in a folder, as in example/.
 | | `on_sale_from` | optional: the date that a new item's history starts |
 | sales.csv | `date`, `item`, `units` | a date is written 2026-10-05. A day with no row sold nothing |
 
+One mistyped date would thin out all demand. So sales.csv is refused if two of its dates, with none
+between them, are more than 90 days apart. All items' rows count together, and rows of 0 units can
+bridge a gap that's real.
+
 ## How it works
 Each simulated day repeats the sales of a random past day, and each order is as late as a random
 past delivery. Deliveries come in the morning and go to back orders first, customers come during the

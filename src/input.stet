@@ -10,6 +10,9 @@ pub const suppliers_file = "suppliers.csv"
 pub const items_file = "items.csv"
 pub const sales_file = "sales.csv"
 
+// Dates that are further apart are more likely a typo than months with no sales of anything.
+const longest_gap_days = 90
+
 type Name = Text where not it.is_empty(), "can't be blank"
 
 data SupplierCells {
@@ -113,6 +116,19 @@ fn read_sales(text: Str, items: Map<Text, ItemCells>) -> Map<Text, Sales> {
   sales
 }
 
+// Refuses the earliest gap that's too long. The dates may be in any order, and may repeat.
+fn check_gaps(dates: [time.Date]) {
+  in_order = dates.sorted()
+  for i in 1..in_order.size {
+    (before, after) = (in_order[i - 1], in_order[i])
+    if time.days_between(before, after) > longest_gap_days {
+      message = "there are no rows between {before} and {after}, which are more than "
+        + "{longest_gap_days} days apart. If the gap is real, rows of 0 units can bridge it"
+      fail Problem { file: sales_file, message }
+    }
+  }
+}
+
 // Any rows before `first_day` are of 0 units, from before the item went on sale.
 fn history(sales: Sales, first_day: time.Date, last_day: time.Date) -> History {
   var by_age = Map<Int, Units>()
@@ -132,6 +148,7 @@ pub fn parse(suppliers_text: Str, items_text: Str, sales_text: Str, target: Targ
   dates = sales.map((_, by_date) => by_date.keys()).flat_map(each => each)
   (some(first_day), some(last_day)) = (dates.min(), dates.max())
     else fail Problem { file: sales_file, message: "there are no sales" }
+  check_gaps(dates)
 
   for name, cells in items {
     start = if cells.on_sale_from is some(date) and date > first_day { date } else { first_day }

@@ -196,6 +196,11 @@ test "a row of 0 units extends the history, even if its item wasn't on sale yet"
   expect found.suppliers[0].items.map(item => item.history.days) == [10, 2]
 }
 
+test "a row of 0 units bridges a gap, even if its item wasn't on sale yet" {
+  expect parse_new_item("2026-07-01", "2026-07-01,Jam,5\n") fails Problem { file: "sales.csv", .. }
+  expect parse_new_item("2026-07-01", "2026-07-01,Jam,5\n2026-05-01,Jam,0\n").mean == 5.0
+}
+
 test "an item can't sell before it's on sale, or go on sale after the history" {
   expect parse_new_item("2026-03-09", "2026-03-08,Jam,1") fails Problem {
     message: `line 3: "Jam" wasn't on sale until 2026-03-09`,
