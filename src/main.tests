@@ -248,3 +248,20 @@ test "dates may be exactly 90 days apart" with scenarios {
       == CommandResult { stdout: "{ledger.header()}Acme,Tea,1,3,0,0,3,0,0,0,0,0,0\n" }
   })
 }
+
+test "a target that's typed as a fraction of 1 is refused" with scenarios {
+  with_tool(() => {
+    target = each("0.95", "1", "0.995")
+    sell_only_tea("1,1,1,lost,{each("", "99")},")
+    expect run_command("shop --target{each(" ", "=")}{target} --days 10") == CommandResult {
+      exit_code: 2,
+      stderr: "reorder: --target: a target is a percent, such as 95 (see --help)\n",
+    }
+
+    sell_only_tea("1,1,1,lost,{target},")
+    expect run_command("shop --days 10") == CommandResult {
+      exit_code: 2,
+      stderr: "reorder: items.csv: line 2: target: a target is a percent, such as 95\n",
+    }
+  })
+}
