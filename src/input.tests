@@ -154,6 +154,22 @@ test "a value that's out of range is refused, with its file and line" {
   expect refusal(sales: "{one_sale}{sale}").starts_with("sales.csv: line 3")
 }
 
+test "every percent above 1 is read as typed, and refused if it's typed as a fraction" {
+  for hundredths in 0..=10_000 {
+    if hundredths == 0 or hundredths > 100 {
+      percent = "{hundredths / 100}.{(hundredths % 100).zero_pad(2)}"
+      found = parse_rows(items: "Tea,Acme,6,1,1,lost,{percent},")
+      expect found.suppliers[0].items[0].target.units == hundredths
+    }
+
+    if hundredths > 0 {
+      fraction = "{hundredths / 10_000}.{(hundredths % 10_000).zero_pad(4)}"
+      expect refusal(items: "{tea}Jam,Acme,6,1,1,lost, {fraction} ,")
+        == "items.csv: line 3: target: a target is a percent, such as 95"
+    }
+  }
+}
+
 test "a damaged sheet is read or refused, and never panics" (position: u8, byte: Ascii) {
   var whole = copy "{suppliers_header}{acme}|{items_header}{tea}|{sales_header}{one_sale}".bytes
   whole[Int(position) % whole.size] = byte
