@@ -14,7 +14,6 @@
 - **How hard should the search look for low levels?** It fits all items at once, so under a large
   minimum a slow seller can keep a level that's too high. In 100 random shops, a slower search saved
   about 1% on most, and 13% on one.
-- **Is a target of 0.95 a mistake for 95?** It's taken as 0.95%, and the report shows it so.
 
 ## Rules that must always hold
 1. Stock adds up: opening stock plus receipts minus shipments is closing stock, in whole units, and
@@ -30,7 +29,8 @@
 8. Every kind of policy is tested, and nothing is recommended only if no tested policy meets the
    targets.
 9. Filling out adds no case ahead of one that would sell sooner, and none once the minimum is met.
-10. No advice comes from a history with a gap of more than 90 days.
+10. No advice comes from a history with a gap of more than 90 days, or from a target above 0 and at
+    most 1.
 
 ## Other rules
 - Of policies that cost the same to the cent, the one that was tested first is recommended.

@@ -48,6 +48,8 @@ Put three CSV files in a folder, as in example/.
 | | `on_sale_from` | optional: the date that a new item's history starts |
 | sales.csv | `date`, `item`, `units` | a date is written 2026-10-05. A day with no row sold nothing |
 
+A target is a percent, such as 95. One that's above 0 and at most 1 is refused, here or in `--target`.
+
 One mistyped date would thin out all demand. So sales.csv is refused if two of its dates, with none
 between them, are more than 90 days apart. All items' rows count together, and rows of 0 units can
 bridge a gap that's real.

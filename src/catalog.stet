@@ -9,7 +9,10 @@ pub type Amount = Decimal(4)
 pub type Price = Amount where 0 <= it <= 1_000_000_000
 pub type UnitCost = Amount where 0 < it <= 1_000_000_000
 pub type Percent = Decimal(2)
-pub type Target = Percent where 0 <= it <= 100
+type Share = Percent where 0 <= it <= 100
+
+// A buyer who gives 0.95 or 1 almost surely means 95 or 100.
+pub type Target = Share where it == 0 or it > 1
 
 pub type Positive = Int where it >= 1
 type Total = Int where it >= 0

@@ -76,6 +76,17 @@ fn read_suppliers(text: Str) -> Map<Text, Supplier> {
   suppliers
 }
 
+// What to tell a buyer whose target was refused, if it was typed as a fraction of 1. This goes by
+// the text, since one such as 0.995 has too many decimal places to be read as a percent at all.
+pub fn target_advice(typed: Str) -> Text? {
+  number = try typed.trim().to_float()
+  if 0.0 < number <= 1.0 { "a target is a percent, such as 95" } else { none }
+}
+
+fn item_advice(column: Str, cell: Str) -> Text? {
+  if column == "target" { target_advice(cell) } else { none }
+}
+
 fn read_items(text: Str, suppliers: Map<Text, Supplier>) -> Map<Text, ItemCells> {
   var items = Map<Text, ItemCells>()
   sheet.each_row<ItemCells>(items_file, text, ["target", "opening_stock", "on_sale_from"], row => {
@@ -86,7 +97,7 @@ fn read_items(text: Str, suppliers: Map<Text, Supplier>) -> Map<Text, ItemCells>
     }
 
     items[cells.item] = cells
-  })
+  }, advise: item_advice)
 
   if items.is_empty() {
     fail Problem { file: items_file, message: "there are no items" }

@@ -74,8 +74,19 @@ fn report_error(exit_code: u8, message: Str) -> u8 {
   io.report(exit_code, "reorder: {system.unquoted_line(message)}")
 }
 
+// Prints the help, or what's wrong with the command line, and returns the exit code.
+fn report_options(stop: cli.Error) -> u8 {
+  if stop.name == "--target"
+      and stop.position is some(at)
+      and input.target_advice(Env.args()[at].trim_prefix("--target=")) is some(advice) {
+    return report_error(exit_bad_input, "--target: {advice} (see --help)")
+  }
+
+  cli.report(stop)
+}
+
 fn main() -> u8 {
-  options = cli.read<Options>("reorder") catch e { return cli.report(e) }
+  options = cli.read<Options>("reorder") catch e { return report_options(e) }
   found = read_catalog(options.folder.path(), options.target) catch e {
     return match e {
       io.Error(failure) => report_error(exit_bad_input, "{failure}")

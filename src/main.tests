@@ -265,3 +265,15 @@ test "a target that's typed as a fraction of 1 is refused" with scenarios {
     }
   })
 }
+
+test "a target of 0 is accepted, and other wrong ones are told what's wrong" with scenarios {
+  with_tool(() => {
+    expect run_command("shop --days 10 --target 0").exit_code == 0
+    expect run_command("shop --target 101").stderr.contains("must be 0 to 100")
+    expect run_command("shop --target 1.001").stderr.contains("at most 2 decimal places")
+    expect not run_command("shop --days 0.5").stderr.contains("percent")
+
+    sell_only_tea("1,1,1,lost,95,0.5")
+    expect not run_command("shop").stderr.contains("percent")
+  })
+}

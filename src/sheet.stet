@@ -34,11 +34,15 @@ fn check_headings(file: Str, reader: csv.Reader) {
   }
 }
 
+pub fn no_advice(_column: Str, _cell: Str) -> Text? { none }
+
+// `advise` is given a column's name and a cell that can't be read, and may word the refusal.
 pub fn each_row<T: csv.Csv + Owned>(
   file: Str,
   text: Str,
   optional: [Str],
   handle: fn(Row<T>) fails Problem,
+  advise: fn(Str, Str) -> Text? = no_advice,
 ) {
   options = csv.RecordOptions { allow_missing: optional, trim_cells: true }
   {
@@ -48,7 +52,13 @@ pub fn each_row<T: csv.Csv + Owned>(
     while reader.next() {
       if reader.row.all(cell => cell.is_blank()) { continue }
       if optional.size > 0 { check_headings(file, reader) }
-      handle(Row { file, line: reader.line, cells: reader.decode<T>(options) })
+      cells = reader.decode<T>(options) catch bad {
+        cell = reader.get(bad.column) else fail bad
+        advice = advise(bad.column, cell) else fail bad
+        fail problem_at(file, bad.line, "{bad.column}: {advice}")
+      }
+
+      handle(Row { file, line: reader.line, cells })
     }
   } catch e {
     fail match e {
