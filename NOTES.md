@@ -1,19 +1,7 @@
 # Notes
 
 ## Open questions about the spec
-- **Is the service target for each item, or for all of them together?** It's taken to be for each
-  item, so that a best seller can't hide an empty shelf beside it.
-- **What happens to an order that's under the supplier's minimum?** The supplier is taken to refuse
-  it. A joint order is filled out. Under the other two policies, the order waits until enough is due.
-- **Which cases fill out a joint order?** Those that will sell soonest, by the rule in README.md. It
-  doesn't look at their price or holding cost, so one dear case can go well past the minimum.
-- **What does "cheapest" count?** Holding and freight. It leaves out the price of the goods, and puts
-  no price on a shortage, since the service target is what limits those.
-- **May a later order arrive before an earlier one?** It may, since each is late by itself. That
-  flatters frequent small orders if a supplier's delays really hold up everything behind them.
-- **How hard should the search look for low levels?** It fits all items at once, so under a large
-  minimum a slow seller can keep a level that's too high. In 100 random shops, a slower search saved
-  about 1% on most, and 13% on one.
+None.
 
 ## Rules that must always hold
 1. Stock adds up: opening stock plus receipts minus shipments is closing stock, in whole units, and
@@ -33,12 +21,26 @@
     most 1.
 
 ## Other rules
+- The target is for each item, so that a best seller can't hide an empty shelf beside it.
+- An order that's under the minimum waits until more is due under a fixed reorder point, is skipped
+  under a periodic top-up, and is filled out if it's a joint order.
+- Filling out takes the soonest-selling cases, whatever their price, so one dear case can go well
+  past the minimum.
+- Cost is holding plus freight. It leaves out the price of the goods, and puts none on a shortage.
+- A later order may arrive before an earlier one, since each is late by itself.
+- The search needn't find the lowest levels. It fits all items at once, so under a large minimum a
+  slow seller can keep a level that's too high.
 - Of policies that cost the same to the cent, the one that was tested first is recommended.
-- The share served is shown rounded down. An item with no demand meets any target.
+- The share served is shown rounded down. An item with no demand meets any target, and shows
+  `no demand`.
+- A table with an untested item is followed by one line that says to raise `--days`, ahead of any
+  warning about few orders.
 - Holding is charged on each night's stock, freight when an order is placed, and a year is 365 days.
 - Freight is shared among a supplier's items by the value ordered of each over the whole run.
 - The history runs from the first date in sales.csv to the last, for all items. A row of 0 units can
   extend it, even from before its item's `on_sale_from`. Rows for the same item and date add up.
+- A refusal for a gap in sales.csv names the dates on both sides of the earliest one.
+- A `--target` above 0 and at most 1 is refused even if every item has its own target.
 - Sales are taken to be demand, so past days with an empty shelf understate it.
 - The ledger puts a ' before a name that a spreadsheet would change or run, such as 007 or =A1.
 - An order cycle is only tried if it fits in the run ten times, apart from the daily one and each

@@ -124,11 +124,12 @@ No count of stock is ever negative, and arithmetic doesn't overflow. If either c
 program would stop with a panic.
 
 ## What's only tested
-- Reading the sheets, and adding up each item's history from them.
+- Reading the sheets, and adding up each item's history from them. That includes refusing a gap in
+  the dates, and a target above 0 and at most 1.
 - That past days and delays come up equally often, and that the draws are independent.
 - Which order cycles and lots are tried, that the search finds low levels, and that it ends.
 - That freight is shared by value.
-- The printed report, the ledger and the exit codes.
+- The printed report, including which items it calls untested, the ledger and the exit codes.
 
 The simulation and filling out are also compared with slow models. test/audit.py follows the printed
 instructions through the ledger, case by case, and works out the report's figures again.
