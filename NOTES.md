@@ -11,14 +11,20 @@ None.
 3. Every order is in whole cases, and meets its supplier's minimum.
 4. Stock that's already on its way isn't ordered again.
 5. All policies face identical demand, and the same delay for an order placed on the same day.
-6. No policy is recommended that misses an item's target on the demand beyond its opening stock, or
-   on the run as a whole. A policy's figures are the ones that its own levels earned.
-7. No tested policy that meets the targets is cheaper than the one that's recommended.
+6. No policy is recommended that misses an item's target in any season, on the demand beyond its
+   opening stock, or on the run as a whole. A policy's figures are the ones that its own levels
+   earned.
+7. No tested policy that meets every target in every season is cheaper than the one that's
+   recommended.
 8. Every kind of policy is tested, and nothing is recommended only if no tested policy meets the
-   targets.
+   targets. No kind is given up on that higher levels in an earlier season would rescue.
 9. Filling out adds no case ahead of one that would sell sooner, and none once the minimum is met.
 10. No advice comes from a history with a gap of more than 90 days, or from a target above 0 and at
     most 1.
+11. No item's demand comes from another season if it has history in this one.
+12. A policy's kind, and its days between top-ups, are the same all year. Each evening uses the
+    levels, lots and rates of sales of the season that it will be in `lead_days`.
+13. Seasons change no answer, and cost no time, for a folder without seasons.csv.
 
 ## Other rules
 - The target is for each item, so that a best seller can't hide an empty shelf beside it.
@@ -52,3 +58,12 @@ None.
 - So that arithmetic stays exact, units and prices go up to a billion, prices have at most four
   decimal places, and lead times, delays and `--days` go up to 100,000. If a total of money is
   too large to hold, the run stops with exit code 2.
+- A season's start has two digits each for the month and the day, so `1-5` is refused.
+- A seasons.csv that's empty or can't be read is refused. Only a missing one means no seasons.
+- A day of the history counts for its season even if it has no row. A season has to be reached by a
+  day of the run itself, and not just by looking `lead_days` ahead.
+- A supplier's past days are drawn from those on which at least one of its items was on sale.
+- An item with no history in a season has its average over all of its own days as its rate there.
+  The line that says so follows a Best served table too.
+- A season's Best served is from whichever trial served the item best in that season.
+- The calendar goes on past the year 9999, with five digits for the year in the ledger.
