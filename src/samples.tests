@@ -1,4 +1,6 @@
 // Small items and suppliers, for tests to vary.
+import time
+import ./calendar { Calendar, MonthDay, Season }
 import ./catalog { History, Item, Supplier, Units }
 
 // The oldest day comes first.
@@ -22,4 +24,12 @@ pub fn item(sales: [Units]) -> Item {
 
 pub fn supplier(take items: List<Item>) -> Supplier {
   Supplier { name: "Acme", minimum: 0, freight: 10, lead_days: 2, delays: [0], items }
+}
+
+// The seasons are named S0, S1 and so on.
+pub fn seasons(starts: [MonthDay], last_on_record: Str = "2026-01-01") -> Calendar {
+  Calendar {
+    seasons: List.filled_by(starts.size, i => Season { name: "S{i}", starts: starts[i] }),
+    last_on_record: (time.Date.parse(last_on_record) else panic("it's a date")).day_number(),
+  }
 }
