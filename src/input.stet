@@ -1,6 +1,7 @@
-// Checks the buyer's three sheets against each other, and builds the catalog from them.
+// Checks the buyer's sheets against each other, and builds the catalog from them.
 import csv
 import time
+import ./calendar { Calendar, Season }
 import ./catalog {
   CaseSize, Days, Delay, Delays, History, Item, Price, Shortage, Supplier, Target, UnitCost, Units,
 }
@@ -9,6 +10,7 @@ import ./sheet { Problem, Row }
 pub const suppliers_file = "suppliers.csv"
 pub const items_file = "items.csv"
 pub const sales_file = "sales.csv"
+pub const seasons_file = "seasons.csv"
 
 // Dates that are further apart are more likely a typo than months with no sales of anything.
 const longest_gap_days = 90
@@ -36,13 +38,20 @@ data ItemCells {
 }
 
 data SaleCells { date: time.Date, item: Name, units: Units }
+data SeasonCells { season: Name, starts: Text }
 
 SupplierCells is csv.Csv
 ItemCells is csv.Csv
 SaleCells is csv.Csv
+SeasonCells is csv.Csv
 
 // The sales history runs from `first_day` to `last_day`. Every supplier here has an item.
-pub data Catalog { suppliers: List<Supplier>, first_day: time.Date, last_day: time.Date }
+pub data Catalog {
+  suppliers: List<Supplier>,
+  first_day: time.Date,
+  last_day: time.Date,
+  calendar: Calendar,
+}
 
 // The units that one item sold on each date.
 type Sales = Map<time.Date, Units>
@@ -140,6 +149,44 @@ fn check_gaps(dates: [time.Date]) {
   }
 }
 
+fn read_seasons(text: Str) -> List<Season> {
+  var seasons = List<Season>()
+  sheet.each_row<SeasonCells>(seasons_file, text, [], row => {
+    name = row.cells.season
+    starts = calendar.parse_start(row.cells.starts)
+      else fail row.problem("starts must be a day that every year has, written as in 11-15")
+    if seasons.any(other => other.name == name) { fail row.problem("\"{name}\" is listed twice") }
+    if seasons.first_where(other => other.starts == starts) is some(other) {
+      fail row.problem("\"{name}\" starts on the same day as \"{other.name}\"")
+    }
+
+    seasons.push(Season { name, starts })
+  })
+
+  if not (2 <= seasons.size <= 12) {
+    fail Problem { file: seasons_file, message: "there must be 2 to 12 seasons" }
+  }
+
+  seasons
+}
+
+// The name of the first season that has none of the days from `first` through `last`.
+fn missing_season(year: Calendar, first: Int, last: Int) -> Text? {
+  for i, season in year.seasons {
+    if not (any day in first..=last { year.season_on(day) == i }) { return season.name }
+  }
+
+  none
+}
+
+// Refuses a run that's too short to test every season.
+pub fn check_run_length(year: Calendar, length: Days) {
+  if missing_season(year, 1, length) is some(name) {
+    message = "a run of {length.with_noun("day", "days")} doesn't reach \"{name}\". Raise --days"
+    fail Problem { file: seasons_file, message }
+  }
+}
+
 // Any rows before `first_day` are of 0 units, from before the item went on sale.
 fn history(sales: Sales, first_day: time.Date, last_day: time.Date) -> History {
   var by_age = Map<Int, Units>()
@@ -151,7 +198,13 @@ fn history(sales: Sales, first_day: time.Date, last_day: time.Date) -> History {
 }
 
 // `target` is for the items that don't give their own.
-pub fn parse(suppliers_text: Str, items_text: Str, sales_text: Str, target: Target) -> Catalog {
+pub fn parse(
+  suppliers_text: Str,
+  items_text: Str,
+  sales_text: Str,
+  target: Target,
+  seasons_text: Text? = none,
+) -> Catalog {
   var suppliers = read_suppliers(suppliers_text)
   items = read_items(items_text, suppliers)
   sales = read_sales(sales_text, items)
@@ -160,6 +213,15 @@ pub fn parse(suppliers_text: Str, items_text: Str, sales_text: Str, target: Targ
   (some(first_day), some(last_day)) = (dates.min(), dates.max())
     else fail Problem { file: sales_file, message: "there are no sales" }
   check_gaps(dates)
+
+  year = Calendar {
+    seasons: if seasons_text is some(text) { read_seasons(text) } else { [] },
+    last_on_record: last_day.day_number(),
+  }
+
+  if missing_season(year, time.days_between(last_day, first_day), 0) is some(name) {
+    fail Problem { file: seasons_file, message: "\"{name}\" has no day in the sales history" }
+  }
 
   for name, cells in items {
     start = if cells.on_sale_from is some(date) and date > first_day { date } else { first_day }
@@ -184,5 +246,6 @@ pub fn parse(suppliers_text: Str, items_text: Str, sales_text: Str, target: Targ
     suppliers: suppliers.values().filter(supplier => supplier.items.size > 0),
     first_day,
     last_day,
+    calendar: year,
   }
 }

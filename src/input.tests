@@ -228,3 +228,41 @@ test "an item can't sell before it's on sale, or go on sale after the history" {
     ..,
   }
 }
+
+// The history is all of 2025.
+fn parse_seasons(text: Str) -> Calendar {
+  sales = ["01-01", "03-15", "06-01", "08-15", "11-01", "12-31"].map(day => "2025-{day},Tea,1\n")
+  parse(
+    "{suppliers_header}{acme}",
+    "{items_header}{tea}",
+    sales_header + sales.join(""),
+    95,
+    text,
+  ).calendar
+}
+
+fn seasons_refusal(rows: Str) -> Text {
+  _ = parse_seasons("season,starts\n{rows}") catch e { return "{e.file}: {e.message}" }
+  "accepted"
+}
+
+test "seasons keep the sheet's order, and a day with no row is in the history" {
+  expect parse_seasons("Starts,note,Season\r\n 11-15 ,gifts, Busy \r\n,,\r\n11-14,,Eve\r\n").seasons
+    == [Season { name: "Busy", starts: 1115 }, Season { name: "Eve", starts: 1114 }]
+}
+
+test "there are two to twelve seasons" {
+  count = each(0..=14)
+  rows = List.filled_by(count, i => "S{i},03-{10 + i}\n").join("")
+  expect seasons_refusal(rows)
+    == if count is 2..=12 { "accepted" } else { "seasons.csv: there must be 2 to 12 seasons" }
+}
+
+test "a season needs its own name and its own start" {
+  row = each(" ,11-15", "Quiet,11-15", "Busy,01-01", "Busy,02-29", "Busy,11-31", "Busy,", "Busy")
+  expect seasons_refusal("Quiet,01-01\n{row}\n").starts_with("seasons.csv: line 3: ")
+}
+
+test "an empty seasons.csv isn't taken for a missing one" {
+  expect parse_seasons("") fails Problem { file: "seasons.csv", .. }
+}

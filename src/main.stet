@@ -29,11 +29,18 @@ const exit_bad_input = 2
 const exit_output_lost = 3
 const exit_closed_pipe = 141  // what a shell reports for other tools after `| head`
 
-fn read_catalog(folder: Path, target: Target) -> Catalog {
+fn read_optional(file: Path) -> Text? {
+  io.read_text(file) catch io.Error { reason: :missing, .. } { return none }
+}
+
+fn read_catalog(folder: Path, target: Target, length: Days) -> Catalog {
   suppliers = io.read_text("{folder}/{input.suppliers_file}")
   items = io.read_text("{folder}/{input.items_file}")
   sales = io.read_text("{folder}/{input.sales_file}")
-  input.parse(suppliers, items, sales, target)
+  seasons = read_optional("{folder}/{input.seasons_file}")
+  found = input.parse(suppliers, items, sales, target, seasons)
+  input.check_run_length(found.calendar, length)
+  found
 }
 
 // Returns whether every supplier has a recommended policy.
@@ -87,7 +94,7 @@ fn report_options(stop: cli.Error) -> u8 {
 
 fn main() -> u8 {
   options = cli.read<Options>("reorder") catch e { return report_options(e) }
-  found = read_catalog(options.folder.path(), options.target) catch e {
+  found = read_catalog(options.folder.path(), options.target, options.days) catch e {
     return match e {
       io.Error(failure) => report_error(exit_bad_input, "{failure}")
       sheet.Problem(problem) => report_error(exit_bad_input, "{problem.file}: {problem.message}")

@@ -277,3 +277,50 @@ test "a target of 0 is accepted, and other wrong ones are told what's wrong" wit
     expect not run_command("shop").stderr.contains("percent")
   })
 }
+
+// Makes it a shop whose tea sold 30 on a day in Busy, and then 10 on one in Quiet. A run starts
+// with three more days of Quiet.
+fn sell_seasonal_tea(opening_stock: Str = "") {
+  sell_only_tea("10,1,1,lost,,{opening_stock}", "2025-12-31,Tea,30\n2026-01-01,Tea,10")
+  write_file("shop/suppliers.csv", "{suppliers.lines()[0]}\nAcme,1,,0,0\n")
+  write_seasons("Quiet,01-01\nBusy,01-05")
+}
+
+fn write_seasons(rows: Str) { write_file("shop/seasons.csv", "season,starts\n{rows}\n") }
+
+fn seasons_refusal(message: Str) -> CommandResult {
+  CommandResult { exit_code: 2, stderr: "reorder: seasons.csv: {message}\n" }
+}
+
+test "a season is refused if it has no history, or starts on a leap day" with scenarios {
+  with_tool(() => {
+    sell_seasonal_tea()
+    write_seasons("Quiet,01-01\nSummer,{each("06-01", "01-02")}\nBusy,{each("11-15", "12-31")}")
+    expect run_command("shop") == seasons_refusal(`"Summer" has no day in the sales history`)
+
+    write_seasons("Quiet,01-01\nBusy,02-29")
+    expect run_command("shop")
+      == seasons_refusal("line 3: starts must be a day that every year has, written as in 11-15")
+  })
+}
+
+test "a run has to reach every season" with scenarios {
+  with_tool(() => {
+    sell_seasonal_tea()
+    expect run_command(each("shop --days 3", "shop --days 3 --ledger"))
+      == seasons_refusal(`a run of 3 days doesn't reach "Busy". Raise --days`)
+    expect run_command("shop --days 4").exit_code == 0
+
+    // The last day on record isn't part of the run.
+    write_seasons("Quiet,01-01\nBusy,01-02")
+    expect run_command("shop --days 364").stderr.contains(`doesn't reach "Quiet"`)
+  })
+}
+
+test "a seasons.csv that can't be read isn't taken for a missing one" with scenarios {
+  with_tool(() => {
+    write_file("shop/seasons.csv", [u8(255)])
+    result = run_command("shop")
+    expect result.exit_code == 2 and result.stdout == "" and result.stderr.contains("seasons.csv")
+  })
+}
