@@ -60,3 +60,19 @@ pub fn Calendar.season_on(self, day: Int) -> Size {
 
   if @has_seasons() { season_of(@seasons, @date(day).1) } else { 0 }
 }
+
+// Of the last `days` days on record, returns the ages of those in this season, lowest first.
+pub fn Calendar.ages_in(self, season: Size, days: Int) -> List<Int> {
+  claim result.is_sorted()
+  claim every age in result { 0 <= age < days and @season_on(-age) == season }
+  claim every age in 0..days {
+    if @season_on(-age) == season { result.has(age) }
+  }
+
+  var ages = List<Int>()
+  for age in 0..days {
+    if @season_on(-age) == season { ages.push(age) }
+  }
+
+  ages
+}

@@ -1,5 +1,6 @@
 // Chooses the methods to test for one supplier, tries them all on one scenario, and recommends one.
 import parallel
+import ./calendar { Calendar }
 import ./catalog { Days, Item, Positive, Supplier }
 import ./policy { Kind, Method, Policy }
 import ./scenario { Scenario }
@@ -123,14 +124,19 @@ pub type Comparison {
     @trials.first_where(tried => serves_all(tried) and tried.cost == chosen.cost) == chosen
   }
 
-pub fn compare(take supplier: Supplier, length: Days, seed: Int) -> Comparison {
+pub fn compare(
+  take supplier: Supplier,
+  length: Days,
+  seed: Int,
+  year: Calendar = Calendar {},
+) -> Comparison {
   claim if succeeds {
     identical(result.supplier, old supplier) and result.scenario.days.size == length
   }
 
   // Policies aren't judged on the draws that their levels were fitted to.
   claim if succeeds {
-    result.scenario == scenario.draw(old supplier, length, seed, :judging)
+    result.scenario == scenario.draw(old supplier, length, seed, :judging, year)
   }
 
   // No method is dropped on the way, though it might have been the cheapest.
@@ -140,8 +146,8 @@ pub fn compare(take supplier: Supplier, length: Days, seed: Int) -> Comparison {
     }
   }
 
-  practice = scenario.draw(supplier, length, seed, :practice)
-  future = scenario.draw(supplier, length, seed, :judging)
+  practice = scenario.draw(supplier, length, seed, :practice, year)
+  future = scenario.draw(supplier, length, seed, :judging, year)
   batches = parallel.map(
     methods(supplier, length),
     method => try_method(supplier, method, practice, future),

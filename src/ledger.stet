@@ -1,12 +1,14 @@
 // Replays a recommended policy, and writes each item's books for each day as CSV.
 import csv
 import io
+import ./calendar { Calendar }
 import ./comparison { Comparison }
 import ./policy { Policy }
 import ./simulation { Run }
 import ./stock { Stock }
 
-// Every number but the day is in units. The last two are as they stand at night.
+// Every number but the day is in units. The last two are as they stand at night. The date and the
+// season only have columns if the buyer gave seasons.
 data Entry {
   supplier: Text,
   item: Text,
@@ -21,6 +23,8 @@ data Entry {
   ordered: Int,
   backordered: Int,
   on_order: Int,
+  date: Text? = none,
+  season: Text? = none,
 }
 
 Entry is csv.Csv
@@ -66,22 +70,34 @@ fn entry(supplier: Str, item: Str, day: Int, before: Totals, after: Stock) -> En
   }
 }
 
-pub fn header() -> Text { "{csv.column_names<Entry>().join(",")}\n" }
+fn columns(year: Calendar) -> List<Text> {
+  csv.column_names<Entry>().filter(name => year.has_seasons() or name is not "date" | "season")
+}
+
+// Names are guarded from a spreadsheet, which should still read numbers and dates as such.
+fn format_of(column: Str) -> csv.ColumnFormat {
+  if column is "supplier" | "item" | "season" { :words } else { :general }
+}
+
+pub fn header(year: Calendar) -> Text { "{columns(year).join(",")}\n" }
 
 pub fn write(compared: Comparison, policy: Policy, add: fn([u8]) fails io.Error) {
-  supplier = compared.supplier
+  (supplier, year) = (compared.supplier, compared.scenario.calendar)
   var run = Run.new(supplier, compared.scenario)
-  var writer = csv.Writer.for_people(',', line_ending: :lf)
-  writer.use_header(csv.column_names<Entry>())
+  var writer =
+    csv.Writer.for_people(',', columns(year).map(name => format_of(name)), line_ending: :lf)
+  writer.use_header(columns(year))
   for day in compared.scenario.days {
     before = run.stocks.map(stock => totals(stock))
     run.play_day(supplier, policy, day)
     for i, item in supplier.items {
-      writer.write_record(
-        entry(supplier.name, item.name, run.days, before[i], run.stocks[i])
-      ) catch _ {
-        panic("an entry has only text and integers")
+      var row = entry(supplier.name, item.name, run.days, before[i], run.stocks[i])
+      if year.has_seasons() {
+        row.date = year.date_text(run.days)
+        row.season = year.seasons[day.season].name
       }
+
+      writer.write_record(row) catch _ { panic("an entry has only text and integers") }
     }
 
     add(writer.take_text())

@@ -48,7 +48,7 @@ fn print_report(found: Catalog, options: Options) -> Bool {
   io.write_stdout(report.heading(found, options.days, options.seed))
   var costs = List<Money?>()
   for supplier in found.suppliers {
-    compared = comparison.compare(supplier, options.days, options.seed)
+    compared = comparison.compare(supplier, options.days, options.seed, found.calendar)
     io.write_stdout("\n{report.section(compared)}")
     costs.push(compared.recommended?.cost)
   }
@@ -59,10 +59,10 @@ fn print_report(found: Catalog, options: Options) -> Bool {
 
 // Returns whether every supplier has a recommended policy.
 fn print_ledger(found: Catalog, options: Options) -> Bool {
-  io.write_stdout(ledger.header())
+  io.write_stdout(ledger.header(found.calendar))
   var is_complete = true
   for supplier in found.suppliers {
-    compared = comparison.compare(supplier, options.days, options.seed)
+    compared = comparison.compare(supplier, options.days, options.seed, found.calendar)
     if compared.recommended is some(chosen) {
       io.with_stdout(add => ledger.write(compared, chosen.policy, add))
     } else {

@@ -16,6 +16,9 @@ const items = """
 
 const sales = "date,item,units\n2026-03-01,Tea,6\n2026-03-01,Nails,5\n"
 
+const ledger_columns = "supplier,item,day,opening,received,shipped,closing,demand,from_shelf,lost,"
+  + "ordered,backordered,on_order"
+
 fn with_tool(scene: fn()) {
   files: List<(Str, [u8])> = [
     ("shop/suppliers.csv", suppliers),
@@ -245,7 +248,7 @@ test "dates may be exactly 90 days apart" with scenarios {
   with_tool(() => {
     sell_only_tea("1,1,1,lost,,3", "2026-06-30,Tea,0\n2026-01-01,Tea,0\n2026-04-01,Tea,0")
     expect run_command("shop --days 1 --ledger")
-      == CommandResult { stdout: "{ledger.header()}Acme,Tea,1,3,0,0,3,0,0,0,0,0,0\n" }
+      == CommandResult { stdout: "{ledger_columns}\nAcme,Tea,1,3,0,0,3,0,0,0,0,0,0\n" }
   })
 }
 
@@ -322,5 +325,23 @@ test "a seasons.csv that can't be read isn't taken for a missing one" with scena
     write_file("shop/seasons.csv", [u8(255)])
     result = run_command("shop")
     expect result.exit_code == 2 and result.stdout == "" and result.stderr.contains("seasons.csv")
+  })
+}
+
+test "the ledger gives each day's date and season, and the demand is that season's" with scenarios {
+  with_tool(() => {
+    sell_seasonal_tea("100")
+    write_seasons("Quiet,01-01\nBusy,01-03")
+    expect run_command("shop --days 2 --ledger") == CommandResult {
+      stdout: """
+        {ledger_columns},date,season
+        Acme,Tea,1,100,0,10,90,10,10,0,0,0,0,2026-01-02,Quiet
+        Acme,Tea,2,90,0,30,60,30,30,0,0,0,0,2026-01-03,Busy
+
+        """,
+    }
+
+    write_seasons("Quiet,01-01\n007,01-03")
+    expect run_command("shop --days 2 --ledger").stdout.contains("'007")
   })
 }

@@ -1,4 +1,4 @@
-import ./samples { item, supplier }
+import ./samples { item, seasons, supplier }
 
 test "each past day comes up about equally often, for all items at once" {
   days = draw(supplier([item([0, 1, 2, 3]), item([0, 10, 20, 30])]), 4000, 1).days
@@ -51,4 +51,34 @@ test "a newer item's own days come up about equally often" {
   for units in 1..=3 {
     expect 900 < days.count(day => day.demand[0] == units) < 1100
   }
+}
+
+// An item that has been on sale for this many days, and whose sales tell each day's age.
+fn aged(days: Positive) -> catalog.Item { item(List.filled_by(days, i => Units(days - 1 - i))) }
+
+test "each past day of a season comes up about equally often, from any year" {
+  // The short season is December 31 and January 1.
+  days = draw(supplier([aged(400), aged(400)]), 100_000, 1, year: seasons([102, 1231])).days
+  peak_ages = [0, 1, 365, 366]
+  expect days.all(day => day.demand[0] == day.demand[1])
+  expect days.all(day => peak_ages.has(day.demand[0]) == (day.season == 1))
+  for age in peak_ages { expect 105 < days.count(day => day.demand[0] == age) < 170 }
+}
+
+test "a newer item repeats its own days in the season or, if it has none, any of its own" {
+  // The last 2 days on record are in season 0, and the 4 before them in season 1.
+  year = seasons([1231, 701])
+  days = draw(supplier([aged(6), aged(4), aged(2)]), 8000, 1, year: year).days
+  expect days.all(day => day.season == 1 or day.demand is [0, 0, 0] | [1, 1, 1])
+
+  late = days.filter(day => day.season == 1)
+  expect late.all(day => day.demand[0] >= 4 or day.demand[1] == day.demand[0])
+  expect late.all(day => day.demand is [2..=5, 2 | 3, 0 | 1])
+  expect 1900 < late.count(day => day.demand[1] == 2) < 2100
+  expect 1900 < late.count(day => day.demand[2] == 0) < 2100
+}
+
+test "a supplier may have no day at all in a season" {
+  days = draw(supplier([aged(2)]), 4000, 1, year: seasons([1231, 102])).days
+  expect 1900 < days.count(day => day.demand[0] == 1) < 2100
 }
