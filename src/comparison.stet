@@ -4,7 +4,7 @@ import ./calendar { Calendar }
 import ./catalog { Days, Item, Positive, Supplier }
 import ./policy { Kind, Method, Policy }
 import ./scenario { Scenario }
-import ./simulation { starting_units, total_demand }
+import ./simulation { first_units_in, season_demand, starting_units, total_demand }
 import ./trial { Trial, days_in_year, is_earned, is_fair, serves_all }
 import ./tuning { is_conclusive }
 
@@ -86,9 +86,21 @@ spec fn keeps_shelves_stocked(tried: Trial, supplier: Supplier, scenario: Scenar
   tried.outcomes.size == supplier.items.size and every i, item in supplier.items {
     demand = total_demand(scenario.days, i)
     beyond_opening = max(demand - starting_units(supplier, i, scenario), 0)
-    missed = demand - tried.outcomes[i].from_shelf
+    missed = demand - tried.outcomes[i].overall.from_shelf
     allowed = 10_000 - item.target.units
     missed * 10_000 <= allowed * beyond_opening and missed * 10_000 <= allowed * demand
+  }
+}
+
+// Nor does it in any season, however well the others were served.
+spec fn keeps_seasons_stocked(tried: Trial, supplier: Supplier, scenario: Scenario) -> Bool {
+  tried.outcomes.size == supplier.items.size and every i, item in supplier.items {
+    seasons = tried.outcomes[i].seasons
+    seasons.size == scenario.calendar.seasons.size and every s, part in seasons {
+      demand = season_demand(scenario.days, i, s)
+      judged = demand - first_units_in(scenario.days, i, s, starting_units(supplier, i, scenario))
+      (demand - part.from_shelf) * 10_000 <= (10_000 - item.target.units) * max(judged, 0)
+    }
   }
 }
 
@@ -114,6 +126,7 @@ pub type Comparison {
   claim (@recommended is none) == every tried in @trials { not serves_all(tried) }
   claim if @recommended is some(chosen) { @trials.has(chosen) and serves_all(chosen) }
   claim if @recommended is some(chosen) { keeps_shelves_stocked(chosen, @supplier, @scenario) }
+  claim if @recommended is some(chosen) { keeps_seasons_stocked(chosen, @supplier, @scenario) }
   claim if @recommended is some(chosen) {
     every tried in @trials {
       if serves_all(tried) { chosen.cost <= tried.cost }

@@ -88,7 +88,7 @@ test "the recommended policy does what its trial says, when it's played again" (
   run = simulation.play(acme, chosen.policy, scenario.draw(acme, 30, seed))
   expect run.orders == chosen.orders
   for i, stock in run.stocks {
-    expect stock.from_shelf == chosen.outcomes[i].from_shelf
+    expect stock.from_shelf == chosen.outcomes[i].overall.from_shelf
     expect setups[i].target * stock.demanded <= catalog.Percent(100) * stock.from_shelf
     expect setups[i].target * (stock.demanded - stock.opening)
       <= catalog.Percent(100) * (stock.from_shelf - stock.opening)
@@ -117,5 +117,7 @@ test "a recommendation comes within a point of its targets on demand that it has
   chosen =
     compare(paper, 18_250, each(1..=4)).recommended else panic("some policy meets the targets")
   fresh = trial.evaluate(paper, chosen.policy, scenario.draw(paper, 100_000, 99))
-  for outcome in fresh.outcomes { expect outcome.share() is some(share) and share >= 94 }
+  for outcome in fresh.outcomes {
+    expect outcome.overall.share() is some(share) and share >= 94
+  }
 }

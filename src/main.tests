@@ -345,3 +345,15 @@ test "the ledger gives each day's date and season, and the demand is that season
     expect run_command("shop --days 2 --ledger").stdout.contains("'007")
   })
 }
+
+test "a season that can't meet its target blocks a recommendation" with scenarios {
+  with_tool(() => {
+    // The first day's 10 units are lost. That's 4% of the run's demand, but a third of Quiet's.
+    sell_seasonal_tea("0")
+    expect run_command("shop --days 10 --ledger") == CommandResult {
+      exit_code: 1,
+      stdout: "{ledger_columns},date,season\n",
+      stderr: "reorder: no policy is recommended for Acme\n",
+    }
+  })
+}

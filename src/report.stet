@@ -6,7 +6,8 @@ import ./catalog { Days, Percent, Supplier }
 import ./comparison { Comparison }
 import ./input { Catalog }
 import ./policy { Kind, Method, Policy }
-import ./trial { Money, Outcome, Trial, days_in_year }
+import ./service { Service }
+import ./trial { Money, Trial, days_in_year }
 
 // With fewer orders than this, the start and the end of the run sway its figures.
 const fewest_reliable_orders = 10
@@ -15,14 +16,14 @@ fn money(amount: Money) -> Text { amount.text().with_commas() }
 
 fn percent(share: Percent) -> Text { "{share}%" }
 
-fn served(outcome: Outcome) -> Text {
-  if outcome.share() is some(share) { return percent(share) }
-  if outcome.is_untested() { "untested" } else { "no demand" }
+fn served(given: Service) -> Text {
+  if given.share() is some(share) { return percent(share) }
+  if given.is_untested() { "untested" } else { "no demand" }
 }
 
-// What follows a table that shows how these outcomes were served.
-fn untested_note(outcomes: [Outcome]) -> Text {
-  if not outcomes.any(outcome => outcome.is_untested()) { return "" }
+// What follows a table that shows each item's service.
+fn untested_note(shown: [Service]) -> Text {
+  if not shown.any(given => given.is_untested()) { return "" }
   "\nAn untested item never sold more than its opening stock. Raise --days to test its levels.\n"
 }
 
@@ -100,7 +101,7 @@ fn details(chosen: Trial, supplier: Supplier) -> Text {
     var row: List<Text> = [item.name, item.case_size.with_commas()]
     row.extend(settings(chosen.policy, i).map(number => number.with_commas()))
     row.extend([
-      served(outcome),
+      served(outcome.overall),
       percent(outcome.target),
       money(outcome.holding),
       money(freight[i]),
@@ -108,7 +109,8 @@ fn details(chosen: Trial, supplier: Supplier) -> Text {
     rows.push(row)
   }
 
-  var text = "{instructions(method, supplier)}\n\n{table_of(rows)}{untested_note(chosen.outcomes)}"
+  note = untested_note(chosen.outcomes.map(outcome => outcome.overall))
+  var text = "{instructions(method, supplier)}\n\n{table_of(rows)}{note}"
   if chosen.orders < fewest_reliable_orders {
     text.add(
       "\nThis rests on just {chosen.orders.with_noun("order", "orders")}. Raise --days to be surer.\n"
@@ -120,15 +122,18 @@ fn details(chosen: Trial, supplier: Supplier) -> Text {
 
 // An item has the same demand and opening stock in every trial, so the most units is the best
 // share.
-fn best_outcome(trials: [Trial], index: Size) -> Outcome {
-  outcomes = trials.map(tried => tried.outcomes[index])
-  outcomes.max_by(outcome => outcome.from_shelf) else panic("every kind of policy is tried")
+fn best_service(trials: [Trial], service_in: fn(Trial) -> Service) -> Service {
+  all = trials.map(tried => service_in(tried))
+  all.max_by(given => given.from_shelf) else panic("every kind of policy is tried")
 }
 
 // Says how close each item came, in whichever trial served it best.
 fn shortfalls(compared: Comparison) -> Text {
   items = compared.supplier.items
-  best = List.filled_by(items.size, i => best_outcome(compared.trials, i))
+  best = List.filled_by(
+    items.size,
+    i => best_service(compared.trials, tried => tried.outcomes[i].overall),
+  )
   var rows: List<List<Text>> = [["Item", "Best served", "Target"]]
   for i, item in items {
     rows.push([item.name, served(best[i]), percent(item.target)])

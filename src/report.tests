@@ -83,19 +83,15 @@ fn details_of(take method: Method, orders: Size = 10) -> Text {
   chosen = Trial {
     policy: Policy { method, levels: [30, 4] },
     outcomes: [
-      Outcome {
+      trial.Outcome {
         target: 95,
-        opening: 0,
-        demanded: 300,
-        from_shelf: 290,
+        overall: Service { demanded: 300, from_shelf: 290 },
         cases_ordered: 10,
         holding: 7,
       },
-      Outcome {
+      trial.Outcome {
         target: 80,
-        opening: 0,
-        demanded: 10,
-        from_shelf: 9,
+        overall: Service { demanded: 10, from_shelf: 9 },
         cases_ordered: 10,
         holding: 3,
       },

@@ -2,16 +2,18 @@
 import ./catalog { Item, Positive, Supplier }
 import ./policy { Policy, is_order_due, is_right_order }
 import ./scenario { Day, Scenario }
+import ./service { Service, has_counted }
 import ./stock { Count, Stock }
 
 // Each list has one entry for each of the supplier's items.
 pub type Run {
   pub readonly stocks: List<Stock>,
-  pub readonly unit_nights: List<i128>,  // the sum of every day's closing stock
+  pub readonly unit_nights: List<i128>,         // the sum of every day's closing stock
+  pub readonly by_season: List<List<Service>>,  // in each season that the buyer listed
   pub readonly days: Size = 0,
   pub readonly orders: Count = 0,
 }
-  claim @unit_nights.size == @stocks.size
+  claim @unit_nights.size == @stocks.size == @by_season.size
 
 // Each item's books use its own case size, and treat a shortage as it specifies.
 spec fn follow(stocks: [Stock], items: [Item]) -> Bool {
@@ -22,6 +24,26 @@ spec fn follow(stocks: [Stock], items: [Item]) -> Bool {
 
 pub spec fn total_demand(days: [Day], index: Int) -> Int {
   days.sum(day => day.demand.get(index) else 0)
+}
+
+pub spec fn season_demand(days: [Day], index: Int, season: Int) -> Int {
+  days.sum(day => if day.season == season { day.demand.get(index) else 0 } else { 0 })
+}
+
+// How many of the run's first units of demand, up to `opening`, were asked for in this season.
+pub spec fn first_units_in(days: [Day], index: Int, season: Int, opening: Int) -> Int {
+  last = days.last() else return 0
+  earlier = days[..days.size - 1]
+  units = min(total_demand(days, index), opening) - min(total_demand(earlier, index), opening)
+  first_units_in(earlier, index, season, opening) + if last.season == season { units } else { 0 }
+}
+
+// Each season has the item's demand on its own days, and its own part of the opening stock.
+pub spec fn is_split_by_day(seasons: [Service], days: [Day], index: Int, opening: Int) -> Bool {
+  every s, part in seasons {
+    part.demanded == season_demand(days, index, s)
+      and part.opening == first_units_in(days, index, s, opening)
+  }
 }
 
 pub spec fn starting_units(supplier: Supplier, index: Int, scenario: Scenario) -> Int {
@@ -45,6 +67,8 @@ spec fn is_at_start(run: Run, supplier: Supplier, scenario: Scenario) -> Bool {
       and stock.demanded == 0
       and stock.cases_ordered == 0
       and run.unit_nights[i] == 0
+      and run.by_season[i].size == scenario.calendar.seasons.size
+      and (every part in run.by_season[i] { part == Service {} })
       and every mornings: Positive { stock.due_in(mornings) == 0 }
   }
 }
@@ -60,7 +84,11 @@ pub fn Run.new(supplier: Supplier, scenario: Scenario) -> Run {
     Stock.new(item.case_size, item.shortage, opening, supplier.longest_wait())
   })
 
-  Run { stocks, unit_nights: List.filled(stocks.size, i128(0)) }
+  Run {
+    stocks,
+    unit_nights: List.filled(stocks.size, i128(0)),
+    by_season: List.filled(stocks.size, List.filled(scenario.calendar.seasons.size, Service {})),
+  }
 }
 
 // One item took in what was due, faced this demand, and will get what it ordered after this wait.
@@ -121,6 +149,13 @@ spec fn is_next_night(
     and every i, stock in after.stocks {
       has_traded(before.stocks[i], stock, day.demand[i], day.wait)
         and after.unit_nights[i] == before.unit_nights[i] + stock.on_hand
+        and has_counted(
+          before.by_season[i],
+          after.by_season[i],
+          day.season,
+          before.stocks[i],
+          stock,
+        )
     }
 }
 
@@ -136,6 +171,7 @@ pub fn Run.play_day(edit self, supplier: Supplier, policy: Policy, day: Day) {
 
   for i, edit stock in @stocks {
     stock.receive()
+    if edit @by_season[i].get(day.season) is some(part) { part.count(stock, day.demand[i]) }
     stock.serve(day.demand[i])
     @unit_nights[i] += stock.on_hand
   }
@@ -182,6 +218,11 @@ pub fn play(supplier: Supplier, policy: Policy, scenario: Scenario) -> Run {
   // Whatever the policy, each item faces all of the scenario's demand and no more.
   claim every i in 0..result.stocks.size {
     result.stocks[i].demanded == total_demand(scenario.days, i)
+  }
+
+  claim every i, seasons in result.by_season {
+    seasons.size == scenario.calendar.seasons.size
+      and is_split_by_day(seasons, scenario.days, i, result.stocks[i].opening)
   }
 
   var run = Run.new(supplier, scenario)

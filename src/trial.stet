@@ -1,8 +1,9 @@
 // Scores a policy's run for cost and service, and picks the one to recommend.
-import ./catalog { Item, Percent, Price, Supplier, Target }
+import ./catalog { Item, Price, Supplier, Target }
 import ./policy { Policy }
 import ./scenario { Scenario }
-import ./simulation { Run, has_played, starting_units, total_demand }
+import ./service { Service, is_on_target }
+import ./simulation { Run, has_played, is_split_by_day, starting_units, total_demand }
 import ./stock { Count, Stock }
 
 pub type Money = Decimal(2)
@@ -13,12 +14,11 @@ pub data TooLarge {}
 // What happened to one item. The counts are for the whole run, and the cost is for a year.
 pub data Outcome {
   target: Target,
-  opening: Count,
-  demanded: Count,
-  from_shelf: Count,
+  overall: Service,
+  seasons: List<Service> = [],  // in each season that the buyer listed
   cases_ordered: Count,
   holding: Money,
-} where from_shelf >= min(demanded, opening)
+}
 
 // The costs are for a year.
 pub data Trial {
@@ -62,9 +62,9 @@ spec fn is_outcome_of(
   unit_nights: Int,
   days: Int,
 ) -> Bool {
-  outcome.opening == stock.opening
-    and outcome.demanded == stock.demanded
-    and outcome.from_shelf == stock.from_shelf
+  outcome.overall.opening == stock.opening
+    and outcome.overall.demanded == stock.demanded
+    and outcome.overall.from_shelf == stock.from_shelf
     and outcome.cases_ordered == stock.cases_ordered
     and is_nearest_cent(outcome.holding, item.holding_cost.units * unit_nights, days)
 }
@@ -78,6 +78,7 @@ spec fn is_score_of(trial: Trial, run: Run, supplier: Supplier) -> Bool {
     and trial.cost == trial.holding + trial.freight
     and every i, outcome in trial.outcomes {
       is_outcome_of(outcome, supplier.items[i], run.stocks[i], run.unit_nights[i], run.days)
+        and outcome.seasons == run.by_season[i]
     }
 }
 
@@ -96,7 +97,7 @@ pub fn evaluate(supplier: Supplier, take policy: Policy, scenario: Scenario) -> 
   // The service that's judged is what this policy gave.
   claim if succeeds {
     result.policy == old policy and every i in 0..supplier.items.size {
-      result.outcomes[i].from_shelf
+      result.outcomes[i].overall.from_shelf
         == simulation.play(supplier, old policy, scenario).stocks[i].from_shelf
     }
   }
@@ -115,14 +116,18 @@ pub fn evaluate(supplier: Supplier, take policy: Policy, scenario: Scenario) -> 
     invariant outcomes.size == i
     invariant every k, done in outcomes {
       is_outcome_of(done, supplier.items[k], run.stocks[k], run.unit_nights[k], run.days)
+        and done.seasons == run.by_season[k]
     }
 
     stock = run.stocks[i]
     outcome = Outcome {
       target: item.target,
-      opening: stock.opening,
-      demanded: stock.demanded,
-      from_shelf: stock.from_shelf,
+      overall: Service {
+        opening: stock.opening,
+        demanded: stock.demanded,
+        from_shelf: stock.from_shelf,
+      },
+      seasons: run.by_season[i],
       cases_ordered: stock.cases_ordered,
       holding: charge(item.holding_cost, run.unit_nights[i], run.days),
     }
@@ -146,39 +151,31 @@ pub fn evaluate(supplier: Supplier, take policy: Policy, scenario: Scenario) -> 
 }
 
 // The trial judges every item, by its own target and opening stock, on all of the scenario's
-// demand.
+// demand, and in every season on that season's.
 pub spec fn is_fair(trial: Trial, supplier: Supplier, scenario: Scenario) -> Bool {
   trial.outcomes.size == supplier.items.size and every i in 0..supplier.items.size {
     trial.outcomes[i].target == supplier.items[i].target
-      and trial.outcomes[i].opening == starting_units(supplier, i, scenario)
-      and trial.outcomes[i].demanded == total_demand(scenario.days, i)
+      and trial.outcomes[i].overall.opening == starting_units(supplier, i, scenario)
+      and trial.outcomes[i].overall.demanded == total_demand(scenario.days, i)
+      and trial.outcomes[i].seasons.size == scenario.calendar.seasons.size
+      and is_split_by_day(
+        trial.outcomes[i].seasons,
+        scenario.days,
+        i,
+        trial.outcomes[i].overall.opening,
+      )
   }
 }
 
-// The share of the demand beyond the opening stock that was served from the shelf, or none if there
-// was no such demand. It's rounded down, so that a miss never looks like a success.
-pub fn Outcome.share(self) -> Percent? {
-  claim (result is none) == (@demanded <= @opening)
-  claim if result is some(share) { (share >= @target) == is_served(self) }
-
-  if @demanded <= @opening { return none }
-  Percent.units(Int(i128(@from_shelf - @opening) * 10_000 / (@demanded - @opening)))
-}
-
-// The item had demand, but its opening stock would have served that under any policy.
-pub fn Outcome.is_untested(self) -> Bool { 0 < @demanded <= @opening }
-
-// A target's units are hundredths of a percent.
 pub spec fn is_served(outcome: Outcome) -> Bool {
-  demanded = outcome.demanded - outcome.opening
-  served = outcome.from_shelf - outcome.opening
-  demanded <= 0 or served * 100 * 100 >= outcome.target.units * demanded
+  is_on_target(outcome.overall, outcome.target)
+    and every part in outcome.seasons { is_on_target(part, outcome.target) }
 }
 
 pub fn Outcome.meets_target(self) -> Bool {
   claim result == is_served(self)
 
-  if @share() is some(share) { share >= @target } else { true }
+  @overall.meets(@target) and @seasons.all(part => part.meets(@target))
 }
 
 pub spec fn serves_all(trial: Trial) -> Bool {

@@ -1,4 +1,4 @@
-import ./samples { item, supplier }
+import ./samples { item, seasons, supplier }
 import ./scenario { Day }
 
 fn steady(demand: List<catalog.Units>, length: Size) -> Scenario {
@@ -9,7 +9,7 @@ test "costs are scaled to a year" {
   // A case lasts 3 days, which close with 4, 2 and 0 units. That's 2 on average.
   acme = supplier([Item { ..item([2]), opening_stock: 6 }])
   trial = evaluate(acme, Policy { method: :reorder_point([1]), levels: [3] }, steady([2], 30))
-  expect trial.orders == 10 and trial.outcomes[0].share() == 100
+  expect trial.orders == 10 and trial.outcomes[0].overall.share() == 100
   expect trial.holding == 7.30 and trial.freight == 1216.67 and trial.cost == 1223.97
 }
 
@@ -28,20 +28,47 @@ test "a cost that's too large to count is a failure" {
 }
 
 fn outcome(from_shelf: Count, demanded: Count, opening: Count = 0) -> Outcome {
-  Outcome { target: 95, opening, demanded, from_shelf, cases_ordered: 0, holding: 0 }
+  Outcome {
+    target: 95,
+    overall: Service { opening, demanded, from_shelf },
+    cases_ordered: 0,
+    holding: 0,
+  }
 }
 
 test "a target is met exactly, and not by rounding" {
   expect outcome(19, 20).meets_target() and outcome(0, 0).meets_target()
   expect not outcome(949_999, 1_000_000).meets_target()
-  expect outcome(949_999, 1_000_000).share() == 94.99
+  expect outcome(949_999, 1_000_000).overall.share() == 94.99
 }
 
 test "the opening stock counts neither as demand nor as served" {
-  expect outcome(92, 100, opening: 60).share() == 80
+  expect outcome(92, 100, opening: 60).overall.share() == 80
   expect outcome(98, 100, opening: 60).meets_target()
   expect not outcome(97, 100, opening: 60).meets_target()
-  expect outcome(99, 100, opening: 99).share() == 0
+  expect outcome(99, 100, opening: 99).overall.share() == 0
+}
+
+test "demand counts in its day's season, and the run's first units in none" {
+  // It never orders. The opening stock runs out on the first day of season 1.
+  acme = supplier([Item { ..item([4]), opening_stock: 7 }])
+  days = [0, 1, 1, 2, 1].map(season => Day { demand: [4], wait: 2, season })
+  future = Scenario { days, calendar: seasons([101, 201, 301, 401]) }
+  parts = evaluate(acme, Policy { method: :periodic(1), levels: [0] }, future).outcomes[0].seasons
+  expect parts.map(part => (part.opening, part.demanded, part.from_shelf))
+    == [(4, 4, 4), (3, 12, 3), (0, 4, 0), (0, 0, 0)]
+  expect parts.map(part => part.is_untested()) == [true, false, false, false]
+}
+
+test "a good year doesn't make up for a bad season" {
+  quiet = Service { demanded: 980, from_shelf: 980 }
+  from_shelf = each(18, 19)
+  year = Outcome {
+    ..outcome(980 + from_shelf, 1000),
+    seasons: [quiet, Service { demanded: 20, from_shelf }],
+  }
+
+  expect year.meets_target() == (from_shelf == 19)
 }
 
 // `level` tells one trial from another.

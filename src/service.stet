@@ -1,0 +1,65 @@
+// How much of an item's demand was served from the shelf, over a whole run or in one season.
+import ./catalog { Percent, Target, Units }
+import ./stock { Count, Stock }
+
+// The first `opening` units of demand aren't judged. For a run, that's the opening stock, and for a
+// season it's the part of the opening stock that was sold in it.
+pub data Service { opening: Count = 0, demanded: Count = 0, from_shelf: Count = 0 }
+  where from_shelf >= min(demanded, opening)
+
+// What an item's books gained from one time to another was added to this season, and to no other.
+pub spec fn has_counted(
+  before: [Service],
+  after: [Service],
+  season: Int,
+  from: Stock,
+  to: Stock,
+) -> Bool {
+  after.size == before.size and every s in 0..after.size {
+    if s == season {
+      after[s].demanded == before[s].demanded + to.demanded - from.demanded
+        and after[s].from_shelf == before[s].from_shelf + to.from_shelf - from.from_shelf
+        and after[s].opening
+          == before[s].opening + min(to.demanded, to.opening) - min(from.demanded, from.opening)
+    } else {
+      after[s] == before[s]
+    }
+  }
+}
+
+// Adds a day's demand, which `stock` is about to serve.
+pub fn Service.count(edit self, stock: Stock, demand: Units) {
+  self = Service {
+    opening: @opening + min(demand, max(stock.opening - stock.demanded, 0)),
+    demanded: @demanded + demand,
+    from_shelf: @from_shelf + min(demand, stock.on_hand),
+  }
+}
+
+// The share of the demand beyond the opening stock that was served from the shelf, or none if there
+// was no such demand. It's rounded down, so that a miss never looks like a success.
+pub fn Service.share(self) -> Percent? {
+  claim (result is none) == (@demanded <= @opening)
+  claim if result is some(share) {
+    every target: Target { (share >= target) == is_on_target(self, target) }
+  }
+
+  if @demanded <= @opening { return none }
+  Percent.units(Int(i128(@from_shelf - @opening) * 10_000 / (@demanded - @opening)))
+}
+
+// The item had demand, but its opening stock would have served that under any policy.
+pub fn Service.is_untested(self) -> Bool { 0 < @demanded <= @opening }
+
+// A target's units are hundredths of a percent.
+pub spec fn is_on_target(service: Service, target: Target) -> Bool {
+  demanded = service.demanded - service.opening
+  served = service.from_shelf - service.opening
+  demanded <= 0 or served * 100 * 100 >= target.units * demanded
+}
+
+pub fn Service.meets(self, target: Target) -> Bool {
+  claim result == is_on_target(self, target)
+
+  if @share() is some(share) { share >= target } else { true }
+}
