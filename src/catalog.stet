@@ -1,4 +1,5 @@
 // What the buyer lists: suppliers, and the items that each one sells.
+import ./calendar { Calendar }
 
 // These ranges are far beyond any real shop's. They keep a simulation's arithmetic exact.
 pub type Units = Int where 0 <= it <= 1_000_000_000
@@ -21,27 +22,44 @@ pub type Delays = List<Delay> where it.size > 0
 // What becomes of demand that the shelf can't serve.
 pub type Shortage = backorder | lost
 
+// An average rate of sales, which is `total` units in this many days.
+pub data Rate { total: Total, days: Positive }
+
+pub fn Rate.mean(self) -> F64 { F64(@total) / F64(@days) }
+
+// The average sales over this many days, rounded up to a whole unit.
+pub fn Rate.sales_over(self, days: Positive) -> Int {
+  Int((i128(@total) * days + @days - 1) / @days)
+}
+
 // An item's daily sales. A day is known by its age, which is 0 for the last day on record.
 pub type History {
   pub readonly days: Positive,
   by_age: Map<Int, Units>,
-  pub readonly total: Total,
-  pub readonly mean: F64,
+  total: Total,
+  by_season: Map<Int, Rate>,  // for each listed season in which it has a day
 }
 
-pub fn History.new(days: Positive, take by_age: Map<Int, Units>) -> History {
+pub fn History.new(days: Positive, take by_age: Map<Int, Units>, year: Calendar) -> History {
   require every age, _ in by_age { 0 <= age < days }
 
+  var by_season = Map<Int, Rate>()
+  for season in 0..year.seasons.size {
+    ages = year.ages_in(season, days)
+    if ages.is_empty() { continue }
+    by_season[season] = Rate { total: ages.sum(age => by_age.get(age) else 0), days: ages.size }
+  }
+
   total = by_age.values().sum()
-  History { days, by_age, total, mean: F64(total) / F64(days) }
+  History { days, by_age, total, by_season }
 }
 
 // Nothing was sold on a day that has no entry.
 pub fn History.sold(self, age: Int) -> Units { @by_age.get(age) else 0 }
 
-// The average sales over this many days, rounded up to a whole unit.
-pub fn History.sales_over(self, days: Positive) -> Int {
-  Int((i128(@total) * days + @days - 1) / @days)
+// If the item has no day in this season, all of its days stand in.
+pub fn History.rate(self, season: Int) -> Rate {
+  @by_season.get(season) else Rate { total: @total, days: @days }
 }
 
 pub data Item {

@@ -22,7 +22,7 @@ fn lot_of(item: Item, units: F64) -> Positive {
 // The lot for an item that's ordered by itself. That's the economic order quantity, which balances
 // freight against holding, up to a year's sales. It's raised if it doesn't meet the minimum.
 fn solo_lot(supplier: Supplier, item: Item) -> Positive {
-  yearly = item.history.mean * F64(days_in_year)
+  yearly = item.history.rate(0).mean() * F64(days_in_year)
   economic = if item.holding_cost == 0 {
     yearly
   } else {
@@ -43,9 +43,11 @@ fn methods(supplier: Supplier, length: Days) -> List<Method> {
   for cycle in cycles {
     if cycle > 1 and cycle * fewest_repeats > length { break }
 
-    all.push_unique(:reorder_point(items.map(item => lot_of(item, item.history.mean * F64(cycle)))))
+    all.push_unique(
+      :reorder_point(items.map(item => lot_of(item, item.history.rate(0).mean() * F64(cycle))))
+    )
     all.push(:periodic(cycle))
-    all.push_unique(:joint(items.map(item => item.history.sales_over(cycle))))
+    all.push_unique(:joint(items.map(item => item.history.rate(0).sales_over(cycle))))
   }
 
   all

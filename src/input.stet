@@ -188,13 +188,13 @@ pub fn check_run_length(year: Calendar, length: Days) {
 }
 
 // Any rows before `first_day` are of 0 units, from before the item went on sale.
-fn history(sales: Sales, first_day: time.Date, last_day: time.Date) -> History {
+fn history(sales: Sales, first_day: time.Date, last_day: time.Date, year: Calendar) -> History {
   var by_age = Map<Int, Units>()
   for date, units in sales {
     if date >= first_day { by_age[time.days_between(date, last_day)] = units }
   }
 
-  History.new(time.days_between(first_day, last_day) + 1, by_age)
+  History.new(time.days_between(first_day, last_day) + 1, by_age, year)
 }
 
 // `target` is for the items that don't give their own.
@@ -237,7 +237,12 @@ pub fn parse(
       holding_cost: cells.holding_cost,
       shortage: cells.shortage,
       target: cells.target else target,
-      history: history(sales.get(name) else panic("every item has an entry"), start, last_day),
+      history: history(
+        sales.get(name) else panic("every item has an entry"),
+        start,
+        last_day,
+        year,
+      ),
       opening_stock: cells.opening_stock,
     })
   }

@@ -33,7 +33,7 @@ test "every column reaches its field" {
 test "sales may be in any order, a day's rows add up, and a day with no row sold nothing" {
   found = parse_rows(sales: "2026-03-02,Tea,1\n2026-02-27,Tea,5\n2026-03-02,Tea,2\n")
   past = found.suppliers[0].items[0].history
-  expect past.days == 4 and past.mean == 2.0
+  expect past.days == 4 and past.rate(0).mean() == 2.0
   expect [0, 1, 2, 3].map(age => past.sold(age)) == [3, 0, 0, 5]
 }
 
@@ -196,8 +196,8 @@ fn parse_new_item(on_sale_from: Str, sales: Str) -> History {
 
 test "the days before an item went on sale don't count as days that it didn't sell" {
   sales = "2026-03-02,Jam,0\n2026-03-10,Jam,20\n"
-  expect parse_new_item("2026-03-09", sales).mean == 10.0
-  expect parse_new_item(each("", "1999-01-01"), sales).mean == 2.0
+  expect parse_new_item("2026-03-09", sales).rate(0).mean() == 10.0
+  expect parse_new_item(each("", "1999-01-01"), sales).rate(0).mean() == 2.0
 }
 
 test "a row of 0 units extends the history, even if its item wasn't on sale yet" {
@@ -214,7 +214,7 @@ test "a row of 0 units extends the history, even if its item wasn't on sale yet"
 
 test "a row of 0 units bridges a gap, even if its item wasn't on sale yet" {
   expect parse_new_item("2026-07-01", "2026-07-01,Jam,5\n") fails Problem { file: "sales.csv", .. }
-  expect parse_new_item("2026-07-01", "2026-07-01,Jam,5\n2026-05-01,Jam,0\n").mean == 5.0
+  expect parse_new_item("2026-07-01", "2026-07-01,Jam,5\n2026-05-01,Jam,0\n").rate(0).mean() == 5.0
 }
 
 test "an item can't sell before it's on sale, or go on sale after the history" {

@@ -1,9 +1,13 @@
 // Values an order, and fills it out to the supplier's minimum. Every list here has one entry for
-// each of the supplier's items. An item's `spare` is how far its position is above its level.
-import ./catalog { History, Item, Positive, Supplier }
+// each of the supplier's items.
+import ./catalog { Item, Positive, Rate, Supplier }
 import ./stock { Count }
 
 part minimum_lemmas
+
+// How far an item's position is above its level, and how fast it sells, in the season being
+// ordered for.
+pub data Spare { units: Int, rate: Rate }
 
 // Values are in ten-thousandths, like a Price's units.
 pub spec fn exact_value(items: [Item], cases: [Int]) -> Int {
@@ -24,25 +28,25 @@ pub fn order_value(items: [Item], cases: [Count]) -> i128 {
 
 // Whether `a_units` of one item take less time to sell than `b_units` of another, at their average
 // rates. An item that never sells takes forever.
-spec fn sells_quicker(a: History, a_units: Int, b: History, b_units: Int) -> Bool {
+spec fn sells_quicker(a: Rate, a_units: Int, b: Rate, b_units: Int) -> Bool {
   a.total > 0 and (b.total == 0 or a_units * a.days * b.total < b_units * b.days * a.total)
 }
 
 // Whether the order's `m`th case of item `i` would be sold before its `n`th case of item `j`. A tie
 // goes to the item that's listed first.
-spec fn sells_before(items: [Item], spare: [Int], i: Int, m: Int, j: Int, n: Int) -> Bool {
+spec fn sells_before(items: [Item], spare: [Spare], i: Int, m: Int, j: Int, n: Int) -> Bool {
   opaque
   if not (0 <= i < items.size and 0 <= j < items.size and spare.size == items.size) { return false }
   if i == j { return m < n }
 
-  (a, a_units) = (items[i].history, spare[i] + m * items[i].case_size)
-  (b, b_units) = (items[j].history, spare[j] + n * items[j].case_size)
+  (a, a_units) = (spare[i].rate, spare[i].units + m * items[i].case_size)
+  (b, b_units) = (spare[j].rate, spare[j].units + n * items[j].case_size)
   sells_quicker(a, a_units, b, b_units) or (i < j and not sells_quicker(b, b_units, a, a_units))
 }
 
 // Cases were added to `wanted`, ending with one of item `last`. The others that were added sell
 // before that one, and all that were left out sell after it.
-spec fn ends_with(items: [Item], spare: [Int], wanted: [Int], cases: [Int], last: Int) -> Bool {
+spec fn ends_with(items: [Item], spare: [Spare], wanted: [Int], cases: [Int], last: Int) -> Bool {
   wanted.size == cases.size == items.size
     and 0 <= last < items.size
     and cases[last] > wanted[last]
@@ -57,7 +61,7 @@ spec fn ends_with(items: [Item], spare: [Int], wanted: [Int], cases: [Int], last
 
 // The soonest-selling cases were added to `wanted`, and the order meets the minimum, but wouldn't
 // without the last of them.
-pub spec fn is_filled_out(supplier: Supplier, spare: [Int], wanted: [Int], cases: [Int]) -> Bool {
+pub spec fn is_filled_out(supplier: Supplier, spare: [Spare], wanted: [Int], cases: [Int]) -> Bool {
   items = supplier.items
   excess = exact_value(items, cases) - supplier.minimum.units
   any last in 0..items.size {
@@ -67,24 +71,24 @@ pub spec fn is_filled_out(supplier: Supplier, spare: [Int], wanted: [Int], cases
 }
 
 // This is worked out in whole numbers, so that rounding can't decide a tie.
-fn is_quicker(a: History, a_units: Int, b: History, b_units: Int) -> Bool {
+fn is_quicker(a: Rate, a_units: Int, b: Rate, b_units: Int) -> Bool {
   claim result == sells_quicker(a, a_units, b, b_units)
 
   if a.total == 0 or b.total == 0 { return a.total > 0 }
   i128(a_units) * a.days * b.total < i128(b_units) * b.days * a.total
 }
 
-fn comes_first(items: [Item], spare: [Int], i: Size, m: Int, j: Size, n: Int) -> Bool {
+fn comes_first(items: [Item], spare: [Spare], i: Size, m: Int, j: Size, n: Int) -> Bool {
   proved require i != j and spare.size == items.size
   claim result == sells_before(items, spare, i, m, j, n)
 
-  (a, a_units) = (items[i].history, spare[i] + m * items[i].case_size)
-  (b, b_units) = (items[j].history, spare[j] + n * items[j].case_size)
+  (a, a_units) = (spare[i].rate, spare[i].units + m * items[i].case_size)
+  (b, b_units) = (spare[j].rate, spare[j].units + n * items[j].case_size)
   if i < j { not is_quicker(b, b_units, a, a_units) } else { is_quicker(a, a_units, b, b_units) }
 }
 
 // Returns the item whose next case would be sold first.
-fn next_to_sell(items: [Item], spare: [Int], cases: [Count]) -> Size {
+fn next_to_sell(items: [Item], spare: [Spare], cases: [Count]) -> Size {
   proved require spare.size == cases.size == items.size and items.size > 0
   claim result < items.size
   claim every i in 0..items.size {
@@ -103,7 +107,7 @@ fn next_to_sell(items: [Item], spare: [Int], cases: [Count]) -> Size {
 // range from `fewest` to `most`.
 fn count_before(
   items: [Item],
-  spare: [Int],
+  spare: [Spare],
   i: Size,
   fewest: Count,
   most: Count,
@@ -128,7 +132,7 @@ fn count_before(
 // it. That order is known to lie between `low` and `high`.
 fn order_through(
   items: [Item],
-  spare: [Int],
+  spare: [Spare],
   low: [Count],
   high: [Count],
   j: Size,
@@ -153,7 +157,7 @@ fn order_through(
 }
 
 // Adds cases in the order that they'd be sold, until one item's alone are worth the `gap`.
-fn overfilled(items: [Item], spare: [Int], cases: [Count], gap: Positive) -> List<Count> {
+fn overfilled(items: [Item], spare: [Spare], cases: [Count], gap: Positive) -> List<Count> {
   proved require spare.size == cases.size == items.size and items.size > 0
   claim skips_none(items, spare, cases, result)
   claim exact_value(items, result) >= exact_value(items, cases) + gap
@@ -168,7 +172,7 @@ fn overfilled(items: [Item], spare: [Int], cases: [Count], gap: Positive) -> Lis
 // Returns the item and the case to try next, between two orders. Of the items whose counts are
 // furthest apart, it's the one whose middle case sells in the middle. So each try narrows the range
 // of at least half of those items, wherever they're listed.
-fn middle_case(items: [Item], spare: [Int], low: [Count], high: [Count]) -> (Size, Count) {
+fn middle_case(items: [Item], spare: [Spare], low: [Count], high: [Count]) -> (Size, Count) {
   proved require spare.size == low.size == high.size == items.size
   proved require any i in 0..items.size { low[i] < high[i] }
   claim result.0 < items.size and low[result.0] < result.1 <= high[result.0]
@@ -197,7 +201,7 @@ fn middle_case(items: [Item], spare: [Int], low: [Count], high: [Count]) -> (Siz
 // Adds the case that would be sold soonest, again and again, until the order meets the minimum.
 // That may be billions of cases, so it searches for the last one, between an order that's too small
 // and one that's enough.
-pub fn fill_out(supplier: Supplier, spare: [Int], edit cases: List<Count>) {
+pub fn fill_out(supplier: Supplier, spare: [Spare], edit cases: List<Count>) {
   require cases.size == supplier.items.size and cases.size > 0
   proved require spare.size == cases.size
   claim terminates

@@ -2,7 +2,12 @@ import random
 import ./catalog { Amount }
 import ./samples { item, supplier }
 
-fn filled(take items: List<Item>, minimum: Amount, spare: [Int]) -> List<Count> {
+fn spare_of(items: [Item], units: [Int]) -> List<Spare> {
+  List.filled_by(items.size, i => Spare { units: units[i], rate: items[i].history.rate(0) })
+}
+
+fn filled(take items: List<Item>, minimum: Amount, units: [Int]) -> List<Count> {
+  spare = spare_of(items, units)
   var cases = List.filled(items.size, Count(0))
   fill_out(Supplier { ..supplier(items), minimum }, spare, edit cases)
   cases
@@ -19,7 +24,7 @@ test "it stops at the case that meets the minimum, though it adds many at once" 
   // The first item's 20th case and the second's 300th both sell on day 100.
   items = [Item { ..item([1]), case_size: 5 }, Item { ..item([3]), case_size: 1 }]
   var cases: List<Count> = [3, 0]
-  fill_out(Supplier { ..supplier(items), minimum: 396 }, [0, 0], edit cases)
+  fill_out(Supplier { ..supplier(items), minimum: 396 }, spare_of(items, [0, 0]), edit cases)
   expect cases == [20, 299]
 }
 
@@ -114,6 +119,6 @@ test "matches adding one case at a time" (first: Setup, others: List<Setup>, mar
   minimum = margin + setups.sum(setup => (setup.wanted - 1) * setup.case_size * setup.cost)
   acme = Supplier { ..supplier(items), minimum: Amount(minimum) }
   var cases = setups.map(setup => Count(setup.wanted - 1))
-  fill_out(acme, setups.map(setup => Int(setup.spare)), edit cases)
+  fill_out(acme, spare_of(items, setups.map(setup => Int(setup.spare))), edit cases)
   expect cases.map(count => Int(count)) == one_at_a_time(setups, minimum)
 }

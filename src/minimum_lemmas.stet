@@ -2,7 +2,7 @@
 part of minimum
 
 // Cases were added to `wanted`, and each of them sells before any that was left out.
-spec fn skips_none(items: [Item], spare: [Int], wanted: [Count], cases: [Count]) -> Bool {
+spec fn skips_none(items: [Item], spare: [Spare], wanted: [Count], cases: [Count]) -> Bool {
   spare.size == wanted.size == cases.size == items.size
     and (every i in 0..items.size { cases[i] >= wanted[i] })
     and every i in 0..items.size {
@@ -14,7 +14,7 @@ spec fn skips_none(items: [Item], spare: [Int], wanted: [Count], cases: [Count])
 
 // If the first time is less than the third, any other is more than the first or less than the
 // third.
-proof fn quicker_splits(a: History, x: Int, b: History, y: Int, c: History, z: Int) {
+proof fn quicker_splits(a: Rate, x: Int, b: Rate, y: Int, c: Rate, z: Int) {
   require sells_quicker(a, x, c, z)
   claim sells_quicker(a, x, b, y) or sells_quicker(b, y, c, z)
 
@@ -28,7 +28,7 @@ proof fn ratios_chain(p: Int, q: Int, r: Int, s: Int, t: Int, u: Int) {
   claim if p * s <= r * q and r * u <= t * s { p * u <= t * q }
 }
 
-proof fn one_item_in_order(items: [Item], spare: [Int], i: Int, m: Int, n: Int) {
+proof fn one_item_in_order(items: [Item], spare: [Spare], i: Int, m: Int, n: Int) {
   about sells_before(items, spare, i, m, i, n)
 
   require 0 <= i < items.size and spare.size == items.size
@@ -36,7 +36,7 @@ proof fn one_item_in_order(items: [Item], spare: [Int], i: Int, m: Int, n: Int) 
   claim sells_before(items, spare, i, m, i, n) == (m < n)
 }
 
-proof fn one_sells_first(items: [Item], spare: [Int], i: Int, m: Int, j: Int, n: Int) {
+proof fn one_sells_first(items: [Item], spare: [Spare], i: Int, m: Int, j: Int, n: Int) {
   about sells_before(items, spare, i, m, j, n)
 
   require 0 <= i < items.size and 0 <= j < items.size and spare.size == items.size and i != j
@@ -44,20 +44,29 @@ proof fn one_sells_first(items: [Item], spare: [Int], i: Int, m: Int, j: Int, n:
   claim sells_before(items, spare, i, m, j, n) != sells_before(items, spare, j, n, i, m)
 }
 
-proof fn more_takes_longer(a: History, x: Int, y: Int) {
+proof fn more_takes_longer(a: Rate, x: Int, y: Int) {
   claim sells_quicker(a, x, a, y) == (a.total > 0 and x < y)
 }
 
-proof fn order_chains(items: [Item], spare: [Int], i: Int, m: Int, j: Int, n: Int, k: Int, p: Int) {
+proof fn order_chains(
+  items: [Item],
+  spare: [Spare],
+  i: Int,
+  m: Int,
+  j: Int,
+  n: Int,
+  k: Int,
+  p: Int,
+) {
   about sells_before(items, spare, i, m, j, n), sells_before(items, spare, j, n, k, p)
 
   require sells_before(items, spare, i, m, j, n) and sells_before(items, spare, j, n, k, p)
 
   claim sells_before(items, spare, i, m, k, p)
 
-  (a, x) = (items[i].history, spare[i] + m * items[i].case_size)
-  (b, y) = (items[j].history, spare[j] + n * items[j].case_size)
-  (c, z) = (items[k].history, spare[k] + p * items[k].case_size)
+  (a, x) = (spare[i].rate, spare[i].units + m * items[i].case_size)
+  (b, y) = (spare[j].rate, spare[j].units + n * items[j].case_size)
+  (c, z) = (spare[k].rate, spare[k].units + p * items[k].case_size)
   more_takes_longer(a, x, z)
   more_takes_longer(b, y, x)
   more_takes_longer(c, z, y)
@@ -68,7 +77,7 @@ proof fn order_chains(items: [Item], spare: [Int], i: Int, m: Int, j: Int, n: In
 
 proof fn without_last(
   items: [Item],
-  spare: [Int],
+  spare: [Spare],
   wanted: [Count],
   cases: [Count],
   fewer: [Count],

@@ -1,7 +1,7 @@
 // The rules for what to order from a supplier each evening. Every list here has one entry for each
 // of the supplier's items. A position is an item's stock on hand and on order, less back orders.
 import ./catalog { Item, Positive, Supplier }
-import ./minimum { exact_value, fill_out, is_filled_out, order_value }
+import ./minimum { Spare, exact_value, fill_out, is_filled_out, order_value }
 import ./stock { Count }
 
 pub type Method =
@@ -66,12 +66,17 @@ pub spec fn is_order_due(policy: Policy, supplier: Supplier, day: Int, positions
 pub spec fn is_right_order(
   policy: Policy,
   supplier: Supplier,
+  season: Int,
   positions: [Int],
   cases: [Int],
 ) -> Bool {
   wanted = shortfalls(policy, supplier.items, positions)
   if exact_value(supplier.items, wanted) >= supplier.minimum.units { return cases == wanted }
-  is_filled_out(supplier, above_levels(policy, positions), wanted, cases)
+  any spare: List<Spare> {
+    spare.map(each => each.units) == above_levels(policy, positions)
+      and spare.map(each => each.rate) == supplier.items.map(item => item.history.rate(season))
+      and is_filled_out(supplier, spare, wanted, cases)
+  }
 }
 
 // Returns the fewest packs of this size that bring the position up to the goal.
@@ -99,13 +104,19 @@ fn Policy.is_review_day(self, day: Size) -> Bool {
   if @method is :periodic(interval) { day % interval == 0 } else { true }
 }
 
-// Returns the cases to order this evening, or none if there's no order.
-pub fn Policy.order(self, supplier: Supplier, day: Size, positions: [Int]) -> List<Count>? {
+// Returns the cases to order this evening for this season, or none if there's no order.
+pub fn Policy.order(
+  self,
+  supplier: Supplier,
+  day: Size,
+  positions: [Int],
+  season: Size = 0,
+) -> List<Count>? {
   require positions.size == supplier.items.size and @levels.size == positions.size
   spec items = supplier.items
 
   claim (result is not none) == is_order_due(self, supplier, day, positions)
-  claim if result is some(cases) { is_right_order(self, supplier, positions, cases) }
+  claim if result is some(cases) { is_right_order(self, supplier, season, positions, cases) }
 
   // No freight is paid on an empty order.
   claim if result is some(cases) {
@@ -142,7 +153,11 @@ pub fn Policy.order(self, supplier: Supplier, day: Size, positions: [Int]) -> Li
   prove cases == shortfalls(self, items, positions)
   if order_value(supplier.items, cases) < supplier.minimum.units {
     if @method is not :joint(_) { return none }
-    spare = List.filled_by(positions.size, i => positions[i] - @levels[i])
+    spare = List.filled_by(positions.size, i => Spare {
+      units: positions[i] - @levels[i],
+      rate: supplier.items[i].history.rate(season),
+    })
+
     fill_out(supplier, spare, edit cases)
   }
 

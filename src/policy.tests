@@ -1,4 +1,4 @@
-import ./samples { item, supplier }
+import ./samples { item, seasons, supplier }
 
 // Both items come in cases of 6, and a case is worth 6.
 fn pair(minimum: u16) -> Supplier {
@@ -39,6 +39,14 @@ test "a joint order is filled out with the cases that will be sold soonest" {
   policy = Policy { method: :joint([0, 0]), levels: [10, 10] }
   expect policy.order(pair(36), 0, [9, 10]) == [4, 2]
   expect policy.order(pair(36), 0, [9, 500]) == [6, 0]
+}
+
+test "filling out goes by the rates of the season that's ordered for" {
+  year = seasons([101, 701])
+  acme = Supplier { ..supplier([item([1, 2], year), item([5, 1], year)]), minimum: 36 }
+  policy = Policy { method: :joint([0, 0]), levels: [10, 10] }
+  expect policy.order(acme, 0, [9, 10], season: 0) == [4, 2]
+  expect policy.order(acme, 0, [9, 10], season: 1) == [1, 5]
 }
 
 test "an item that never sells isn't used to fill out an order" {

@@ -4,13 +4,13 @@ import ./calendar { Calendar, MonthDay, Season }
 import ./catalog { History, Item, Supplier, Units }
 
 // The oldest day comes first.
-pub fn history(sales: [Units]) -> History {
+pub fn history(sales: [Units], year: Calendar = Calendar {}) -> History {
   var by_age = Map<Int, Units>()
   for day, units in sales { by_age[sales.size - 1 - day] = units }
-  History.new(sales.size, by_age)
+  History.new(sales.size, by_age, year)
 }
 
-pub fn item(sales: [Units]) -> Item {
+pub fn item(sales: [Units], year: Calendar = Calendar {}) -> Item {
   Item {
     name: "Tea",
     case_size: 6,
@@ -18,7 +18,7 @@ pub fn item(sales: [Units]) -> Item {
     holding_cost: 3.65,
     shortage: :lost,
     target: 95,
-    history: history(sales),
+    history: history(sales, year),
   }
 }
 

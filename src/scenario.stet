@@ -8,6 +8,7 @@ pub data Day {
   demand: List<Units>,  // for each of the supplier's items
   wait: Positive,       // the days until delivery, for an order that's placed this evening
   season: Size = 0,
+  season_ahead: Size = 0,  // the season that it will be in lead_days, which this evening orders for
 }
 
 pub data Scenario { days: List<Day>, calendar: Calendar = Calendar {} }
@@ -62,7 +63,10 @@ pub fn draw(
   claim result.days.size == length and result.calendar == year
   claim every day in result.days { is_from_history(day, supplier) }
   claim every day in result.days { is_from_season(day, supplier, year) }
-  claim every i, day in result.days { day.season == year.season_on(i + 1) }
+  claim every i, day in result.days {
+    day.season == year.season_on(i + 1)
+      and day.season_ahead == year.season_on(i + 1 + supplier.lead_days)
+  }
 
   var demand_rng = random.stream(seed, purpose.demand_stream)
   var delay_rng = random.stream(seed, purpose.delay_stream)
@@ -88,7 +92,8 @@ pub fn draw(
     }
 
     delay = supplier.delays[delay_rng.below(supplier.delays.size)]
-    days.push(Day { demand, wait: supplier.lead_days + delay, season })
+    season_ahead = year.season_on(today + supplier.lead_days)
+    days.push(Day { demand, wait: supplier.lead_days + delay, season, season_ahead })
   }
 
   Scenario { days, calendar: year }

@@ -125,11 +125,17 @@ spec fn evening_positions(before: [Stock], after: [Stock]) -> [Int] {
 }
 
 // What was ordered is just what the policy calls for, given what was already on its way.
-spec fn has_ordered(before: Run, after: Run, supplier: Supplier, policy: Policy) -> Bool {
+spec fn has_ordered(
+  before: Run,
+  after: Run,
+  supplier: Supplier,
+  policy: Policy,
+  season: Int,
+) -> Bool {
   cases = placed(before.stocks, after.stocks)
   positions = evening_positions(before.stocks, after.stocks)
   if is_order_due(policy, supplier, before.days, positions) {
-    after.orders == before.orders + 1 and is_right_order(policy, supplier, positions, cases)
+    after.orders == before.orders + 1 and is_right_order(policy, supplier, season, positions, cases)
   } else {
     after.orders == before.orders and every count in cases { count == 0 }
   }
@@ -145,7 +151,7 @@ spec fn is_next_night(
   opaque
   after.days == before.days + 1
     and before.stocks.size == after.stocks.size == day.demand.size
-    and has_ordered(before, after, supplier, policy)
+    and has_ordered(before, after, supplier, policy, day.season_ahead)
     and every i, stock in after.stocks {
       has_traded(before.stocks[i], stock, day.demand[i], day.wait)
         and after.unit_nights[i] == before.unit_nights[i] + stock.on_hand
@@ -187,7 +193,7 @@ pub fn Run.play_day(edit self, supplier: Supplier, policy: Policy, day: Day) {
     positions[i] == stock.on_hand + stock.on_order - stock.backordered
   }
 
-  if policy.order(supplier, @days, positions) is some(cases) {
+  if policy.order(supplier, @days, positions, day.season_ahead) is some(cases) {
     for i, edit stock in @stocks { stock.order(cases[i], day.wait) }
     @orders += 1
     prove placed(old @stocks, @stocks) == cases

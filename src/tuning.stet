@@ -64,7 +64,7 @@ fn Bracket.learn(edit self, is_enough: Bool) {
 // Average sales until the next order could arrive.
 fn first_guess(supplier: Supplier, method: Method, item: Item) -> Count {
   days_between_reviews = if method is :periodic(interval) { interval } else { 1 }
-  item.history.sales_over(supplier.longest_wait() + days_between_reviews)
+  item.history.rate(0).sales_over(supplier.longest_wait() + days_between_reviews)
 }
 
 // Returns the lowest level that was enough for each item, or else the first guess. All of the items
