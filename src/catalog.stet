@@ -88,3 +88,15 @@ pub fn Supplier.longest_wait(self) -> Positive {
 
   @lead_days + (@delays.max() else panic("there's at least one delay"))
 }
+
+// Returns a list for each season, with an entry for each item that's made from its rate there.
+pub fn Supplier.map_seasons<T: Plain>(
+  self,
+  year: Calendar,
+  make: fn(Item, Rate) -> T,
+) -> List<List<T>> {
+  List.filled_by(
+    year.season_count(),
+    season => @items.map(item => make(item, item.history.rate(season))),
+  )
+}

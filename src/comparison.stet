@@ -1,7 +1,7 @@
 // Chooses the methods to test for one supplier, tries them all on one scenario, and recommends one.
 import parallel
 import ./calendar { Calendar }
-import ./catalog { Days, Item, Positive, Supplier }
+import ./catalog { Days, Item, Positive, Rate, Supplier }
 import ./policy { Kind, Method, Policy }
 import ./scenario { Scenario }
 import ./simulation { first_units_in, season_demand, starting_units, total_demand }
@@ -21,8 +21,8 @@ fn lot_of(item: Item, units: F64) -> Positive {
 
 // The lot for an item that's ordered by itself. That's the economic order quantity, which balances
 // freight against holding, up to a year's sales. It's raised if it doesn't meet the minimum.
-fn solo_lot(supplier: Supplier, item: Item) -> Positive {
-  yearly = item.history.rate(0).mean() * F64(days_in_year)
+fn solo_lot(supplier: Supplier, item: Item, rate: Rate) -> Positive {
+  yearly = rate.mean() * F64(days_in_year)
   economic = if item.holding_cost == 0 {
     yearly
   } else {
@@ -33,21 +33,20 @@ fn solo_lot(supplier: Supplier, item: Item) -> Positive {
   max(lot_of(item, economic), for_minimum)
 }
 
-fn methods(supplier: Supplier, length: Days) -> List<Method> {
+fn methods(supplier: Supplier, length: Days, year: Calendar = Calendar {}) -> List<Method> {
   claim every kind: Kind {
     any method in result { method.kind() == kind }
   }
 
-  items = supplier.items
-  var all: List<Method> = [:reorder_point(items.map(item => solo_lot(supplier, item)))]
+  solo_lots = supplier.map_seasons(year, (item, rate) => solo_lot(supplier, item, rate))
+  var all: List<Method> = [:reorder_point(solo_lots)]
   for cycle in cycles {
     if cycle > 1 and cycle * fewest_repeats > length { break }
 
-    all.push_unique(
-      :reorder_point(items.map(item => lot_of(item, item.history.rate(0).mean() * F64(cycle))))
-    )
+    lots = supplier.map_seasons(year, (item, rate) => lot_of(item, rate.mean() * F64(cycle)))
+    all.push_unique(:reorder_point(lots))
     all.push(:periodic(cycle))
-    all.push_unique(:joint(items.map(item => item.history.rate(0).sales_over(cycle))))
+    all.push_unique(:joint(supplier.map_seasons(year, (_, rate) => rate.sales_over(cycle))))
   }
 
   all
@@ -156,7 +155,7 @@ pub fn compare(
 
   // No method is dropped on the way, though it might have been the cheapest.
   claim if succeeds {
-    every method in methods(old supplier, length) {
+    every method in methods(old supplier, length, year) {
       has_verdict(result.trials, method, result.supplier, result.scenario)
     }
   }
@@ -164,7 +163,7 @@ pub fn compare(
   practice = scenario.draw(supplier, length, seed, :practice, year)
   future = scenario.draw(supplier, length, seed, :judging, year)
   batches = parallel.map(
-    methods(supplier, length),
+    methods(supplier, length, year),
     method => try_method(supplier, method, practice, future),
   )
 

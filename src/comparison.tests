@@ -1,5 +1,5 @@
 import ./catalog { Amount, Shortage }
-import ./samples { item, supplier }
+import ./samples { item, seasons, supplier }
 import ./simulation
 
 fn winner(acme: Supplier) -> Trial {
@@ -20,7 +20,7 @@ test "items are ordered together when freight is dear" {
 
 test "a lot for one item is large enough to meet the minimum" {
   acme = Supplier { ..supplier([item([1])]), minimum: 601 }
-  expect solo_lot(acme, acme.items[0]) == 101
+  expect solo_lot(acme, acme.items[0], acme.items[0].history.rate(0)) == 101
 }
 
 test "a short run only tries the cycles that repeat in it" {
@@ -33,9 +33,17 @@ test "a long run tries every kind with orders that last from a day to a year" {
   // It sells a case a day.
   all = methods(supplier([item([6])]), 3650)
   days: Positive = each(1, 7, 28, 91, 365)
-  expect all.has(:reorder_point([days]))
+  expect all.has(:reorder_point([[days]]))
     and all.has(:periodic(days))
-    and all.has(:joint([6 * days]))
+    and all.has(:joint([[6 * days]]))
+}
+
+test "each season's lots and spans are sized from its own sales" {
+  // It sells a case a day in season 0, and four in season 1.
+  year = seasons([101, 701])
+  all = methods(supplier([item([24, 6], year)]), 3650, year)
+  expect all[0] == :reorder_point([[18], [37]])
+  expect all.has(:reorder_point([[7], [28]])) and all.has(:joint([[42], [168]]))
 }
 
 test "even a run of one day tries every kind of policy, and so does a supplier with no sales" {

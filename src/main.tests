@@ -357,3 +357,42 @@ test "a season that can't meet its target blocks a recommendation" with scenario
     }
   })
 }
+
+test "an evening orders for the season that's lead_days ahead" with scenarios {
+  with_tool(() => {
+    sell_seasonal_tea()
+    expect run_command("shop --days 6 --target 75 --ledger") == CommandResult {
+      stdout: """
+        {ledger_columns},date,season
+        Acme,Tea,1,10,0,10,0,10,10,0,10,0,10,2026-01-02,Quiet
+        Acme,Tea,2,0,10,10,0,10,10,0,10,0,10,2026-01-03,Quiet
+        Acme,Tea,3,0,10,10,0,10,10,0,30,0,30,2026-01-04,Quiet
+        Acme,Tea,4,0,30,30,0,30,30,0,30,0,30,2026-01-05,Busy
+        Acme,Tea,5,0,30,30,0,30,30,0,30,0,30,2026-01-06,Busy
+        Acme,Tea,6,0,30,30,0,30,30,0,30,0,30,2026-01-07,Busy
+
+        """,
+    }
+  })
+}
+
+test "orders stop ahead of a season with no sales, across a leap day" with scenarios {
+  with_tool(() => {
+    sell_only_tea("10,1,1,lost,,", "2028-02-24,Tea,0\n2028-02-25,Tea,10")
+    write_seasons("Quiet,03-02\nBusy,02-25")
+    expect run_command("shop --days 8 --ledger") == CommandResult {
+      stdout: """
+        {ledger_columns},date,season
+        Acme,Tea,1,20,0,10,10,10,10,0,10,0,10,2028-02-26,Busy
+        Acme,Tea,2,10,0,10,0,10,10,0,10,0,20,2028-02-27,Busy
+        Acme,Tea,3,0,10,10,0,10,10,0,10,0,20,2028-02-28,Busy
+        Acme,Tea,4,0,10,10,0,10,10,0,0,0,10,2028-02-29,Busy
+        Acme,Tea,5,0,10,10,0,10,10,0,0,0,0,2028-03-01,Busy
+        Acme,Tea,6,0,0,0,0,0,0,0,0,0,0,2028-03-02,Quiet
+        Acme,Tea,7,0,0,0,0,0,0,0,0,0,0,2028-03-03,Quiet
+        Acme,Tea,8,0,0,0,0,0,0,0,0,0,0,2028-03-04,Quiet
+
+        """,
+    }
+  })
+}

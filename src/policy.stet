@@ -1,17 +1,18 @@
-// The rules for what to order from a supplier each evening. Every list here has one entry for each
-// of the supplier's items. A position is an item's stock on hand and on order, less back orders.
+// The rules for what to order from a supplier each evening. Every list of numbers here has one
+// entry for each of the supplier's items, and a policy has one such list for each season. A
+// position is an item's stock on hand and on order, less back orders.
 import ./catalog { Item, Positive, Supplier }
 import ./minimum { Spare, exact_value, fill_out, is_filled_out, order_value }
 import ./stock { Count }
 
 pub type Method =
   // An item that's below its level is ordered in lots of a fixed number of cases.
-  | reorder_point(lots: List<Positive>)
+  | reorder_point(lots: List<List<Positive>>)
   // Every so many days, each item is topped up to its level.
   | periodic(interval: Positive)
   // When any item is below its level, every item is topped up to its level plus its span, and then
   // the order is filled out to the supplier's minimum.
-  | joint(spans: List<Count>)
+  | joint(spans: List<List<Count>>)
 
 pub table Kind  | title: Str {
   reorder_point | "Fixed reorder point"
@@ -27,34 +28,45 @@ pub fn Method.kind(self) -> Kind {
   }
 }
 
-pub data Policy { method: Method, levels: List<Count> }
+pub data Policy { method: Method, levels: List<List<Count>> }
+
+pub spec fn Policy.level(self, season: Int, index: Int) -> Int {
+  @levels.get(season)?.get(index) else 0
+}
 
 // The fewest whole cases, or whole lots, that bring an item's position up to the policy's goal.
-spec fn shortfall(policy: Policy, index: Int, item: Item, position: Int) -> Int {
-  gap = (policy.levels.get(index) else 0) - position
+spec fn shortfall(policy: Policy, season: Int, index: Int, item: Item, position: Int) -> Int {
+  gap = policy.level(season, index) - position
   match policy.method {
     :reorder_point(lots) => {
-      lot = lots.get(index) else 1
+      lot = lots.get(season)?.get(index) else 1
       max(gap, 0).ceil_div(lot * item.case_size) * lot
     }
     :periodic(_) => max(gap, 0).ceil_div(item.case_size)
-    :joint(spans) => max(gap + (spans.get(index) else 0), 0).ceil_div(item.case_size)
+    :joint(spans) => max(gap + (spans.get(season)?.get(index) else 0), 0).ceil_div(item.case_size)
   }
 }
 
-spec fn shortfalls(policy: Policy, items: [Item], positions: [Int]) -> [Int] {
-  range_list(0, items.size).map(i => shortfall(policy, i, items[i], positions.get(i) else 0))
+spec fn shortfalls(policy: Policy, season: Int, items: [Item], positions: [Int]) -> [Int] {
+  range_list(0, items.size)
+    .map(i => shortfall(policy, season, i, items[i], positions.get(i) else 0))
 }
 
-spec fn above_levels(policy: Policy, positions: [Int]) -> [Int] {
-  range_list(0, positions.size).map(i => positions[i] - (policy.levels.get(i) else 0))
+spec fn above_levels(policy: Policy, season: Int, positions: [Int]) -> [Int] {
+  range_list(0, positions.size).map(i => positions[i] - policy.level(season, i))
 }
 
 // Whether the policy orders on this evening. Days are counted from 0.
-pub spec fn is_order_due(policy: Policy, supplier: Supplier, day: Int, positions: [Int]) -> Bool {
-  wanted = shortfalls(policy, supplier.items, positions)
+pub spec fn is_order_due(
+  policy: Policy,
+  supplier: Supplier,
+  season: Int,
+  day: Int,
+  positions: [Int],
+) -> Bool {
+  wanted = shortfalls(policy, season, supplier.items, positions)
   is_accepted = exact_value(supplier.items, wanted) >= supplier.minimum.units
-  (any spare in above_levels(policy, positions) { spare < 0 }) and match policy.method {
+  (any spare in above_levels(policy, season, positions) { spare < 0 }) and match policy.method {
     :reorder_point(_) => is_accepted
     :periodic(interval) => day % interval == 0 and is_accepted
     :joint(_) => true
@@ -70,10 +82,10 @@ pub spec fn is_right_order(
   positions: [Int],
   cases: [Int],
 ) -> Bool {
-  wanted = shortfalls(policy, supplier.items, positions)
+  wanted = shortfalls(policy, season, supplier.items, positions)
   if exact_value(supplier.items, wanted) >= supplier.minimum.units { return cases == wanted }
   any spare: List<Spare> {
-    spare.map(each => each.units) == above_levels(policy, positions)
+    spare.map(each => each.units) == above_levels(policy, season, positions)
       and spare.map(each => each.rate) == supplier.items.map(item => item.history.rate(season))
       and is_filled_out(supplier, spare, wanted, cases)
   }
@@ -87,15 +99,15 @@ fn packs_to_reach(goal: Int, position: Int, pack_size: Positive) -> Count {
   if position >= goal { 0 } else { (goal - position).ceil_div(pack_size) }
 }
 
-fn Policy.cases_wanted(self, index: Size, item: Item, position: Int) -> Count {
-  claim result == shortfall(self, index, item, position)
+fn Policy.cases_wanted(self, season: Size, index: Size, item: Item, position: Int) -> Count {
+  claim result == shortfall(self, season, index, item, position)
 
-  level = @levels[index]
+  level = @levels[season][index]
   match @method {
     :reorder_point(lots) =>
-      packs_to_reach(level, position, lots[index] * item.case_size) * lots[index]
+      packs_to_reach(level, position, lots[season][index] * item.case_size) * lots[season][index]
     :periodic(_) => packs_to_reach(level, position, item.case_size)
-    :joint(spans) => packs_to_reach(level + spans[index], position, item.case_size)
+    :joint(spans) => packs_to_reach(level + spans[season][index], position, item.case_size)
   }
 }
 
@@ -112,10 +124,11 @@ pub fn Policy.order(
   positions: [Int],
   season: Size = 0,
 ) -> List<Count>? {
-  require positions.size == supplier.items.size and @levels.size == positions.size
+  require positions.size == supplier.items.size and season < @levels.size
+  require @levels[season].size == positions.size
   spec items = supplier.items
 
-  claim (result is not none) == is_order_due(self, supplier, day, positions)
+  claim (result is not none) == is_order_due(self, supplier, season, day, positions)
   claim if result is some(cases) { is_right_order(self, supplier, season, positions, cases) }
 
   // No freight is paid on an empty order.
@@ -129,32 +142,35 @@ pub fn Policy.order(
 
   // An order brings every item up to its level.
   claim if result is some(cases) {
-    every i in 0..items.size { positions[i] + cases[i] * items[i].case_size >= @levels[i] }
+    every i in 0..items.size {
+      positions[i] + cases[i] * items[i].case_size >= @levels[season][i]
+    }
   }
 
   // What's on its way isn't ordered again.
-  spec is_covered = every i in 0..items.size { positions[i] >= @levels[i] }
+  spec is_covered = every i in 0..items.size { positions[i] >= @levels[season][i] }
   claim if is_covered { result is none }
   claim if @method is not :joint(_) and result is some(cases) {
-    every i in 0..items.size { cases[i] == 0 or positions[i] < @levels[i] }
+    every i in 0..items.size { cases[i] == 0 or positions[i] < @levels[season][i] }
   }
 
   // A joint order never waits for the minimum.
   claim if @method is :joint(_) and not is_covered { result is not none }
 
   prove every i in 0..items.size {
-    above_levels(self, positions)[i] == positions[i] - @levels[i]
+    above_levels(self, season, positions)[i] == positions[i] - @levels[season][i]
   }
 
   if not @is_review_day(day) { return none }
-  if not (any i in 0..positions.size { positions[i] < @levels[i] }) { return none }
+  if not (any i in 0..positions.size { positions[i] < @levels[season][i] }) { return none }
 
-  var cases = List.filled_by(positions.size, i => @cases_wanted(i, supplier.items[i], positions[i]))
-  prove cases == shortfalls(self, items, positions)
+  var cases =
+    List.filled_by(positions.size, i => @cases_wanted(season, i, supplier.items[i], positions[i]))
+  prove cases == shortfalls(self, season, items, positions)
   if order_value(supplier.items, cases) < supplier.minimum.units {
     if @method is not :joint(_) { return none }
     spare = List.filled_by(positions.size, i => Spare {
-      units: positions[i] - @levels[i],
+      units: positions[i] - @levels[season][i],
       rate: supplier.items[i].history.rate(season),
     })
 

@@ -80,12 +80,12 @@ fn setting_names(method: Method) -> List<Text> {
   }
 }
 
-fn settings(policy: Policy, index: Size) -> List<Int> {
-  level = policy.levels[index]
+fn settings(policy: Policy, season: Size, index: Size) -> List<Int> {
+  level = policy.levels[season][index]
   match policy.method {
-    :reorder_point(lots) => [level, lots[index]]
+    :reorder_point(lots) => [level, lots[season][index]]
     :periodic(_) => [level]
-    :joint(spans) => [level, level + spans[index]]
+    :joint(spans) => [level, level + spans[season][index]]
   }
 }
 
@@ -99,7 +99,7 @@ fn details(chosen: Trial, supplier: Supplier) -> Text {
   for i, item in supplier.items {
     outcome = chosen.outcomes[i]
     var row: List<Text> = [item.name, item.case_size.with_commas()]
-    row.extend(settings(chosen.policy, i).map(number => number.with_commas()))
+    row.extend(settings(chosen.policy, 0, i).map(number => number.with_commas()))
     row.extend([
       served(outcome.overall),
       percent(outcome.target),

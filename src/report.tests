@@ -73,15 +73,15 @@ test "the instructions say what to do about a minimum" {
   acme = Supplier { ..steady(), minimum: 1500 }
   expect instructions(:periodic(7), acme)
     == "Every 7 days, top up each item.\nIf the order is worth less than 1,500, skip it until the next time."
-  expect instructions(:reorder_point([1]), acme).ends_with("1,500, wait until more is due.")
-  expect instructions(:joint([1]), acme).ends_with("1,500, add the cases that will sell soonest.")
+  expect instructions(:reorder_point([[1]]), acme).ends_with("1,500, wait until more is due.")
+  expect instructions(:joint([[1]]), acme).ends_with("1,500, add the cases that will sell soonest.")
 }
 
 // Tea's orders are worth 60 in all, and jam's 240.
 fn details_of(take method: Method, orders: Size = 10) -> Text {
   jam = Item { ..item([1]), name: "Jam", case_size: 12, unit_cost: 2 }
   chosen = Trial {
-    policy: Policy { method, levels: [30, 4] },
+    policy: Policy { method, levels: [[30, 4]] },
     outcomes: [
       trial.Outcome {
         target: 95,
@@ -106,7 +106,7 @@ fn details_of(take method: Method, orders: Size = 10) -> Text {
 }
 
 test "a joint order's settings are under the right headings, beside each item's own figures" {
-  expect details_of(:joint([5, 7])) == """
+  expect details_of(:joint([[5, 7]])) == """
     When any item is below its reorder point, top up every item.
 
     Item  Case  Reorder below  Top up to  Served  Target  Holding  Freight
@@ -136,7 +136,7 @@ test "the best that an item was served is from whichever trial served it best" {
 }
 
 test "a joint order tops up to the level plus the span" {
-  expect settings(Policy { method: :joint([5, 7]), levels: [1, 2] }, 1) == [2, 9]
+  expect settings(Policy { method: :joint([[5, 7]]), levels: [[1, 2]] }, 0, 1) == [2, 9]
 }
 
 test "a run with few orders is flagged" {

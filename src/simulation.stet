@@ -134,7 +134,7 @@ spec fn has_ordered(
 ) -> Bool {
   cases = placed(before.stocks, after.stocks)
   positions = evening_positions(before.stocks, after.stocks)
-  if is_order_due(policy, supplier, before.days, positions) {
+  if is_order_due(policy, supplier, season, before.days, positions) {
     after.orders == before.orders + 1 and is_right_order(policy, supplier, season, positions, cases)
   } else {
     after.orders == before.orders and every count in cases { count == 0 }

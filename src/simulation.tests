@@ -1,10 +1,11 @@
 import ./catalog { Amount, Item, Shortage }
-import ./samples { item, supplier }
+import ./samples { item, seasons, supplier }
+import ./calendar
 
 test "a week, worked by hand" {
   acme = Supplier { ..supplier([Item { ..item([2]), opening_stock: 5 }]), lead_days: 3 }
   days = [2, 2, 2, 2, 2, 2, 2].map(units => Day { demand: [units], wait: 3 })
-  run = play(acme, Policy { method: :reorder_point([1]), levels: [4] }, Scenario { days })
+  run = play(acme, Policy { method: :reorder_point([[1]]), levels: [[4]] }, Scenario { days })
 
   // It orders on days 1 and 5, and the shelf closes at 3, 1, 0, 4, 2, 0 and 0.
   stock = run.stocks[0]
@@ -31,8 +32,12 @@ type Kind = reorder_point | periodic | joint
 // A unit costs 1, and `pace` units are sold in an average week. A lot doubles as a joint order's
 // span.
 data Setup { case_size: Few, shortage: Shortage, opening: Small, level: Small, lot: Few, pace: Few }
+data Change { level: Small, lot: Few, pace: Few }
 data Shipment { item: Int, units: Int, due: Int }
 data Books { shelf: Int, waiting: Int = 0, from_shelf: Int = 0, lost: Int = 0, nights: Int = 0 }
+
+// One unit of demand, beyond its item's opening stock.
+data Judged { item: Int, season: Int, is_served: Bool }
 
 fn model_order(kind: Kind, setups: [Setup], minimum: Int, positions: [Int]) -> List<Int> {
   var units = List.filled(setups.size, 0)
@@ -60,10 +65,12 @@ fn model_order(kind: Kind, setups: [Setup], minimum: Int, positions: [Int]) -> L
 fn model(
   kind: Kind,
   interval: Int,
-  setups: [Setup],
+  by_season: [List<Setup>],
   minimum: Int,
   days: [Day],
-) -> (List<Books>, Int) {
+) -> (List<Books>, Int, List<Judged>) {
+  setups = by_season[0]
+  var asked = List.filled(setups.size, 0), judged = List<Judged>()
   var books = setups.map(setup => Books { shelf: setup.opening })
   var shipments = List<Shipment>(), orders = 0
   for today, day in days {
@@ -77,6 +84,11 @@ fn model(
       }
 
       for _ in 0..day.demand[i] {
+        asked[i] += 1
+        if asked[i] > setups[i].opening {
+          judged.push(Judged { item: i, season: day.season, is_served: book.shelf > 0 })
+        }
+
         if book.shelf > 0 {
           book.shelf -= 1
           book.from_shelf += 1
@@ -93,42 +105,67 @@ fn model(
     }
 
     if kind is :periodic and today % interval != 0 { continue }
-    order = model_order(kind, setups, minimum, positions)
+    order = model_order(kind, by_season[day.season_ahead], minimum, positions)
     if order.sum() > 0 { orders += 1 }
     for i, units in order {
       shipments.push(Shipment { item: i, units, due: today + day.wait })
     }
   }
 
-  (books, orders)
+  (books, orders, judged)
 }
 
 test "matches a slow model" (
   kind: Kind,
   interval: Few,
   setups: [Setup; 2],
+  changes: [Change; 2],
   least: Small,
   scale: Few,
-  draws: List<(Small, Small, Few)>,
+  draws: List<(Small, Small, Few, Bool, Bool)>,
 ) {
   minimum = least * scale
-  days = draws.map(((a, b, wait)) => Day { demand: [a, b], wait })
-  items = setups.map(setup => Item {
-    ..item([setup.pace, 0, 0, 0, 0, 0, 0]),
-    case_size: setup.case_size,
-    shortage: setup.shortage,
-    opening_stock: setup.opening,
+
+  // If there are seasons, the last week on record is in the first, and the week before in the
+  // second.
+  year = each(calendar.Calendar {}, seasons([1226, 701]))
+  first = setups.map(setup => setup)
+  second = List.filled_by(2, i => Setup {
+    ..setups[i],
+    level: changes[i].level,
+    lot: changes[i].lot,
+    pace: changes[i].pace,
+  })
+
+  by_season: List<List<Setup>> = if year.has_seasons() { [first, second] } else { [first] }
+  days = draws.map(((a, b, wait, is_last, will_be_last)) => Day {
+    demand: [a, b],
+    wait,
+    season: if is_last { by_season.size - 1 } else { 0 },
+    season_ahead: if will_be_last { by_season.size - 1 } else { 0 },
+  })
+
+  items = List.filled_by(2, i => {
+    var sales = List<catalog.Units>()
+    for row in reverse by_season { sales.extend([row[i].pace, 0, 0, 0, 0, 0, 0]) }
+    Item {
+      ..item(sales, year),
+      case_size: setups[i].case_size,
+      shortage: setups[i].shortage,
+      opening_stock: setups[i].opening,
+    }
   })
 
   acme = Supplier { ..supplier(items), minimum: Amount(minimum), lead_days: 1, delays: [0, 3] }
   method: policy.Method = match kind {
-    :reorder_point => :reorder_point([setups[0].lot, setups[1].lot])
+    :reorder_point => :reorder_point(by_season.map(row => row.map(setup => Positive(setup.lot))))
     :periodic => :periodic(interval)
-    :joint => :joint([setups[0].lot, setups[1].lot])
+    :joint => :joint(by_season.map(row => row.map(setup => Count(setup.lot))))
   }
 
-  run = play(acme, Policy { method, levels: [setups[0].level, setups[1].level] }, Scenario { days })
-  (books, orders) = model(kind, interval, setups, minimum, days)
+  levels = by_season.map(row => row.map(setup => Count(setup.level)))
+  run = play(acme, Policy { method, levels }, Scenario { days, calendar: year })
+  (books, orders, judged) = model(kind, interval, by_season, minimum, days)
   expect run.orders == orders
   for i, stock in run.stocks {
     expect books[i] == Books {
@@ -137,6 +174,13 @@ test "matches a slow model" (
       from_shelf: stock.from_shelf,
       lost: stock.lost,
       nights: Int(run.unit_nights[i]),
+    }
+
+    for season in 0..year.seasons.size {
+      units = judged.filter(unit => unit.item == i and unit.season == season)
+      part = run.by_season[i][season]
+      expect part.demanded - part.opening == units.size
+      expect part.from_shelf - part.opening == units.count(unit => unit.is_served)
     }
   }
 }

@@ -178,6 +178,11 @@ pub fn Outcome.meets_target(self) -> Bool {
   @overall.meets(@target) and @seasons.all(part => part.meets(@target))
 }
 
+// Without seasons, season 0 is the whole run.
+pub fn Outcome.meets_target_in(self, season: Size) -> Bool {
+  (if @seasons.is_empty() { @overall } else { @seasons[season] }).meets(@target)
+}
+
 pub spec fn serves_all(trial: Trial) -> Bool {
   every outcome in trial.outcomes { is_served(outcome) }
 }

@@ -8,14 +8,14 @@ fn steady(demand: List<catalog.Units>, length: Size) -> Scenario {
 test "costs are scaled to a year" {
   // A case lasts 3 days, which close with 4, 2 and 0 units. That's 2 on average.
   acme = supplier([Item { ..item([2]), opening_stock: 6 }])
-  trial = evaluate(acme, Policy { method: :reorder_point([1]), levels: [3] }, steady([2], 30))
+  trial = evaluate(acme, Policy { method: :reorder_point([[1]]), levels: [[3]] }, steady([2], 30))
   expect trial.orders == 10 and trial.outcomes[0].overall.share() == 100
   expect trial.holding == 7.30 and trial.freight == 1216.67 and trial.cost == 1223.97
 }
 
 test "an order pays freight once, and its items share that by value" {
   acme = supplier([item([6]), Item { ..item([6]), unit_cost: 2 }, item([0])])
-  policy = Policy { method: :periodic(1), levels: [12, 12, 0] }
+  policy = Policy { method: :periodic(1), levels: [[12, 12, 0]] }
   trial = evaluate(acme, policy, steady([6, 6, 0], 10))
   expect trial.freight == 3650
   expect trial.freight_shares(acme.items) == [1216.67, 2433.33, 0]
@@ -23,7 +23,7 @@ test "an order pays freight once, and its items share that by value" {
 
 test "a cost that's too large to count is a failure" {
   gold = Item { ..item([0]), holding_cost: 1_000_000_000, opening_stock: 1_000_000_000 }
-  policy = Policy { method: :periodic(1), levels: [0] }
+  policy = Policy { method: :periodic(1), levels: [[0]] }
   expect evaluate(supplier([gold]), policy, steady([0], 1)) fails TooLarge {}
 }
 
@@ -54,7 +54,7 @@ test "demand counts in its day's season, and the run's first units in none" {
   acme = supplier([Item { ..item([4]), opening_stock: 7 }])
   days = [0, 1, 1, 2, 1].map(season => Day { demand: [4], wait: 2, season })
   future = Scenario { days, calendar: seasons([101, 201, 301, 401]) }
-  parts = evaluate(acme, Policy { method: :periodic(1), levels: [0] }, future).outcomes[0].seasons
+  parts = evaluate(acme, Policy { method: :periodic(1), levels: [[0]] }, future).outcomes[0].seasons
   expect parts.map(part => (part.opening, part.demanded, part.from_shelf))
     == [(4, 4, 4), (3, 12, 3), (0, 4, 0), (0, 0, 0)]
   expect parts.map(part => part.is_untested()) == [true, false, false, false]
@@ -73,7 +73,7 @@ test "a good year doesn't make up for a bad season" {
 
 // `level` tells one trial from another.
 fn costing(cost: Money, level: Count, take outcomes: List<Outcome>) -> Trial {
-  policy = Policy { method: :periodic(1), levels: [level] }
+  policy = Policy { method: :periodic(1), levels: [[level]] }
   Trial { policy, outcomes, orders: 0, holding: cost, freight: 0, cost }
 }
 

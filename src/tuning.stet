@@ -1,14 +1,14 @@
 // Looks for the lowest levels at which one method of ordering meets every item's target. This only
 // proposes policies. Each is judged by its own trial, so a poor guess can't be recommended wrongly.
-import ./catalog { Item, Supplier }
+import ./catalog { Rate, Supplier }
 import ./policy { Method, Policy }
 import ./scenario { Scenario }
 import ./simulation { starting_units, total_demand }
 import ./stock { Count }
-import ./trial { Trial, is_earned, is_fair, is_served }
+import ./trial { Outcome, Trial, is_earned, is_fair, is_served }
 
-// The search for one item's level. It climbs in growing steps until a level is enough, and then
-// halves the range. It gives up at the ceiling.
+// The search for one item's level in one season. It climbs in growing steps until a level is
+// enough, and then halves the range. It gives up at the ceiling.
 type Bracket { too_low: Int = -1, enough: Count? = none, step: Int, ceiling: Count }
 
 // At such a level, the first order alone meets the minimum and covers the whole run.
@@ -18,10 +18,13 @@ spec fn is_ample(level: Int, supplier: Supplier, index: Int, scenario: Scenario)
     and extra * supplier.items[index].unit_cost.units >= supplier.minimum.units
 }
 
-// The search didn't give up early: any item that still misses its target had an ample level.
+// The search didn't give up early: any item that still misses its target had an ample level in
+// every season.
 pub spec fn is_conclusive(tried: Trial, supplier: Supplier, scenario: Scenario) -> Bool {
   every i, outcome in tried.outcomes {
-    is_served(outcome) or is_ample(tried.policy.levels.get(i) else 0, supplier, i, scenario)
+    is_served(outcome) or every season in 0..tried.policy.levels.size {
+      is_ample(tried.policy.level(season, i), supplier, i, scenario)
+    }
   }
 }
 
@@ -62,34 +65,51 @@ fn Bracket.learn(edit self, is_enough: Bool) {
 }
 
 // Average sales until the next order could arrive.
-fn first_guess(supplier: Supplier, method: Method, item: Item) -> Count {
+fn first_guess(supplier: Supplier, method: Method, rate: Rate) -> Count {
   days_between_reviews = if method is :periodic(interval) { interval } else { 1 }
-  item.history.rate(0).sales_over(supplier.longest_wait() + days_between_reviews)
+  rate.sales_over(supplier.longest_wait() + days_between_reviews)
 }
 
-// Returns the lowest level that was enough for each item, or else the first guess. All of the items
-// are searched at once.
-pub fn fit(supplier: Supplier, method: Method, practice: Scenario) -> List<Count> {
-  guesses = supplier.items.map(item => first_guess(supplier, method, item))
-  var brackets = List.filled_by(guesses.size, i => Bracket {
-    step: guesses[i] + 1,
+// Returns the lowest level that was enough for each season and item, or else the first guess. They
+// are all searched at once.
+pub fn fit(supplier: Supplier, method: Method, practice: Scenario) -> List<List<Count>> {
+  guesses =
+    supplier.map_seasons(practice.calendar, (_, rate) => first_guess(supplier, method, rate))
+  var brackets = guesses.map(row => List.filled_by(row.size, i => Bracket {
+    step: row[i] + 1,
     ceiling: ceiling(supplier, i, practice),
-  })
+  }))
 
-  while brackets.any(bracket => not bracket.is_settled()) {
-    levels = brackets.map(bracket => bracket.level())
+  while brackets.any(row => row.any(bracket => not bracket.is_settled())) {
+    levels = brackets.map(row => row.map(bracket => bracket.level()))
     tried = trial.evaluate(supplier, Policy { method: copy method, levels }, practice)
-    for i, edit bracket in brackets { bracket.learn(tried.outcomes[i].meets_target()) }
+    for season, edit row in brackets {
+      for i, edit bracket in row { bracket.learn(tried.outcomes[i].meets_target_in(season)) }
+    }
   }
 
-  List.filled_by(guesses.size, i => brackets[i].enough else guesses[i])
+  List.filled_by(guesses.size, season => {
+    List.filled_by(supplier.items.size, i => brackets[season][i].enough else guesses[season][i])
+  })
+}
+
+// Of the seasons whose levels have room to rise, returns those in which the item missed its target.
+// If it only missed in others, it returns them all, since their stock carries over.
+fn seasons_to_raise(outcome: Outcome, has_room: [Bool]) -> List<Int> {
+  claim result.is_empty() == (is_served(outcome) or not has_room.has(true))
+
+  if outcome.meets_target() { return [] }
+  open = List.filled_by(has_room.size, season => season).filter(season => has_room[season])
+  short = open.filter(season => not outcome.meets_target_in(season))
+  if short.is_empty() { open } else { short }
 }
 
 // Tries a policy, and raises the level of each item that misses its target, until none does or can.
 // It never lowers one, which would reward a policy for its luck in this scenario. Returns every
 // trial.
 pub fn confirm(supplier: Supplier, take policy: Policy, scenario: Scenario) -> List<Trial> {
-  require policy.levels.size == supplier.items.size
+  require policy.levels.size == scenario.calendar.season_count()
+  require every levels in policy.levels { levels.size == supplier.items.size }
   claim if succeeds {
     every tried in result {
       is_fair(tried, supplier, scenario) and is_earned(tried, supplier, scenario)
@@ -104,24 +124,20 @@ pub fn confirm(supplier: Supplier, take policy: Policy, scenario: Scenario) -> L
   claim if succeeds { is_conclusive(result[result.size - 1], supplier, scenario) }
 
   ceilings = List.filled_by(supplier.items.size, i => ceiling(supplier, i, scenario))
-  var raises = policy.levels.map(level => max(1, level / 100))
+  var raises = policy.levels.map(row => row.map(level => max(1, level / 100)))
   var trials = List<Trial>()
   loop {
     invariant if trials.size == 0 { policy == old policy } else { trials[0].policy == old policy }
 
     tried = trial.evaluate(supplier, copy policy, scenario)
     var is_done = true
-    for i, edit level in policy.levels {
-      invariant if is_done {
-        every k in 0..i {
-          is_served(tried.outcomes[k]) or tried.policy.levels[k] >= ceilings[k]
-        }
+    for i, outcome in tried.outcomes {
+      has_room = tried.policy.levels.map(row => row[i] < ceilings[i])
+      for season in seasons_to_raise(outcome, has_room) {
+        policy.levels[season][i] = min(policy.levels[season][i] + raises[season][i], ceilings[i])
+        raises[season][i] *= 2
+        is_done = false
       }
-
-      if tried.outcomes[i].meets_target() or level >= ceilings[i] { continue }
-      level = min(level + raises[i], ceilings[i])
-      raises[i] *= 2
-      is_done = false
     }
 
     trials.push(tried)
