@@ -57,6 +57,8 @@ pub fn History.new(days: Positive, take by_age: Map<Int, Units>, year: Calendar)
 // Nothing was sold on a day that has no entry.
 pub fn History.sold(self, age: Int) -> Units { @by_age.get(age) else 0 }
 
+pub fn History.has_day_in(self, season: Int) -> Bool { @by_season.has(season) }
+
 // If the item has no day in this season, all of its days stand in.
 pub fn History.rate(self, season: Int) -> Rate {
   @by_season.get(season) else Rate { total: @total, days: @days }

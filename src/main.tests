@@ -396,3 +396,96 @@ test "orders stop ahead of a season with no sales, across a leap day" with scena
     }
   })
 }
+
+const six_day_heading = """
+  Sales history: 2025-12-31 to 2026-01-01 (2 days)
+  Simulated: 6 days, with seed 1
+  Orders and costs are for an average year. Stock levels are in units, and
+  count what's on hand and on order, less back orders. Round up to whole cases.
+
+  == Acme ==
+
+
+  """
+
+test "the report gives each season's levels, and says where other days stand in" with scenarios {
+  with_tool(() => {
+    sell_seasonal_tea()
+    write_file(
+      "shop/items.csv",
+      "{items.lines()[0]},on_sale_from\nTea,Acme,10,1,1,lost,,,2026-01-01",
+    )
+    write_file("shop/sales.csv", "date,item,units\n2025-12-31,Tea,0\n2026-01-01,Tea,10\n")
+    expect run_command("shop --days 6") == CommandResult {
+      stdout: six_day_heading + """
+        Policy               Tested  Orders  Holding  Freight  Total
+        Fixed reorder point       1   365.0     0.00     0.00   0.00
+        Periodic top-up           1   365.0     0.00     0.00   0.00
+        Joint order               1   182.5     5.00     0.00   5.00
+
+        Recommended: Fixed reorder point
+        Each evening, order enough lots to bring each item back to its reorder point.
+
+        Item  Case   Served  Target  Holding  Freight
+        Tea     10  100.00%  95.00%     0.00     0.00
+
+        Quiet starts on 01-01. Change to these levels 1 day before.
+
+        Item  Reorder below  Cases in a lot   Served
+        Tea               1               1  100.00%
+
+        Busy starts on 01-05. Change to these levels 1 day before.
+
+        Item  Reorder below  Cases in a lot   Served
+        Tea               1               1  100.00%
+
+        Tea has no history in Busy, so its other days stand in.
+
+        This rests on just 6 orders. Raise --days to be surer.
+
+        Holding and freight come to 0.00 a year.
+
+        """,
+    }
+  })
+}
+
+test "a season may be untested, or have no demand" with scenarios {
+  with_tool(() => {
+    sell_only_tea("10,1,1,lost,,100", "2025-12-31,Tea,10\n2026-01-01,Tea,0")
+    write_seasons("Busy,01-05\nQuiet,01-01")
+    expect run_command("shop --days 6") == CommandResult {
+      stdout: six_day_heading + """
+        Policy               Tested  Orders  Holding  Freight  Total
+        Fixed reorder point       1     0.0    90.00     0.00  90.00
+        Periodic top-up           1     0.0    90.00     0.00  90.00
+        Joint order               1     0.0    90.00     0.00  90.00
+
+        Recommended: Fixed reorder point
+        Each evening, order enough lots to bring each item back to its reorder point.
+
+        Item  Case    Served  Target  Holding  Freight
+        Tea     10  untested  95.00%    90.00     0.00
+
+        An untested item never sold more than its opening stock. Raise --days to test its levels.
+
+        Busy starts on 01-05. Change to these levels 2 days before.
+
+        Item  Reorder below  Cases in a lot    Served
+        Tea               0               1  untested
+
+        An untested item never sold more than its opening stock. Raise --days to test its levels.
+
+        Quiet starts on 01-01. Change to these levels 2 days before.
+
+        Item  Reorder below  Cases in a lot     Served
+        Tea               0               1  no demand
+
+        This rests on just 0 orders. Raise --days to be surer.
+
+        Holding and freight come to 90.00 a year.
+
+        """,
+    }
+  })
+}

@@ -2,12 +2,13 @@
 import printf
 import time
 import unicode
-import ./catalog { Days, Percent, Supplier }
+import ./calendar { Calendar, Season }
+import ./catalog { Days, Item, Percent, Supplier }
 import ./comparison { Comparison }
 import ./input { Catalog }
 import ./policy { Kind, Method, Policy }
 import ./service { Service }
-import ./trial { Money, Trial, days_in_year }
+import ./trial { Money, Outcome, Trial, days_in_year }
 
 // With fewer orders than this, the start and the end of the run sway its figures.
 const fewest_reliable_orders = 10
@@ -89,17 +90,51 @@ fn settings(policy: Policy, season: Size, index: Size) -> List<Int> {
   }
 }
 
-fn details(chosen: Trial, supplier: Supplier) -> Text {
+fn season_start(season: Season) -> Text {
+  "{printf.replace_control_chars(season.name)} starts on {calendar.month_day_text(season.starts)}."
+}
+
+// What follows a season's table, and any note on untested items.
+fn stand_in_note(items: [Item], year: Calendar, season: Size) -> Text {
+  var lines = ""
+  for item in items {
+    if item.history.has_day_in(season) { continue }
+    line = "{item.name} has no history in {year.seasons[season].name}, so its other days stand in."
+    lines.add("{printf.replace_control_chars(line)}\n")
+  }
+
+  if lines.is_empty() { "" } else { "\n{lines}" }
+}
+
+fn season_details(chosen: Trial, supplier: Supplier, year: Calendar, season: Size) -> Text {
+  shown = chosen.outcomes.map(outcome => outcome.seasons[season])
+  var rows: List<List<Text>> = [["Item"] + setting_names(chosen.policy.method) + ["Served"]]
+  for i, item in supplier.items {
+    levels = settings(chosen.policy, season, i).map(number => number.with_commas())
+    rows.push([item.name] + levels + [served(shown[i])])
+  }
+
+  lead = supplier.lead_days.with_noun("day", "days")
+  "{season_start(year.seasons[season])} Change to these levels {lead} before.\n\n"
+    + "{table_of(rows)}{untested_note(shown)}{stand_in_note(supplier.items, year, season)}"
+}
+
+// If there are seasons, the levels go in their tables, and not in the items'.
+fn details(chosen: Trial, supplier: Supplier, year: Calendar) -> Text {
   method = chosen.policy.method
   var header: List<Text> = ["Item", "Case"]
-  header.extend(setting_names(method) + ["Served", "Target", "Holding", "Freight"])
+  if not year.has_seasons() { header.extend(setting_names(method)) }
+  header.extend(["Served", "Target", "Holding", "Freight"])
 
   var rows: List<List<Text>> = [header]
   freight = chosen.freight_shares(supplier.items)
   for i, item in supplier.items {
     outcome = chosen.outcomes[i]
     var row: List<Text> = [item.name, item.case_size.with_commas()]
-    row.extend(settings(chosen.policy, 0, i).map(number => number.with_commas()))
+    if not year.has_seasons() {
+      row.extend(settings(chosen.policy, 0, i).map(number => number.with_commas()))
+    }
+
     row.extend([
       served(outcome.overall),
       percent(outcome.target),
@@ -111,6 +146,10 @@ fn details(chosen: Trial, supplier: Supplier) -> Text {
 
   note = untested_note(chosen.outcomes.map(outcome => outcome.overall))
   var text = "{instructions(method, supplier)}\n\n{table_of(rows)}{note}"
+  for season in 0..year.seasons.size {
+    text.add("\n{season_details(chosen, supplier, year, season)}")
+  }
+
   if chosen.orders < fewest_reliable_orders {
     text.add(
       "\nThis rests on just {chosen.orders.with_noun("order", "orders")}. Raise --days to be surer.\n"
@@ -120,20 +159,15 @@ fn details(chosen: Trial, supplier: Supplier) -> Text {
   text
 }
 
-// An item has the same demand and opening stock in every trial, so the most units is the best
-// share.
-fn best_service(trials: [Trial], service_in: fn(Trial) -> Service) -> Service {
-  all = trials.map(tried => service_in(tried))
-  all.max_by(given => given.from_shelf) else panic("every kind of policy is tried")
-}
-
-// Says how close each item came, in whichever trial served it best.
-fn shortfalls(compared: Comparison) -> Text {
+// Says how close each item came, in whichever trial served it best. An item has the same demand and
+// opening stock in every trial, so the most units is the best share.
+fn best_served(compared: Comparison, service_of: fn(Outcome) -> Service) -> Text {
   items = compared.supplier.items
-  best = List.filled_by(
-    items.size,
-    i => best_service(compared.trials, tried => tried.outcomes[i].overall),
-  )
+  best = List.filled_by(items.size, i => {
+    all = compared.trials.map(tried => service_of(tried.outcomes[i]))
+    all.max_by(given => given.from_shelf) else panic("every kind of policy is tried")
+  })
+
   var rows: List<List<Text>> = [["Item", "Best served", "Target"]]
   for i, item in items {
     rows.push([item.name, served(best[i]), percent(item.target)])
@@ -142,10 +176,22 @@ fn shortfalls(compared: Comparison) -> Text {
   "{table_of(rows)}{untested_note(best)}"
 }
 
+fn shortfalls(compared: Comparison) -> Text {
+  year = compared.scenario.calendar
+  var text = best_served(compared, outcome => outcome.overall)
+  for i, season in year.seasons {
+    text.add("\n{season_start(season)}\n\n")
+    text.add(best_served(compared, outcome => outcome.seasons[i]))
+    text.add(stand_in_note(compared.supplier.items, year, i))
+  }
+
+  text
+}
+
 pub fn section(compared: Comparison) -> Text {
-  supplier = compared.supplier
+  (supplier, year) = (compared.supplier, compared.scenario.calendar)
   verdict = if compared.recommended is some(chosen) {
-    "Recommended: {chosen.policy.method.kind().title}\n{details(chosen, supplier)}"
+    "Recommended: {chosen.policy.method.kind().title}\n{details(chosen, supplier, year)}"
   } else {
     "Nothing is recommended, since no tested policy meets every target.\n\n{shortfalls(compared)}"
   }

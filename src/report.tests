@@ -1,5 +1,4 @@
-import ./catalog { Item }
-import ./samples { item, supplier }
+import ./samples { item, seasons, supplier }
 
 // It sells a case a day.
 fn steady() -> Supplier {
@@ -83,13 +82,13 @@ fn details_of(take method: Method, orders: Size = 10) -> Text {
   chosen = Trial {
     policy: Policy { method, levels: [[30, 4]] },
     outcomes: [
-      trial.Outcome {
+      Outcome {
         target: 95,
         overall: Service { demanded: 300, from_shelf: 290 },
         cases_ordered: 10,
         holding: 7,
       },
-      trial.Outcome {
+      Outcome {
         target: 80,
         overall: Service { demanded: 10, from_shelf: 9 },
         cases_ordered: 10,
@@ -102,7 +101,7 @@ fn details_of(take method: Method, orders: Size = 10) -> Text {
     cost: 60,
   }
 
-  details(chosen, supplier([item([1]), jam]))
+  details(chosen, supplier([item([1]), jam]), Calendar {})
 }
 
 test "a joint order's settings are under the right headings, beside each item's own figures" {
@@ -147,4 +146,42 @@ test "a run with few orders is flagged" {
 test "a name can't put control characters on the terminal" {
   acme = Supplier { ..supplier([Item { ..item([1]), name: "\u{1b}[2J" }]), name: "\u{1b}[2J" }
   expect not section(comparison.compare(acme, 20, 1)).contains("\u{1b}")
+}
+
+test "nor can a season's, or an item's in a season's notes" {
+  var year = seasons([101, 105])
+  year.seasons[1].name = "\u{1b}[2J"
+  acme = supplier([Item { ..item([1], year), name: "\u{1b}[2J", opening_stock: each(0, 2) }])
+  text = section(comparison.compare(acme, 20, 1, year))
+  expect text.contains("has no history") and not text.contains("\u{1b}")
+}
+
+test "when nothing meets the targets, each season says how close each item came" {
+  // Jam misses the first 2 of season 0's 3 days.
+  year = seasons([101, 105])
+  jam = Item { ..item([5], year), name: "Jam", opening_stock: 0 }
+  tea = Item { ..item([1], year), target: 100, opening_stock: 3 }
+  expect shortfalls(comparison.compare(supplier([jam, tea]), 100, 1, year)) == """
+    Item  Best served   Target
+    Jam        98.00%   95.00%
+    Tea       100.00%  100.00%
+
+    S0 starts on 01-01.
+
+    Item  Best served   Target
+    Jam        33.33%   95.00%
+    Tea      untested  100.00%
+
+    {untested_line}
+
+    S1 starts on 01-05.
+
+    Item  Best served   Target
+    Jam       100.00%   95.00%
+    Tea       100.00%  100.00%
+
+    Jam has no history in S1, so its other days stand in.
+    Tea has no history in S1, so its other days stand in.
+
+    """
 }
