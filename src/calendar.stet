@@ -9,6 +9,9 @@ pub data Season { name: Text, starts: MonthDay }
 
 // A season is known by its place in the list. With none listed, all the year is season 0.
 pub data Calendar { seasons: List<Season> = [], last_on_record: time.DayNumber = 0 }
+  where every i, season in seasons {
+    every other in seasons[..i] { other.starts != season.starts }
+  }
 
 // Leap years repeat after this long.
 const days_in_400_years = 146_097
@@ -43,7 +46,7 @@ spec fn is_between(day: Int, first: Int, last: Int) -> Bool {
   if first <= last { first < day <= last } else { day > first or day <= last }
 }
 
-fn season_of(seasons: [Season], today: MonthDay) -> Size {
+fn season_of(seasons: [Season], today: Int) -> Size {
   require seasons.size > 0
   claim result < seasons.size
 
@@ -59,6 +62,12 @@ pub fn Calendar.season_on(self, day: Int) -> Size {
   claim result < @season_count()
 
   if @has_seasons() { season_of(@seasons, @date(day).1) } else { 0 }
+}
+
+pub fn Calendar.season_before(self, season: Size) -> Size {
+  claim result < @season_count()
+
+  if @has_seasons() { season_of(@seasons, @seasons[season].starts - 1) } else { 0 }
 }
 
 // Of the last `days` days on record, returns the ages of those in this season, lowest first.

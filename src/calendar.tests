@@ -42,3 +42,8 @@ test "a day's season is the first whose start is met by walking back from it" (
   while not starts.has(year.date(start_day).1) { start_day -= 1 }
   expect starts[year.season_on(day)] == year.date(start_day).1
 }
+
+test "the season before goes by the calendar, and not by the list" {
+  year = seasons([1231, 101, 1130, 1201])
+  expect [0, 1, 2, 3].map(season => year.season_before(season)) == [3, 0, 1, 2]
+}

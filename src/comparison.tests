@@ -129,3 +129,15 @@ test "a recommendation comes within a point of its targets on demand that it has
     expect outcome.overall.share() is some(share) and share >= 94
   }
 }
+
+test "a short peak with late deliveries isn't served by holding a year's stock" {
+  year = seasons([101, 1229])
+  tea = Item { ..item([5, 10, 15, 60, 80, 100, 10], year), target: 99 }
+  acme = Supplier { ..supplier([tea]), delays: [0, 0, 5] }
+  chosen = compare(acme, 7300, each(1..=3), year).recommended else panic("some policy meets it")
+
+  // The peak takes at most 300 units, and any other day 15. A year takes about 3,900.
+  days = acme.longest_wait()
+    + if chosen.policy.method is :periodic(interval) { interval } else { 1 }
+  expect days <= 35 and chosen.policy.levels.all(levels => levels[0] <= 300 + 15 * days)
+}

@@ -1,6 +1,7 @@
 // Looks for the lowest levels at which one method of ordering meets every item's target. This only
 // proposes policies. Each is judged by its own trial, so a poor guess can't be recommended wrongly.
-import ./catalog { Rate, Supplier }
+import ./calendar { Calendar }
+import ./catalog { Positive, Supplier }
 import ./policy { Method, Policy }
 import ./scenario { Scenario }
 import ./simulation { starting_units, total_demand }
@@ -22,7 +23,7 @@ spec fn is_ample(level: Int, supplier: Supplier, index: Int, scenario: Scenario)
 // every season.
 pub spec fn is_conclusive(tried: Trial, supplier: Supplier, scenario: Scenario) -> Bool {
   every i, outcome in tried.outcomes {
-    is_served(outcome) or every season in 0..tried.policy.levels.size {
+    is_served(outcome) or every season in 0..scenario.calendar.season_count() {
       is_ample(tried.policy.level(season, i), supplier, i, scenario)
     }
   }
@@ -49,6 +50,8 @@ fn Bracket.is_settled(self) -> Bool {
   }
 }
 
+fn Bracket.has_given_up(self) -> Bool { @enough is none and @is_settled() }
+
 fn Bracket.level(self) -> Count {
   if @is_settled() { return @enough else @too_low }
   if @enough is some(level) { (@too_low + level) / 2 } else { min(@too_low + @step, @ceiling) }
@@ -64,49 +67,136 @@ fn Bracket.learn(edit self, is_enough: Bool) {
   }
 }
 
-// Average sales until the next order could arrive.
-fn first_guess(supplier: Supplier, method: Method, rate: Rate) -> Count {
-  days_between_reviews = if method is :periodic(interval) { interval } else { 1 }
-  rate.sales_over(supplier.longest_wait() + days_between_reviews)
+// The most days from one review until the next one's order arrives.
+fn days_to_cover(supplier: Supplier, method: Method) -> Positive {
+  supplier.longest_wait() + if method is :periodic(interval) { interval } else { 1 }
 }
 
-// Returns the lowest level that was enough for each season and item, or else the first guess. They
-// are all searched at once.
-pub fn fit(supplier: Supplier, method: Method, practice: Scenario) -> List<List<Count>> {
-  guesses =
-    supplier.map_seasons(practice.calendar, (_, rate) => first_guess(supplier, method, rate))
-  var brackets = guesses.map(row => List.filled_by(row.size, i => Bracket {
-    step: row[i] + 1,
-    ceiling: ceiling(supplier, i, practice),
-  }))
-
-  while brackets.any(row => row.any(bracket => not bracket.is_settled())) {
-    levels = brackets.map(row => row.map(bracket => bracket.level()))
-    tried = trial.evaluate(supplier, Policy { method: copy method, levels }, practice)
-    for season, edit row in brackets {
-      for i, edit bracket in row { bracket.learn(tried.outcomes[i].meets_target_in(season)) }
-    }
+// For each season, the most that an item is asked for in the `length` days after an evening that
+// orders for that season.
+fn peak_demand(scenario: Scenario, index: Size, length: Positive) -> List<Count> {
+  days = scenario.days
+  var peaks = List.filled(scenario.calendar.season_count(), Count(0)), coming = 0
+  for today, day in reverse days {
+    peaks[day.season_ahead] = max(peaks[day.season_ahead], coming)
+    coming += day.demand[index]
+    if days.get(today + length) is some(later) { coming -= later.demand[index] }
   }
 
-  List.filled_by(guesses.size, season => {
-    List.filled_by(supplier.items.size, i => brackets[season][i].enough else guesses[season][i])
+  peaks
+}
+
+// About how many days an order may be held back in a season, until it's worth the minimum.
+fn days_held_back(supplier: Supplier, method: Method, season: Size) -> F64 {
+  daily = supplier.items.sum(item => item.history.rate(season).mean() * F64(item.unit_cost))
+  if method is :joint(_) or daily == 0.0 { 0.0 } else { F64(supplier.minimum) / daily }
+}
+
+// Returns a list for each item, of the level at which each season's own orders can do no more.
+// What it still misses then comes before they arrive, and needs stock from the season before. A
+// higher level could only help by holding stock for a year. With no seasons, this is the ceiling.
+fn safe_levels(supplier: Supplier, method: Method, scenario: Scenario) -> List<List<Count>> {
+  (items, year) = (supplier.items, scenario.calendar)
+  if not year.has_seasons() {
+    return List.filled_by(items.size, i => [ceiling(supplier, i, scenario)])
+  }
+
+  waits = List.filled_by(year.seasons.size, season => days_held_back(supplier, method, season))
+  List.filled_by(items.size, i => {
+    var levels = peak_demand(scenario, i, days_to_cover(supplier, method) - 1)
+    for season, edit level in levels {
+      meanwhile = items[i].history.rate(season).mean() * waits[season]
+      level += meanwhile.ceil().to_int() else panic("it's at most the minimum's worth")
+    }
+
+    levels
   })
 }
 
-// Of the seasons whose levels have room to rise, returns those in which the item missed its target.
-// If it only missed in others, it returns them all, since their stock carries over.
-fn seasons_to_raise(outcome: Outcome, has_room: [Bool]) -> List<Int> {
-  claim result.is_empty() == (is_served(outcome) or not has_room.has(true))
+// For each season in which an item missed its target, returns that season if its level has room to
+// rise, or else the nearest one before it that has.
+fn seasons_to_raise(outcome: Outcome, has_room: [Bool], year: Calendar) -> List<Size> {
+  claim every season in result { season < has_room.size and has_room[season] }
 
-  if outcome.meets_target() { return [] }
-  open = List.filled_by(has_room.size, season => season).filter(season => has_room[season])
-  short = open.filter(season => not outcome.meets_target_in(season))
-  if short.is_empty() { open } else { short }
+  var chosen = List<Size>()
+  if not has_room.has(true) { return chosen }
+  for missed in 0..has_room.size {
+    if outcome.meets_target_in(missed) { continue }
+    var season: Size = missed
+    while not has_room[season] { season = year.season_before(season) }
+    chosen.push(season)
+  }
+
+  chosen
 }
 
-// Tries a policy, and raises the level of each item that misses its target, until none does or can.
-// It never lowers one, which would reward a policy for its luck in this scenario. Returns every
-// trial.
+// The search for one item's levels, with a bracket for each season.
+type Search { at_start: List<Bracket>, brackets: List<Bracket> }
+
+fn Search.has_room(self) -> List<Bool> { @brackets.map(bracket => not bracket.has_given_up()) }
+
+fn Search.learn(edit self, outcome: Outcome, year: Calendar) {
+  had_room = @has_room()
+  too_low = seasons_to_raise(outcome, had_room, year)
+  for season, edit bracket in @brackets { bracket.learn(not too_low.has(season)) }
+  if @has_room() == had_room { return }
+
+  // Another season now has to make up for the one that gave up, so what was enough may not be.
+  for season, edit bracket in @brackets {
+    if not bracket.has_given_up() { bracket = @at_start[season] }
+  }
+}
+
+// Returns the lowest level that was enough for each season and item. An item for which none were
+// gets its first guesses, which are average sales until the next order could arrive. All of the
+// levels are searched at once.
+pub fn fit(supplier: Supplier, method: Method, practice: Scenario) -> List<List<Count>> {
+  (year, days) = (practice.calendar, days_to_cover(supplier, method))
+  guesses = supplier.map_seasons(year, (_, rate) => Count(rate.sales_over(days)))
+  var searches = List<Search>()
+  for i, safe in safe_levels(supplier, method, practice) {
+    brackets = List.filled_by(safe.size, s => Bracket { step: guesses[s][i] + 1, ceiling: safe[s] })
+    searches.push(Search { at_start: brackets, brackets })
+  }
+
+  while searches.any(search => search.brackets.any(bracket => not bracket.is_settled())) {
+    levels = List.filled_by(guesses.size, s => searches.map(search => search.brackets[s].level()))
+    tried = trial.evaluate(supplier, Policy { method: copy method, levels }, practice)
+    for i, edit search in searches { search.learn(tried.outcomes[i], year) }
+  }
+
+  var fitted = guesses
+  for i, search in searches {
+    if not search.has_room().has(true) { continue }
+    for season, bracket in search.brackets { fitted[season][i] = bracket.level() }
+  }
+
+  fitted
+}
+
+// How high each season's level may go next, for an item that missed its target. Once they're all
+// safe, they rise together to the ceiling.
+fn next_limits(
+  outcome: Outcome,
+  levels: [Count],
+  safe: [Count],
+  highest: Count,
+  year: Calendar,
+) -> List<Count> {
+  claim result.size == levels.size
+  claim if (every s, level in levels { level >= result[s] }) {
+    every level in levels { level >= highest }
+  }
+
+  has_room = List.filled_by(levels.size, s => levels[s] < safe[s])
+  too_low = seasons_to_raise(outcome, has_room, year)
+  if too_low.is_empty() { return List.filled(levels.size, highest) }
+  List.filled_by(levels.size, s => if too_low.has(s) { safe[s] } else { levels[s] })
+}
+
+// Tries a policy, and raises the levels of each item that misses its target, until none does or
+// can. It never lowers one, which would reward a policy for its luck in this scenario. Returns
+// every trial.
 pub fn confirm(supplier: Supplier, take policy: Policy, scenario: Scenario) -> List<Trial> {
   require policy.levels.size == scenario.calendar.season_count()
   require every levels in policy.levels { levels.size == supplier.items.size }
@@ -124,6 +214,7 @@ pub fn confirm(supplier: Supplier, take policy: Policy, scenario: Scenario) -> L
   claim if succeeds { is_conclusive(result[result.size - 1], supplier, scenario) }
 
   ceilings = List.filled_by(supplier.items.size, i => ceiling(supplier, i, scenario))
+  safe = safe_levels(supplier, policy.method, scenario)
   var raises = policy.levels.map(row => row.map(level => max(1, level / 100)))
   var trials = List<Trial>()
   loop {
@@ -132,9 +223,11 @@ pub fn confirm(supplier: Supplier, take policy: Policy, scenario: Scenario) -> L
     tried = trial.evaluate(supplier, copy policy, scenario)
     var is_done = true
     for i, outcome in tried.outcomes {
-      has_room = tried.policy.levels.map(row => row[i] < ceilings[i])
-      for season in seasons_to_raise(outcome, has_room) {
-        policy.levels[season][i] = min(policy.levels[season][i] + raises[season][i], ceilings[i])
+      if outcome.meets_target() { continue }
+      levels = tried.policy.levels.map(row => row[i])
+      for season, limit in next_limits(outcome, levels, safe[i], ceilings[i], scenario.calendar) {
+        if policy.levels[season][i] >= limit { continue }
+        policy.levels[season][i] = min(policy.levels[season][i] + raises[season][i], limit)
         raises[season][i] *= 2
         is_done = false
       }

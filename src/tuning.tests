@@ -1,9 +1,16 @@
 import ./catalog { Item, Shortage }
-import ./samples { item, supplier }
+import ./samples { item, seasons, supplier }
 
-fn best(acme: Supplier, method: Method, length: catalog.Days = 400) -> Trial? {
-  levels = fit(acme, method, scenario.draw(acme, length, 1, :practice))
-  trial.recommend(confirm(acme, Policy { method, levels }, scenario.draw(acme, length, 1)))
+fn best(
+  acme: Supplier,
+  method: Method,
+  length: catalog.Days = 400,
+  year: Calendar = Calendar {},
+) -> Trial? {
+  levels = fit(acme, method, scenario.draw(acme, length, 1, :practice, year))
+  trial.recommend(
+    confirm(acme, Policy { method, levels }, scenario.draw(acme, length, 1, :judging, year))
+  )
 }
 
 test "steady sales need just enough to last until the next delivery" {
@@ -68,4 +75,53 @@ test "with the usual opening stock, it meets any target and any minimum" (
   acme = Supplier { ..supplier(items), minimum: catalog.Amount(minimum), delays: [0, 3] }
   methods: List<Method> = [:reorder_point([[1, 2, 3]]), :periodic(7), :joint([[0, 5, 20]])]
   for method in methods { expect best(acme, method, 60) is not none }
+}
+
+test "with prompt deliveries, a quiet season doesn't carry the busy one's level" {
+  year = seasons([101, 1115])
+  acme = supplier([Item { ..item([30, 10], year), case_size: 1, target: 99 }])
+  expect best(acme, :periodic(1), 800, year)?.policy.levels == [[20], [60]]
+}
+
+test "when deliveries are late, the season before a busy one stocks up for it, and no other" {
+  // The busy season is listed first, and the one before it last. Orders take 5 days, and not 2.
+  year = seasons([1231, 101, 601])
+  tea = Item { ..item([10, 30, 10], year), case_size: 1, target: 100 }
+  acme = Supplier { ..supplier([tea]), delays: [3] }
+  chosen = best(acme, :periodic(1), 364, year) else panic("an earlier season can rescue it")
+  expect chosen.policy.levels[1] == [50] and chosen.policy.levels[2] == [4 * 10 + 30]
+}
+
+test "a season is rescued from further back, if the one before it is too short to help" {
+  // Only December 31 has any sales, and the season before it is one day long.
+  year = seasons([101, 1230, 1231])
+  tea = Item { ..item([0, 0, 30, 0], year), case_size: 1, shortage: each(Shortage.all) }
+  acme = Supplier { ..supplier([tea]), delays: [5] }
+  method: Method = each(:reorder_point([[1], [1], [1]]), :periodic(7), :joint([[0], [0], [0]]))
+  chosen = best(acme, method, 364, year) else panic("an earlier season can rescue it")
+  expect chosen.policy.levels[0] == [29]
+
+  // Confirming finds that too, if the practice run didn't.
+  future = scenario.draw(acme, 364, 1, :judging, year)
+  trials = confirm(acme, Policy { method, levels: [[0], [0], [0]] }, future)
+  expect trials.any(tried => tried.meets_targets())
+}
+
+test "with the usual opening stock, it meets any target in every season" (
+  sales: [[Sold; 5]; 2],
+  shortage: Shortage,
+  minimum: u16,
+  target: catalog.Target,
+) {
+  year = seasons([1231, 101, 1229, 110])
+  items = sales.map(days => Item {
+    ..item(days.map(units => catalog.Units(units)), year),
+    shortage,
+    target,
+  })
+
+  acme = Supplier { ..supplier(items), minimum: catalog.Amount(minimum), delays: [0, 3] }
+  method: Method =
+    each(:reorder_point(List.filled(4, [1, 2])), :periodic(7), :joint(List.filled(4, [0, 20])))
+  expect best(acme, method, 370, year) is not none
 }
