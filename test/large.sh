@@ -37,3 +37,15 @@ END
 [ "$(grep -c '^Recommended: ' out)" = 2 ]
 "$PROGRAM" long --days 100000 --ledger > out
 [ "$(wc -l < out)" -eq 200001 ]
+
+# Both again, with the most seasons.
+{ echo season,starts; for month in 01 02 03 04 05 06 07 08 09 10 11 12; do echo "M$month,$month-01"; done; } > wide/seasons.csv
+"$PROGRAM" wide --days 365 > out
+[ "$(grep -c '^Recommended: ' out)" = 10 ]
+[ "$(grep -c '^I[0-9]' out)" = 13000 ]
+
+cp wide/seasons.csv long
+sed -n 's/^M.*,\(.*\)/2025-\1,Grit,1000000000/p' long/seasons.csv >> long/sales.csv
+"$PROGRAM" long --days 100000 --ledger > out
+[ "$(wc -l < out)" -eq 200001 ]
+tail -n 1 out | grep -q ',2299-10-17,M10$'
