@@ -162,7 +162,8 @@ pub fn Policy.order(
   }
 
   if not @is_review_day(day) { return none }
-  if not (any i in 0..positions.size { positions[i] < @levels[season][i] }) { return none }
+  levels = @levels[season][..]
+  if not (any i in 0..positions.size { positions[i] < levels[i] }) { return none }
 
   var cases =
     List.filled_by(positions.size, i => @cases_wanted(season, i, supplier.items[i], positions[i]))
@@ -170,7 +171,7 @@ pub fn Policy.order(
   if order_value(supplier.items, cases) < supplier.minimum.units {
     if @method is not :joint(_) { return none }
     spare = List.filled_by(positions.size, i => Spare {
-      units: positions[i] - @levels[season][i],
+      units: positions[i] - levels[i],
       rate: supplier.items[i].history.rate(season),
     })
 

@@ -27,12 +27,12 @@ pub spec fn has_counted(
   }
 }
 
-// Adds a day's demand, which `stock` is about to serve.
+// Adds the coming day's demand, given the item's books as they stood last night.
 pub fn Service.count(edit self, stock: Stock, demand: Units) {
   self = Service {
     opening: @opening + min(demand, max(stock.opening - stock.demanded, 0)),
     demanded: @demanded + demand,
-    from_shelf: @from_shelf + min(demand, stock.on_hand),
+    from_shelf: @from_shelf + min(demand, stock.next_on_hand()),
   }
 }
 

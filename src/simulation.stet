@@ -12,8 +12,10 @@ pub type Run {
   pub readonly by_season: List<List<Service>>,  // in each season that the buyer listed
   pub readonly days: Size = 0,
   pub readonly orders: Count = 0,
+  positions: List<Int>,  // filled in each evening, and only kept to save making a list every day
 }
-  claim @unit_nights.size == @stocks.size == @by_season.size
+  claim @unit_nights.size == @stocks.size == @by_season.size == @positions.size
+  claim every seasons in @by_season { seasons.size == @by_season[0].size }
 
 // Each item's books use its own case size, and treat a shortage as it specifies.
 spec fn follow(stocks: [Stock], items: [Item]) -> Bool {
@@ -88,6 +90,7 @@ pub fn Run.new(supplier: Supplier, scenario: Scenario) -> Run {
     stocks,
     unit_nights: List.filled(stocks.size, i128(0)),
     by_season: List.filled(stocks.size, List.filled(scenario.calendar.seasons.size, Service {})),
+    positions: List.filled(stocks.size, 0),
   }
 }
 
@@ -175,11 +178,17 @@ pub fn Run.play_day(edit self, supplier: Supplier, policy: Policy, day: Day) {
     @stocks[i].demanded == (old @stocks)[i].demanded + day.demand[i]
   }
 
+  // This loop is separate so that a run without seasons can skip it.
+  for i, edit seasons in @by_season {
+    edit part = seasons.get(day.season) else break
+    part.count(@stocks[i], day.demand[i])
+  }
+
   for i, edit stock in @stocks {
     stock.receive()
-    if edit @by_season[i].get(day.season) is some(part) { part.count(stock, day.demand[i]) }
     stock.serve(day.demand[i])
     @unit_nights[i] += stock.on_hand
+    @positions[i] = stock.position()
   }
 
   spec evening = @stocks
@@ -188,18 +197,17 @@ pub fn Run.play_day(edit self, supplier: Supplier, policy: Policy, day: Day) {
       and stock.cases_ordered == (old @stocks)[i].cases_ordered
   }
 
-  positions = @stocks.map(stock => stock.position())
   prove every i, stock in evening {
-    positions[i] == stock.on_hand + stock.on_order - stock.backordered
+    @positions[i] == stock.on_hand + stock.on_order - stock.backordered
   }
 
-  if policy.order(supplier, @days, positions, day.season_ahead) is some(cases) {
+  if policy.order(supplier, @days, @positions, day.season_ahead) is some(cases) {
     for i, edit stock in @stocks { stock.order(cases[i], day.wait) }
     @orders += 1
     prove placed(old @stocks, @stocks) == cases
   }
 
-  prove evening_positions(old @stocks, @stocks) == positions
+  prove evening_positions(old @stocks, @stocks) == @positions
 
   @days += 1
 }

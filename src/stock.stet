@@ -72,6 +72,11 @@ pub fn Stock.position(self) -> Int {
   @on_hand + @on_order - @backordered
 }
 
+// What will be on the shelf once the next morning's delivery is in.
+pub fn Stock.next_on_hand(self) -> Count {
+  @on_hand + max(@arrivals[@next_morning] - @backordered, 0)
+}
+
 // Takes in this morning's delivery. Back orders are shipped from it first.
 pub fn Stock.receive(edit self) {
   claim @position() == (old self).position()

@@ -95,11 +95,14 @@ fn days_held_back(supplier: Supplier, method: Method, season: Size) -> F64 {
 // Returns a list for each item, of the level at which each season's own orders can do no more.
 // What it still misses then comes before they arrive, and needs stock from the season before. A
 // higher level could only help by holding stock for a year. With no seasons, this is the ceiling.
-fn safe_levels(supplier: Supplier, method: Method, scenario: Scenario) -> List<List<Count>> {
+fn safe_levels(
+  supplier: Supplier,
+  method: Method,
+  scenario: Scenario,
+  ceilings: [Count],
+) -> List<List<Count>> {
   (items, year) = (supplier.items, scenario.calendar)
-  if not year.has_seasons() {
-    return List.filled_by(items.size, i => [ceiling(supplier, i, scenario)])
-  }
+  if not year.has_seasons() { return List.filled_by(items.size, i => [ceilings[i]]) }
 
   waits = List.filled_by(year.seasons.size, season => days_held_back(supplier, method, season))
   List.filled_by(items.size, i => {
@@ -153,8 +156,9 @@ fn Search.learn(edit self, outcome: Outcome, year: Calendar) {
 pub fn fit(supplier: Supplier, method: Method, practice: Scenario) -> List<List<Count>> {
   (year, days) = (practice.calendar, days_to_cover(supplier, method))
   guesses = supplier.map_seasons(year, (_, rate) => Count(rate.sales_over(days)))
+  ceilings = List.filled_by(supplier.items.size, i => ceiling(supplier, i, practice))
   var searches = List<Search>()
-  for i, safe in safe_levels(supplier, method, practice) {
+  for i, safe in safe_levels(supplier, method, practice, ceilings) {
     brackets = List.filled_by(safe.size, s => Bracket { step: guesses[s][i] + 1, ceiling: safe[s] })
     searches.push(Search { at_start: brackets, brackets })
   }
@@ -214,7 +218,7 @@ pub fn confirm(supplier: Supplier, take policy: Policy, scenario: Scenario) -> L
   claim if succeeds { is_conclusive(result[result.size - 1], supplier, scenario) }
 
   ceilings = List.filled_by(supplier.items.size, i => ceiling(supplier, i, scenario))
-  safe = safe_levels(supplier, policy.method, scenario)
+  safe = safe_levels(supplier, policy.method, scenario, ceilings)
   var raises = policy.levels.map(row => row.map(level => max(1, level / 100)))
   var trials = List<Trial>()
   loop {
