@@ -4,6 +4,7 @@ import ./calendar { Calendar }
 import ./catalog { Days, Item, Positive, Rate, Supplier }
 import ./policy { Kind, Method, Policy }
 import ./scenario { Scenario }
+import ./service { misses_are_few }
 import ./simulation { first_units_in, season_demand, starting_units, total_demand }
 import ./trial { Trial, days_in_year, is_earned, is_fair, serves_all }
 import ./tuning { is_conclusive }
@@ -95,6 +96,7 @@ spec fn keeps_shelves_stocked(tried: Trial, supplier: Supplier, scenario: Scenar
 
 // Nor does it in any season, however well the others were served.
 spec fn keeps_seasons_stocked(tried: Trial, supplier: Supplier, scenario: Scenario) -> Bool {
+  opaque
   tried.outcomes.size == supplier.items.size and every i, item in supplier.items {
     seasons = tried.outcomes[i].seasons
     seasons.size == scenario.calendar.seasons.size and every s, part in seasons {
@@ -102,6 +104,24 @@ spec fn keeps_seasons_stocked(tried: Trial, supplier: Supplier, scenario: Scenar
       judged = demand - first_units_in(scenario.days, i, s, starting_units(supplier, i, scenario))
       (demand - part.from_shelf) * 10_000 <= (10_000 - item.target.units) * max(judged, 0)
     }
+  }
+}
+
+proof fn seasons_are_stocked(tried: Trial, supplier: Supplier, scenario: Scenario) {
+  about keeps_seasons_stocked(tried, supplier, scenario)
+
+  require is_fair(tried, supplier, scenario) and serves_all(tried)
+
+  claim keeps_seasons_stocked(tried, supplier, scenario)
+
+  prove every i in 0..supplier.items.size {
+    every s in 0..tried.outcomes[i].seasons.size {
+      part = tried.outcomes[i].seasons[s]
+      (part.demanded - part.from_shelf) * 10_000
+        <= (10_000 - supplier.items[i].target.units) * max(part.demanded - part.opening, 0)
+    }
+  } by {
+    misses_are_few(tried.outcomes[i].seasons[s], supplier.items[i].target)
   }
 }
 

@@ -2,7 +2,7 @@
 // tried, and knows nothing of policies, so they all face the same one.
 import random
 import ./calendar { Calendar }
-import ./catalog { Days, History, Positive, Supplier, Units }
+import ./catalog { Days, History, Item, Positive, Supplier, Units }
 
 pub data Day {
   demand: List<Units>,  // for each of the supplier's items
@@ -22,6 +22,7 @@ pub table Purpose | demand_stream: Int | delay_stream: Int {
 
 // Each item's demand is what it sold on some past day, and the wait is one that a delivery has had.
 spec fn is_from_history(day: Day, supplier: Supplier) -> Bool {
+  opaque
   day.demand.size == supplier.items.size
     and (any delay in supplier.delays { day.wait == supplier.lead_days + delay })
     and every i, item in supplier.items {
@@ -37,6 +38,7 @@ spec fn may_repeat(age: Int, history: History, year: Calendar, season: Int) -> B
 }
 
 spec fn is_from_season(day: Day, supplier: Supplier, year: Calendar) -> Bool {
+  opaque
   day.demand.size == supplier.items.size and every i, item in supplier.items {
     any age in 0..item.history.days {
       day.demand[i] == item.history.sold(age) and may_repeat(age, item.history, year, day.season)
@@ -44,11 +46,39 @@ spec fn is_from_season(day: Day, supplier: Supplier, year: Calendar) -> Bool {
   }
 }
 
-// Draws one of an item's own days from a season's `ages` or, if it has none there, from all of its
-// days.
-fn own_age(history: History, ages: [Int], edit rng: random.Rng) -> Int {
+// It's one of the item's own days, and one of `ages` unless they're all before it went on sale.
+spec fn is_among(age: Int, history: History, ages: [Int]) -> Bool {
+  0 <= age < history.days and (ages.has(age) or every other in ages { other >= history.days })
+}
+
+// An item that wasn't on sale on the `shared` day repeats one of its own days among the season's
+// `ages` or, if it has none there, any of its own.
+fn age_for(history: History, shared: Int?, ages: [Int], edit rng: random.Rng) -> Int {
+  proved require ages.is_sorted() and every age in ages { age >= 0 }
+  proved require if shared is some(age) { ages.has(age) }
+  claim is_among(result, history, ages)
+
+  if shared is some(age) and age < history.days { return age }
   own = ages.partition_point(age => age < history.days)
   if own > 0 { ages[rng.below(own)] } else { rng.below(history.days) }
+}
+
+fn draw_demand(items: [Item], ages: [Int], edit rng: random.Rng) -> List<Units> {
+  proved require ages.is_sorted() and every age in ages { age >= 0 }
+  claim result.size == items.size
+  claim every i, item in items {
+    any age in 0..item.history.days {
+      result[i] == item.history.sold(age) and is_among(age, item.history, ages)
+    }
+  }
+
+  shared: Int? = if ages.is_empty() { none } else { ages[rng.below(ages.size)] }
+  var demand = List<Units>()
+  for item in items {
+    demand.push(item.history.sold(age_for(item.history, shared, ages, edit rng)))
+  }
+
+  demand
 }
 
 // Each day repeats one past day of its season for all of the items, so those that sell together
@@ -73,27 +103,23 @@ pub fn draw(
   days_on_record = supplier.items.map(item => item.history.days).max() else 1
   ages_by_season =
     List.filled_by(year.season_count(), season => year.ages_in(season, days_on_record))
+  prove every item in supplier.items { item.history.days <= days_on_record }
   var days = List<Day>()
-  for today in 1..=length {
-    season = year.season_on(today)
-    ages = ages_by_season[season]
-    shared: Int? = if ages.is_empty() { none } else { ages[demand_rng.below(ages.size)] }
-    var demand = List<Units>()
-    for item in supplier.items {
-      // An item that wasn't on sale yet repeats one of its own days instead.
-      history = item.history
-      age = if shared is some(drawn) and drawn < history.days {
-        drawn
-      } else {
-        own_age(history, ages, edit demand_rng)
-      }
-
-      demand.push(history.sold(age))
+  for today in 1..length + 1 {
+    invariant days.size == today - 1
+    invariant every done in days {
+      is_from_history(done, supplier) and is_from_season(done, supplier, year)
     }
 
+    season = year.season_on(today)
+    ages = ages_by_season[season]
+    demand = draw_demand(supplier.items, ages, edit demand_rng)
     delay = supplier.delays[delay_rng.below(supplier.delays.size)]
     season_ahead = year.season_on(today + supplier.lead_days)
-    days.push(Day { demand, wait: supplier.lead_days + delay, season, season_ahead })
+    day = Day { demand, wait: supplier.lead_days + delay, season, season_ahead }
+    prove is_from_history(day, supplier)
+    prove is_from_season(day, supplier, year)
+    days.push(day)
   }
 
   Scenario { days, calendar: year }

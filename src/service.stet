@@ -7,32 +7,40 @@ import ./stock { Count, Stock }
 pub data Service { opening: Count = 0, demanded: Count = 0, from_shelf: Count = 0 }
   where from_shelf >= min(demanded, opening)
 
-// What an item's books gained from one time to another was added to this season, and to no other.
+// A day's demand, of which `served` came from the shelf, was added to its season and to no other.
+// `stock` is the item's books on the night before.
 pub spec fn has_counted(
   before: [Service],
   after: [Service],
   season: Int,
-  from: Stock,
-  to: Stock,
+  stock: Stock,
+  demand: Int,
+  served: Int,
 ) -> Bool {
+  opaque
+
+  first_units = min(stock.demanded + demand, stock.opening) - min(stock.demanded, stock.opening)
   after.size == before.size and every s in 0..after.size {
     if s == season {
-      after[s].demanded == before[s].demanded + to.demanded - from.demanded
-        and after[s].from_shelf == before[s].from_shelf + to.from_shelf - from.from_shelf
-        and after[s].opening
-          == before[s].opening + min(to.demanded, to.opening) - min(from.demanded, from.opening)
+      after[s].demanded == before[s].demanded + demand
+        and after[s].from_shelf == before[s].from_shelf + served
+        and after[s].opening == before[s].opening + first_units
     } else {
       after[s] == before[s]
     }
   }
 }
 
-// Adds the coming day's demand, given the item's books as they stood last night.
-pub fn Service.count(edit self, stock: Stock, demand: Units) {
-  self = Service {
-    opening: @opening + min(demand, max(stock.opening - stock.demanded, 0)),
-    demanded: @demanded + demand,
-    from_shelf: @from_shelf + min(demand, stock.next_on_hand()),
+// Adds the coming day's demand to its season, given the item's books as they stood last night.
+pub fn count_day(edit seasons: List<Service>, season: Size, stock: Stock, demand: Units) {
+  claim seasons.size == old seasons.size
+  claim has_counted(old seasons, seasons, season, stock, demand, min(demand, stock.next_on_hand()))
+
+  part = seasons[season]
+  seasons[season] = Service {
+    opening: part.opening + min(demand, max(stock.opening - stock.demanded, 0)),
+    demanded: part.demanded + demand,
+    from_shelf: part.from_shelf + min(demand, stock.next_on_hand()),
   }
 }
 
@@ -62,4 +70,10 @@ pub fn Service.meets(self, target: Target) -> Bool {
   claim result == is_on_target(self, target)
 
   if @share() is some(share) { share >= target } else { true }
+}
+
+pub proof fn misses_are_few(service: Service, target: Target) {
+  require is_on_target(service, target)
+  claim (service.demanded - service.from_shelf) * 10_000
+    <= (10_000 - target.units) * max(service.demanded - service.opening, 0)
 }

@@ -42,6 +42,7 @@ pub spec fn first_units_in(days: [Day], index: Int, season: Int, opening: Int) -
 
 // Each season has the item's demand on its own days, and its own part of the opening stock.
 pub spec fn is_split_by_day(seasons: [Service], days: [Day], index: Int, opening: Int) -> Bool {
+  opaque
   every s, part in seasons {
     part.demanded == season_demand(days, index, s)
       and part.opening == first_units_in(days, index, s, opening)
@@ -135,6 +136,7 @@ spec fn has_ordered(
   policy: Policy,
   season: Int,
 ) -> Bool {
+  opaque
   cases = placed(before.stocks, after.stocks)
   positions = evening_positions(before.stocks, after.stocks)
   if is_order_due(policy, supplier, season, before.days, positions) {
@@ -163,9 +165,28 @@ spec fn is_next_night(
           after.by_season[i],
           day.season,
           before.stocks[i],
-          stock,
+          day.demand[i],
+          stock.from_shelf - before.stocks[i].from_shelf,
         )
     }
+}
+
+// This has a loop of its own, so that a run without seasons can skip it.
+fn count_seasons(edit by_season: List<List<Service>>, stocks: [Stock], day: Day) {
+  proved require by_season.size == stocks.size == day.demand.size
+  proved require every seasons in by_season { seasons.size == by_season[0].size }
+  claim by_season.size == stocks.size
+  claim every i, stock in stocks {
+    (before, demand) = ((old by_season)[i], day.demand[i])
+    served = min(demand, stock.on_hand + max(stock.due_in(1) - stock.backordered, 0))
+    by_season[i].size == before.size
+      and has_counted(before, by_season[i], day.season, stock, demand, served)
+  }
+
+  if by_season.is_empty() or by_season[0].is_empty() { return }
+  for i, edit seasons in by_season {
+    service.count_day(edit seasons, day.season, stocks[i], day.demand[i])
+  }
 }
 
 // Deliveries come in the morning, customers during the day, and orders go out in the evening.
@@ -178,12 +199,7 @@ pub fn Run.play_day(edit self, supplier: Supplier, policy: Policy, day: Day) {
     @stocks[i].demanded == (old @stocks)[i].demanded + day.demand[i]
   }
 
-  // This loop is separate so that a run without seasons can skip it.
-  for i, edit seasons in @by_season {
-    edit part = seasons.get(day.season) else break
-    part.count(@stocks[i], day.demand[i])
-  }
-
+  count_seasons(edit @by_season, @stocks, day)
   for i, edit stock in @stocks {
     stock.receive()
     stock.serve(day.demand[i])
@@ -210,6 +226,13 @@ pub fn Run.play_day(edit self, supplier: Supplier, policy: Policy, day: Day) {
   prove evening_positions(old @stocks, @stocks) == @positions
 
   @days += 1
+  prove has_ordered(old self, self, supplier, policy, day.season_ahead)
+  prove every i, stock in @stocks { has_traded((old @stocks)[i], stock, day.demand[i], day.wait) }
+  prove every i, stock in @stocks {
+    before = (old @stocks)[i]
+    served = stock.from_shelf - before.from_shelf
+    has_counted((old @by_season)[i], @by_season[i], day.season, before, day.demand[i], served)
+  }
 }
 
 // The run is what comes of following the policy through the scenario's days, in order, as far as it
@@ -225,6 +248,61 @@ pub spec fn has_played(run: Run, supplier: Supplier, policy: Policy, scenario: S
   }
 }
 
+spec fn splits_seasons(run: Run, days: [Day], count: Int) -> Bool {
+  run.by_season.size == run.stocks.size and every i, seasons in run.by_season {
+    seasons.size == count
+      and run.stocks[i].demanded == total_demand(days, i)
+      and is_split_by_day(seasons, days, i, run.stocks[i].opening)
+  }
+}
+
+proof fn item_stays_split(
+  before: [Service],
+  after: [Service],
+  stock: Stock,
+  served: Int,
+  days: [Day],
+  today: Int,
+  i: Int,
+) {
+  require 0 <= today < days.size and 0 <= i < days[today].demand.size
+  require stock.demanded == total_demand(days[..today], i)
+  require is_split_by_day(before, days[..today], i, stock.opening)
+  require has_counted(before, after, days[today].season, stock, days[today].demand[i], served)
+  claim after.size == before.size and is_split_by_day(after, days[..today + 1], i, stock.opening)
+
+  prove days[..today + 1][..today] == days[..today]
+}
+
+proof fn run_stays_split(
+  before: Run,
+  after: Run,
+  supplier: Supplier,
+  policy: Policy,
+  days: [Day],
+  today: Int,
+  count: Int,
+) {
+  require 0 <= today < days.size and splits_seasons(before, days[..today], count)
+  require is_next_night(before, after, supplier, policy, days[today])
+  claim splits_seasons(after, days[..today + 1], count)
+
+  prove every i in 0..after.stocks.size {
+    after.by_season[i].size == count
+      and is_split_by_day(after.by_season[i], days[..today + 1], i, before.stocks[i].opening)
+  } by {
+    item_stays_split(
+      before.by_season[i],
+      after.by_season[i],
+      before.stocks[i],
+      after.stocks[i].from_shelf - before.stocks[i].from_shelf,
+      days,
+      today,
+      i,
+    )
+  }
+}
+
 pub fn play(supplier: Supplier, policy: Policy, scenario: Scenario) -> Run {
   claim has_played(result, supplier, policy, scenario)
   claim follow(result.stocks, supplier.items) and result.days == scenario.days.size
@@ -234,17 +312,19 @@ pub fn play(supplier: Supplier, policy: Policy, scenario: Scenario) -> Run {
     result.stocks[i].demanded == total_demand(scenario.days, i)
   }
 
-  claim every i, seasons in result.by_season {
-    seasons.size == scenario.calendar.seasons.size
-      and is_split_by_day(seasons, scenario.days, i, result.stocks[i].opening)
-  }
+  claim splits_seasons(result, scenario.days, scenario.calendar.seasons.size)
 
   var run = Run.new(supplier, scenario)
   for today, day in scenario.days {
     // Each night's run is the `before` that has_played needs on the next.
     invariant run.days == today and has_played(run, supplier, policy, scenario)
+    invariant splits_seasons(run, scenario.days[..today], scenario.calendar.seasons.size)
 
+    spec before = run
     run.play_day(supplier, policy, day)
+    proof run_stays_split(
+      before, run, supplier, policy, scenario.days, today, scenario.calendar.seasons.size,
+    )
   }
 
   run

@@ -22,6 +22,7 @@ spec fn is_ample(level: Int, supplier: Supplier, index: Int, scenario: Scenario)
 // The search didn't give up early: any item that still misses its target had an ample level in
 // every season.
 pub spec fn is_conclusive(tried: Trial, supplier: Supplier, scenario: Scenario) -> Bool {
+  opaque
   every i, outcome in tried.outcomes {
     is_served(outcome) or every season in 0..scenario.calendar.season_count() {
       is_ample(tried.policy.level(season, i), supplier, i, scenario)
@@ -178,8 +179,8 @@ pub fn fit(supplier: Supplier, method: Method, practice: Scenario) -> List<List<
   fitted
 }
 
-// How high each season's level may go next, for an item that missed its target. Once they're all
-// safe, they rise together to the ceiling.
+// How high an item's level may go next in each season. If they're all safe and it still misses its
+// target, they rise together to the ceiling.
 fn next_limits(
   outcome: Outcome,
   levels: [Count],
@@ -188,14 +189,30 @@ fn next_limits(
   year: Calendar,
 ) -> List<Count> {
   claim result.size == levels.size
-  claim if (every s, level in levels { level >= result[s] }) {
-    every level in levels { level >= highest }
+  claim if result == levels {
+    is_served(outcome) or every level in levels { level >= highest }
   }
 
+  if outcome.meets_target() { return levels }
   has_room = List.filled_by(levels.size, s => levels[s] < safe[s])
   too_low = seasons_to_raise(outcome, has_room, year)
-  if too_low.is_empty() { return List.filled(levels.size, highest) }
+  if too_low.is_empty() { return levels.map(level => Count(max(level, highest))) }
   List.filled_by(levels.size, s => if too_low.has(s) { safe[s] } else { levels[s] })
+}
+
+// Raises each level that's under its limit, and doubles its next raise. `limits` has a list for
+// each item.
+fn raise(edit levels: List<List<Count>>, edit raises: List<List<Int>>, limits: [List<Count>]) {
+  proved require every row in levels { row.size == limits.size }
+  claim levels.size == old levels.size and every row in levels { row.size == limits.size }
+
+  for s, edit row in levels {
+    for i, edit level in row {
+      if level >= limits[i][s] { continue }
+      level = min(level + raises[s][i], limits[i][s])
+      raises[s][i] *= 2
+    }
+  }
 }
 
 // Tries a policy, and raises the levels of each item that misses its target, until none does or
@@ -225,19 +242,20 @@ pub fn confirm(supplier: Supplier, take policy: Policy, scenario: Scenario) -> L
     invariant if trials.size == 0 { policy == old policy } else { trials[0].policy == old policy }
 
     tried = trial.evaluate(supplier, copy policy, scenario)
-    var is_done = true
-    for i, outcome in tried.outcomes {
-      if outcome.meets_target() { continue }
-      levels = tried.policy.levels.map(row => row[i])
-      for season, limit in next_limits(outcome, levels, safe[i], ceilings[i], scenario.calendar) {
-        if policy.levels[season][i] >= limit { continue }
-        policy.levels[season][i] = min(policy.levels[season][i] + raises[season][i], limit)
-        raises[season][i] *= 2
-        is_done = false
+    by_item = List.filled_by(ceilings.size, i => tried.policy.levels.map(row => row[i]))
+    limits = List.filled_by(ceilings.size, i => {
+      next_limits(tried.outcomes[i], by_item[i], safe[i], ceilings[i], scenario.calendar)
+    })
+
+    is_done = limits == by_item
+    prove if is_done {
+      every i, outcome in tried.outcomes {
+        is_served(outcome) or every row in tried.policy.levels { row[i] >= ceilings[i] }
       }
     }
 
     trials.push(tried)
     if is_done { return trials }
+    raise(edit policy.levels, edit raises, limits)
   }
 }
