@@ -36,6 +36,8 @@ None.
 - A later order may arrive before an earlier one, since each is late by itself.
 - The search needn't find the lowest levels. It fits all items at once, so under a large minimum a
   slow seller can keep a level that's too high.
+- A season that misses a target has its own level raised first. Once that covers its worst demand
+  until the next delivery, the season before it is raised, and so on back, and at last all of them.
 - Of policies that cost the same to the cent, the one that was tested first is recommended.
 - The share served is shown rounded down. An item with no demand meets any target, and shows
   `no demand`.

@@ -29,7 +29,7 @@ It exits with 0 if every supplier has a recommendation, 1 if one has none, 2 for
 sheet, and 3 if the output couldn't be written.
 
 ## The sheets
-Put three CSV files in a folder, as in example/.
+Put these CSV files in a folder, as in example/. Only seasons.csv is optional.
 
 | File | Column | Meaning |
 |-|-|-|
@@ -47,6 +47,7 @@ Put three CSV files in a folder, as in example/.
 | | `opening_stock` | optional: or else just enough to last until a first order is sure to arrive |
 | | `on_sale_from` | optional: the date that a new item's history starts |
 | sales.csv | `date`, `item`, `units` | a date is written 2026-10-05. A day with no row sold nothing |
+| seasons.csv | `season`, `starts` | its name, and the day that it starts each year, written 11-15 |
 
 A target is a percent, such as 95. One that's above 0 and at most 1 is refused, here or in `--target`.
 
@@ -74,7 +75,7 @@ run, and then tested on fresh draws that every policy shares, and raised where t
 A run is 50 years, or `--days`. That takes about a minute for 1,000 items on four cores, or a few
 minutes if they share one large minimum. The figures are still a sample: on other draws, the
 example's items fall short of their targets by up to about two points. An item that seldom sells, or
-a shorter run, can be off by several. Seasons and trends aren't modeled.
+a shorter run, can be off by several. Trends aren't modeled.
 
 An item's first units of demand, up to its opening stock, count neither as demand nor as served when
 its service is judged. That goes for the stock that a blank `opening_stock` gives, too. With an
@@ -86,9 +87,70 @@ An item that had demand, but no more than its opening stock, shows `untested`. I
 recommendation, but raise `--days` before you use its levels. Shortages before the first delivery
 count, so a small `opening_stock` can put a high target out of reach.
 
+## Seasons
+Add a seasons.csv to get levels for each season. This tea shop's sales triple for six weeks a year:
+
+    season,starts
+    Quiet,12-27
+    Busy,11-15
+
+Run it with:
+
+    tmp/main example/seasonal
+
+Its report ends like this:
+
+    Recommended: Joint order
+    When any item is below its reorder point, top up every item.
+    If the order is worth less than 300, add the cases that will sell soonest.
+
+    Item   Case  Served  Target  Holding  Freight
+    Tea      12  95.46%  95.00%   252.40   274.31
+    Cocoa     6  95.74%  95.00%   129.72   138.69
+
+    Quiet starts on 12-27. Change to these levels 2 days before.
+
+    Item   Reorder below  Top up to  Served
+    Tea                5        155  95.31%
+    Cocoa              3         74  95.69%
+
+    Busy starts on 11-15. Change to these levels 2 days before.
+
+    Item   Reorder below  Top up to  Served
+    Tea               24        532  95.80%
+    Cocoa              7        189  95.90%
+
+    Holding and freight come to 795.12 a year.
+
+List two to twelve seasons, in any order, each with its own name and start. None can start on 02-29.
+A season lasts until the next one starts, across New Year if need be. One is refused if it has no day
+in the sales history, or if `--days` doesn't reach it.
+
+The run follows the real calendar, from the day after the history's last, and each day repeats a
+random past day of its season, from any year. So demand is taken to be level within a season. If
+yours builds up to a peak, split that season in two. An item that wasn't on sale on the day that's
+drawn repeats one of its own days in that season. If it has none, its other days stand in, and the
+report says so.
+
+The kind of policy, and the days between periodic top-ups, stay the same all year. Each evening looks
+`lead_days` ahead, and uses the levels, lots and rates of sales of that date's season. Stock, back
+orders and orders on their way carry across seasons. The ledger gains `date` and `season` columns,
+for the row's own day.
+
+Each item has to meet its target in every season, all years together, as well as over the run. The
+run's first units, up to the opening stock, count in no season. A season with only such demand shows
+`untested`, and one with none shows `no demand`. Costs cover the whole run.
+
+The levels are tested together, so use them together. If deliveries are late or top-ups are far
+apart, a busy season starts on stock from the season before, whose levels are then raised to cover
+it. A very short peak can raise them a long way. And a season that lives on what the one before it
+left over can have very low levels.
+
+Seasons take longer to fit: about five minutes for 1,000 items with twelve of them.
+
 ## What's proved
-The proofs start from a supplier as it was read from the sheets, and end at the comparison that's
-handed to the report. They cover every run that finishes.
+The proofs start from a supplier and the seasons as they were read from the sheets, and end at the
+comparison that's handed to the report. They cover every run that finishes.
 
 **The books**
 - Opening stock plus receipts minus shipments is closing stock, in whole units.
@@ -101,6 +163,7 @@ handed to the report. They cover every run that finishes.
   what's on its way isn't ordered again. A run places just the orders that its policy calls for.
 - Before any filling out, an order has the fewest cases, or lots, that bring each item to its
   reorder point or its top-up level. No order is empty or under the minimum.
+- Each evening uses the levels, lots and rates of sales of the season that's `lead_days` ahead.
 - A joint order that's under the minimum gets the soonest-selling cases, as described above, and
   wouldn't meet the minimum without the last of them. Filling out always ends.
 
@@ -108,15 +171,18 @@ handed to the report. They cover every run that finishes.
 - Every tested policy starts with the same stock, and faces the same demand on the same days, and
   the same wait for an order that's placed on the same day. Each day's demand for an item, and each
   wait, is one from the history.
+- No item's demand comes from another season if it has history in this one.
 - A tested policy's service and costs come from following that very policy, with its own levels,
   through the whole run. Each item's holding, and the freight, are right to the nearest cent.
-- The recommended policy met every item's target in the test, both on any demand beyond its opening
-  stock and on the run as a whole. No tested policy that did costs less. Of those that cost the
-  same, it's the one that was tested first.
+- The recommended policy met every item's target in the test: in every season, on any demand beyond
+  its opening stock, and on the run as a whole. No tested policy that did costs less. Of those that
+  cost the same, it's the one that was tested first.
+- Demand, and what's served of it, counts in the season of its day. The run's first units, up to the
+  opening stock, count in none.
 - Nothing is recommended only if no tested policy met the targets. All three kinds are always
-  tested. None is given up on until each item that misses its target has a level that covers its
-  opening stock, the minimum and the whole run's demand. A policy that wasn't tested may still be
-  cheaper, or meet the targets.
+  tested. None is given up on until each item that misses its target has, in every season, a level
+  that covers its opening stock, the minimum and the whole run's demand. A policy that wasn't tested
+  may still be cheaper, or meet the targets.
 - The items' shares of the freight add up to it.
 
 ## What's checked as it runs
@@ -124,12 +190,15 @@ No count of stock is ever negative, and arithmetic doesn't overflow. If either c
 program would stop with a panic.
 
 ## What's only tested
-- Reading the sheets, and adding up each item's history from them. That includes refusing a gap in
-  the dates, and a target above 0 and at most 1.
-- That past days and delays come up equally often, and that the draws are independent.
+- Reading the sheets, and adding up each item's history and each season's rate of sales from them.
+  That includes refusing a gap in the dates, a target above 0 and at most 1, and a wrong season.
+- Working out each day's date, and so which season it's in.
+- That past days and delays come up equally often, that a supplier's items share a past day, and
+  that the draws are independent.
 - Which order cycles and lots are tried, that the search finds low levels, and that it ends.
 - That freight is shared by value.
 - The printed report, including which items it calls untested, the ledger and the exit codes.
 
 The simulation and filling out are also compared with slow models. test/audit.py follows the printed
-instructions through the ledger, case by case, and works out the report's figures again.
+instructions through the ledger, case by case, and works out the report's figures again, with and
+without seasons.

@@ -1,0 +1,12 @@
+#!/usr/bin/env python3
+"""Checks that README.md's seasonal example runs as shown."""
+import os
+import subprocess
+import textwrap
+from pathlib import Path
+
+project = Path(__file__).resolve().parent.parent
+readme, shop = (project / "README.md").read_text(), project / "example" / "seasonal"
+report = subprocess.run([os.environ["PROGRAM"], shop], check=True, capture_output=True, text=True).stdout
+for shown in [(shop / "seasons.csv").read_text(), report[report.index("Recommended"):]]:
+    assert textwrap.indent(shown, "    ") in readme, shown
