@@ -4,7 +4,6 @@ import ./calendar { Calendar }
 import ./catalog { Days, Item, Positive, Rate, Supplier }
 import ./policy { Kind, Method, Policy }
 import ./scenario { Scenario }
-import ./service { misses_are_few }
 import ./simulation { first_units_in, season_demand, starting_units, total_demand }
 import ./trial { Trial, days_in_year, is_earned, is_fair, serves_all }
 import ./tuning { is_conclusive }
@@ -120,8 +119,6 @@ proof fn seasons_are_stocked(tried: Trial, supplier: Supplier, scenario: Scenari
       (part.demanded - part.from_shelf) * 10_000
         <= (10_000 - supplier.items[i].target.units) * max(part.demanded - part.opening, 0)
     }
-  } by {
-    misses_are_few(tried.outcomes[i].seasons[s], supplier.items[i].target)
   }
 }
 

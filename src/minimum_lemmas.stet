@@ -67,7 +67,6 @@ proof fn order_chains(
   (a, x) = (spare[i].rate, spare[i].units + m * items[i].case_size)
   (b, y) = (spare[j].rate, spare[j].units + n * items[j].case_size)
   (c, z) = (spare[k].rate, spare[k].units + p * items[k].case_size)
-  more_takes_longer(a, x, z)
   more_takes_longer(b, y, x)
   more_takes_longer(c, z, y)
   if sells_quicker(a, x, b, y) { quicker_splits(a, x, c, z, b, y) }

@@ -103,13 +103,9 @@ pub fn draw(
   days_on_record = supplier.items.map(item => item.history.days).max() else 1
   ages_by_season =
     List.filled_by(year.season_count(), season => year.ages_in(season, days_on_record))
-  prove every item in supplier.items { item.history.days <= days_on_record }
   var days = List<Day>()
   for today in 1..length + 1 {
     invariant days.size == today - 1
-    invariant every done in days {
-      is_from_history(done, supplier) and is_from_season(done, supplier, year)
-    }
 
     season = year.season_on(today)
     ages = ages_by_season[season]
@@ -118,7 +114,6 @@ pub fn draw(
     season_ahead = year.season_on(today + supplier.lead_days)
     day = Day { demand, wait: supplier.lead_days + delay, season, season_ahead }
     prove is_from_history(day, supplier)
-    prove is_from_season(day, supplier, year)
     days.push(day)
   }
 

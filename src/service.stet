@@ -71,9 +71,3 @@ pub fn Service.meets(self, target: Target) -> Bool {
 
   if @share() is some(share) { share >= target } else { true }
 }
-
-pub proof fn misses_are_few(service: Service, target: Target) {
-  require is_on_target(service, target)
-  claim (service.demanded - service.from_shelf) * 10_000
-    <= (10_000 - target.units) * max(service.demanded - service.opening, 0)
-}

@@ -226,7 +226,6 @@ pub fn Run.play_day(edit self, supplier: Supplier, policy: Policy, day: Day) {
   prove evening_positions(old @stocks, @stocks) == @positions
 
   @days += 1
-  prove has_ordered(old self, self, supplier, policy, day.season_ahead)
   prove every i, stock in @stocks { has_traded((old @stocks)[i], stock, day.demand[i], day.wait) }
   prove every i, stock in @stocks {
     before = (old @stocks)[i]
@@ -270,8 +269,6 @@ proof fn item_stays_split(
   require is_split_by_day(before, days[..today], i, stock.opening)
   require has_counted(before, after, days[today].season, stock, days[today].demand[i], served)
   claim after.size == before.size and is_split_by_day(after, days[..today + 1], i, stock.opening)
-
-  prove days[..today + 1][..today] == days[..today]
 }
 
 proof fn run_stays_split(

@@ -247,15 +247,8 @@ pub fn confirm(supplier: Supplier, take policy: Policy, scenario: Scenario) -> L
       next_limits(tried.outcomes[i], by_item[i], safe[i], ceilings[i], scenario.calendar)
     })
 
-    is_done = limits == by_item
-    prove if is_done {
-      every i, outcome in tried.outcomes {
-        is_served(outcome) or every row in tried.policy.levels { row[i] >= ceilings[i] }
-      }
-    }
-
     trials.push(tried)
-    if is_done { return trials }
+    if limits == by_item { return trials }
     raise(edit policy.levels, edit raises, limits)
   }
 }
