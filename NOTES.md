@@ -1,7 +1,11 @@
 # Notes
 
 ## Open questions about the spec
-None.
+- May `--in-cases` change more than how the levels are written? The ticket only asks to round them
+  up. But a rounded level is another policy, which holds more stock and can even miss a target, so
+  the figures for units would break rule 6. The rounded levels are therefore tested, and the report
+  and the ledger are theirs. By rules 6 and 7, a level can then be raised further, or another policy
+  recommended. The example's House blend gets 5 and 22, but Paper Co changes to a joint order.
 
 ## Rules that must always hold
 1. Stock adds up: opening stock plus receipts minus shipments is closing stock, in whole units, and
@@ -25,6 +29,8 @@ None.
 12. A policy's kind, and its days between top-ups, are the same all year. Each evening uses the
     levels, lots and rates of sales of the season that it will be in `lead_days`.
 13. Seasons change no answer, and cost no time, for a folder without seasons.csv.
+14. With `--in-cases`, every level in the report is a whole number of cases, and no top-up level is
+    below its reorder point. Without it, no report or ledger changes, or takes longer.
 
 ## Other rules
 - The target is for each item, so that a best seller can't hide an empty shelf beside it.
@@ -69,3 +75,9 @@ None.
   The line that says so follows a Best served table too.
 - A season's Best served is from whichever trial served the item best in that season.
 - The calendar goes on past the year 9999, with five digits for the year in the ledger.
+- With `--in-cases`, a joint order's reorder point and top-up level are each rounded up from their
+  own number of units, so they can come out the same.
+- With `--in-cases`, only policies in whole cases count as tested: under `Tested` and `Best served`,
+  and in rules 7 and 8. The search in units just proposes them.
+- Leaving out a part case rounds down, below 0 too. So 5 units owed, with none on hand or on order,
+  count as -1 case, which is below a reorder point of 0.
