@@ -34,6 +34,29 @@ pub spec fn Policy.level(self, season: Int, index: Int) -> Int {
   @levels.get(season)?.get(index) else 0
 }
 
+fn round_up_to_cases(
+  items: [Item],
+  seasons: Size,
+  units: fn(Size, Size) -> Int,
+) -> List<List<Count>> {
+  List.filled_by(
+    seasons,
+    s => List.filled_by(items.size, i => Count(units(s, i).round_up(items[i].case_size))),
+  )
+}
+
+// Rounds each reorder point and each top-up level up to whole cases. That makes another policy,
+// which orders on other days, and so may serve an item worse.
+pub fn Policy.in_whole_cases(self, items: [Item]) -> Policy {
+  levels = round_up_to_cases(items, @levels.size, (s, i) => @levels[s][i])
+  :joint(spans) = @method else return Policy { method: @method, levels }
+
+  // A span is what's left of the top-up level above the rounded reorder point.
+  rest =
+    round_up_to_cases(items, @levels.size, (s, i) => @levels[s][i] + spans[s][i] - levels[s][i])
+  Policy { method: :joint(rest), levels }
+}
+
 // The fewest whole cases, or whole lots, that bring an item's position up to the policy's goal.
 spec fn shortfall(policy: Policy, season: Int, index: Int, item: Item, position: Int) -> Int {
   gap = policy.level(season, index) - position

@@ -92,3 +92,18 @@ test "filling out goes past the minimum by less than one case" (
   dearest_case = 6 * (others.map(other => other.1).max() else 1)
   expect minimum <= value < max(Int(minimum), 1) + dearest_case
 }
+
+test "levels are rounded up to each item's own cases, in every season" {
+  items = [Item { ..item([1]), case_size: 12 }, Item { ..item([1]), case_size: 1 }]
+  method: Method = each(:reorder_point([[2, 3], [4, 5], [6, 7]]), :periodic(7))
+  expect Policy { method, levels: [[48, 48], [49, 49], [0, 0]] }.in_whole_cases(items)
+    == Policy { method, levels: [[48, 48], [60, 49], [0, 0]] }
+}
+
+test "a joint order's top-up level is rounded up, and not its span" {
+  // The top-up levels are 263, 11, 25 and 0.
+  items = [Item { ..item([1]), case_size: 12 }]
+  policy = Policy { method: :joint([[207], [10], [1], [0]]), levels: [[56], [1], [24], [0]] }
+  expect policy.in_whole_cases(items)
+    == Policy { method: :joint([[204], [0], [12], [0]]), levels: [[60], [12], [24], [0]] }
+}
