@@ -2,7 +2,7 @@
 import parallel
 import ./calendar { Calendar }
 import ./catalog { Days, Item, Positive, Rate, Supplier }
-import ./policy { Kind, Method, Policy }
+import ./policy { Kind, Measure, Method, Policy }
 import ./scenario { Scenario }
 import ./simulation { first_units_in, season_demand, starting_units, total_demand }
 import ./trial { Trial, days_in_year, is_earned, is_fair, serves_all }
@@ -68,6 +68,7 @@ fn try_method(
   method: Method,
   practice: Scenario,
   future: Scenario,
+  measure: Measure,
 ) -> List<Trial> {
   claim if succeeds {
     every tried in result {
@@ -78,7 +79,12 @@ fn try_method(
   claim if succeeds { has_verdict(result, method, supplier, future) }
 
   levels = tuning.fit(supplier, method, practice)
-  tuning.confirm(supplier, Policy { method, levels }, future)
+  in_units = tuning.confirm(supplier, Policy { method, levels }, future)
+  if measure is :units { return in_units }
+
+  // Rounded levels have to earn their own figures, so the trials in units don't count.
+  rounded = in_units[in_units.size - 1].policy.in_whole_cases(supplier.items)
+  tuning.confirm(supplier, rounded, future, measure)
 }
 
 // No item goes short by more than its target allows, whether that's taken as a share of the demand
@@ -125,6 +131,7 @@ proof fn seasons_are_stocked(tried: Trial, supplier: Supplier, scenario: Scenari
 pub type Comparison {
   pub readonly supplier: Supplier,
   pub readonly scenario: Scenario,
+  pub readonly measure: Measure,
   pub readonly trials: List<Trial>,
   pub readonly recommended: Trial?,
 }
@@ -160,6 +167,7 @@ pub fn compare(
   length: Days,
   seed: Int,
   year: Calendar = Calendar {},
+  measure: Measure = :units,
 ) -> Comparison {
   claim if succeeds {
     identical(result.supplier, old supplier) and result.scenario.days.size == length
@@ -181,12 +189,12 @@ pub fn compare(
   future = scenario.draw(supplier, length, seed, :judging, year)
   batches = parallel.map(
     methods(supplier, length, year),
-    method => try_method(supplier, method, practice, future),
+    method => try_method(supplier, method, practice, future, measure),
   )
 
   var trials = List<Trial>()
   for batch in batches { trials.extend(batch) }
 
   recommended = trial.recommend(trials)
-  Comparison { supplier, scenario: future, trials, recommended }
+  Comparison { supplier, scenario: future, measure, trials, recommended }
 }

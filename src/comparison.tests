@@ -66,7 +66,22 @@ test "each method's first trial has the levels that were fitted on the practice 
 
 test "nothing is recommended if an item starts too empty to meet its target" {
   acme = supplier([item([1]), Item { ..item([5]), target: 100, opening_stock: 0 }])
-  expect compare(acme, 100, 1).recommended is none
+  expect compare(acme, 100, 1, measure: each(Measure.all)).recommended is none
+}
+
+test "in cases, every policy that met the targets in units is tested with its levels rounded up" {
+  year = each(Calendar {}, seasons([101, 110]))
+  acme = Supplier {
+    ..supplier([item([0, 3, 20], year), Item { ..item([4, 0, 1], year), case_size: 12 }]),
+    minimum: 50,
+    delays: [0, 4],
+  }
+
+  in_cases = compare(acme, 100, 1, year, :cases).trials.map(tried => tried.policy)
+  expect in_cases.all(policy => policy.in_whole_cases(acme.items) == policy)
+  for tried in compare(acme, 100, 1, year).trials {
+    if tried.meets_targets() { expect in_cases.has(tried.policy.in_whole_cases(acme.items)) }
+  }
 }
 
 type Small = Int where 0 <= it <= 20
@@ -77,6 +92,7 @@ test "the recommended policy does what its trial says, when it's played again" (
   minimum: u8,
   freight: u8,
   seed: Int,
+  measure: Measure,
 ) {
   items = setups.map(setup => Item {
     ..item(setup.sales.map(units => catalog.Units(units))),
@@ -92,7 +108,8 @@ test "the recommended policy does what its trial says, when it's played again" (
     delays: [0, 3],
   }
 
-  chosen = compare(acme, 30, seed).recommended else panic("the opening stock outlasts any wait")
+  chosen = compare(acme, 30, seed, measure: measure).recommended
+    else panic("the opening stock outlasts any wait")
   run = simulation.play(acme, chosen.policy, scenario.draw(acme, 30, seed))
   expect run.orders == chosen.orders
   for i, stock in run.stocks {
@@ -140,4 +157,16 @@ test "a short peak with late deliveries isn't served by holding a year's stock" 
   days = acme.longest_wait()
     + if chosen.policy.method is :periodic(interval) { interval } else { 1 }
   expect days <= 35 and chosen.policy.levels.all(levels => levels[0] <= 300 + 15 * days)
+}
+
+test "levels that miss a target once they're rounded up aren't recommended" {
+  acme = supplier([item([0, 1, 9]), Item { ..item([4, 0, 1]), case_size: 12 }])
+  in_units = compare(acme, 100, 7).recommended else panic("some policy meets the targets")
+  expect in_units.policy == Policy { method: :joint([[34, 17]]), levels: [[6, 3]] }
+
+  // Only the second item's reorder point rises, but that moves the first item's orders too.
+  in_cases = compare(acme, 100, 7, measure: :cases)
+  rounded = Policy { method: :joint([[36, 12]]), levels: [[6, 12]] }
+  expect in_cases.trials.any(tried => tried.policy == rounded and not tried.meets_targets())
+  expect in_cases.recommended is some(chosen) and chosen.meets_targets()
 }

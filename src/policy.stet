@@ -1,7 +1,7 @@
 // The rules for what to order from a supplier each evening. Every list of numbers here has one
 // entry for each of the supplier's items, and a policy has one such list for each season. A
 // position is an item's stock on hand and on order, less back orders.
-import ./catalog { Item, Positive, Supplier }
+import ./catalog { CaseSize, Item, Positive, Supplier }
 import ./minimum { Spare, exact_value, fill_out, is_filled_out, order_value }
 import ./stock { Count }
 
@@ -26,6 +26,14 @@ pub fn Method.kind(self) -> Kind {
     :periodic(_) => :periodic
     :joint(_) => :joint
   }
+}
+
+// What the buyer counts stock levels in.
+pub type Measure = units | cases
+
+// The units in each one that's counted.
+pub fn Measure.step(self, item: Item) -> CaseSize {
+  if self is :cases { item.case_size } else { 1 }
 }
 
 pub data Policy { method: Method, levels: List<List<Count>> }

@@ -2,7 +2,7 @@
 // proposes policies. Each is judged by its own trial, so a poor guess can't be recommended wrongly.
 import ./calendar { Calendar }
 import ./catalog { Positive, Supplier }
-import ./policy { Method, Policy }
+import ./policy { Measure, Method, Policy }
 import ./scenario { Scenario }
 import ./simulation { starting_units, total_demand }
 import ./stock { Count }
@@ -200,16 +200,21 @@ fn next_limits(
   List.filled_by(levels.size, s => if too_low.has(s) { safe[s] } else { levels[s] })
 }
 
-// Raises each level that's under its limit, and doubles its next raise. `limits` has a list for
-// each item.
-fn raise(edit levels: List<List<Count>>, edit raises: List<List<Int>>, limits: [List<Count>]) {
+// Raises each level that's under its limit to a multiple of its item's step, and doubles its next
+// raise. `limits` has a list for each item.
+fn raise(
+  edit levels: List<List<Count>>,
+  edit raises: List<List<Int>>,
+  limits: [List<Count>],
+  steps: [Positive],
+) {
   proved require every row in levels { row.size == limits.size }
   claim levels.size == old levels.size and every row in levels { row.size == limits.size }
 
   for s, edit row in levels {
     for i, edit level in row {
       if level >= limits[i][s] { continue }
-      level = min(level + raises[s][i], limits[i][s])
+      level = min(level + raises[s][i], limits[i][s]).round_up(steps[i])
       raises[s][i] *= 2
     }
   }
@@ -218,7 +223,12 @@ fn raise(edit levels: List<List<Count>>, edit raises: List<List<Int>>, limits: [
 // Tries a policy, and raises the levels of each item that misses its target, until none does or
 // can. It never lowers one, which would reward a policy for its luck in this scenario. Returns
 // every trial.
-pub fn confirm(supplier: Supplier, take policy: Policy, scenario: Scenario) -> List<Trial> {
+pub fn confirm(
+  supplier: Supplier,
+  take policy: Policy,
+  scenario: Scenario,
+  measure: Measure = :units,
+) -> List<Trial> {
   require policy.levels.size == scenario.calendar.season_count()
   require every levels in policy.levels { levels.size == supplier.items.size }
   claim if succeeds {
@@ -236,6 +246,7 @@ pub fn confirm(supplier: Supplier, take policy: Policy, scenario: Scenario) -> L
 
   ceilings = List.filled_by(supplier.items.size, i => ceiling(supplier, i, scenario))
   safe = safe_levels(supplier, policy.method, scenario, ceilings)
+  steps = supplier.items.map(item => Positive(measure.step(item)))
   var raises = policy.levels.map(row => row.map(level => max(1, level / 100)))
   var trials = List<Trial>()
   loop {
@@ -249,6 +260,6 @@ pub fn confirm(supplier: Supplier, take policy: Policy, scenario: Scenario) -> L
 
     trials.push(tried)
     if limits == by_item { return trials }
-    raise(edit policy.levels, edit raises, limits)
+    raise(edit policy.levels, edit raises, limits, steps)
   }
 }

@@ -49,6 +49,16 @@ test "confirming raises a level that falls short, and leaves one that's more tha
   expect trials.all(tried => tried.policy.levels[0][1] == 60)
 }
 
+test "confirming in cases raises a level by whole cases" {
+  tea = Item { ..item([5]), target: 100, opening_stock: 10 }
+  acme = supplier([tea, tea])
+  policy = Policy { method: :periodic(7), levels: [[24, 60]] }
+  trials = confirm(acme, policy, scenario.draw(acme, 400, 1), :cases)
+  expect trials.map(tried => (tried.policy.levels[0][0], tried.meets_targets()))
+    == [(24, false), (30, false), (36, false), (42, true)]
+  expect trials.all(tried => tried.policy.levels[0][1] == 60)
+}
+
 test "an item that never sells is never ordered" {
   acme = supplier([item([3, 1]), item([0, 0])])
   chosen = best(acme, each(:reorder_point([[1, 1]]), :periodic(7), :joint([[5, 0]])))
