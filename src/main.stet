@@ -9,20 +9,26 @@ import ./catalog { Days, Target }
 import ./comparison
 import ./input { Catalog }
 import ./ledger
+import ./policy { Measure }
 import ./report
 import ./sheet
 import ./trial { Money }
 
 // Compares stock reordering policies, and recommends the cheapest that meets your service targets.
 data Options {
-  folder: cli.File,     // has suppliers.csv, items.csv and sales.csv
+  folder: cli.File,     // has suppliers.csv, items.csv and sales.csv, and may have seasons.csv
   target: Target = 95,  // the share of demand to serve from the shelf, unless an item has its own
   days: Days = 18_250,  // how many days to simulate
   seed: Int = 1,        // chooses the random demand and delays
   ledger: Bool,         // instead of the report, print the recommended policies' daily books as CSV
+  in_cases: Bool,       // round the stock levels up to whole cases, and test and report those
 }
 
 Options is cli.Cli { folder as "FOLDER", target as "--target PERCENT" }
+
+fn Options.measure(self) -> Measure {
+  if @in_cases { :cases } else { :units }
+}
 
 const exit_no_policy = 1
 const exit_bad_input = 2
@@ -45,10 +51,11 @@ fn read_catalog(folder: Path, target: Target, length: Days) -> Catalog {
 
 // Returns whether every supplier has a recommended policy.
 fn print_report(found: Catalog, options: Options) -> Bool {
-  io.write_stdout(report.heading(found, options.days, options.seed))
+  io.write_stdout(report.heading(found, options.days, options.seed, options.measure()))
   var costs = List<Money?>()
   for supplier in found.suppliers {
-    compared = comparison.compare(supplier, options.days, options.seed, found.calendar)
+    compared =
+      comparison.compare(supplier, options.days, options.seed, found.calendar, options.measure())
     io.write_stdout("\n{report.section(compared)}")
     costs.push(compared.recommended?.cost)
   }
@@ -62,7 +69,8 @@ fn print_ledger(found: Catalog, options: Options) -> Bool {
   io.write_stdout(ledger.header(found.calendar))
   var is_complete = true
   for supplier in found.suppliers {
-    compared = comparison.compare(supplier, options.days, options.seed, found.calendar)
+    compared =
+      comparison.compare(supplier, options.days, options.seed, found.calendar, options.measure())
     if compared.recommended is some(chosen) {
       io.with_stdout(add => ledger.write(compared, chosen.policy, add))
     } else {

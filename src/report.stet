@@ -3,10 +3,10 @@ import printf
 import time
 import unicode
 import ./calendar { Calendar, Season }
-import ./catalog { Days, Item, Percent, Supplier }
+import ./catalog { CaseSize, Days, Item, Percent, Supplier }
 import ./comparison { Comparison }
 import ./input { Catalog }
-import ./policy { Kind, Method, Policy }
+import ./policy { Kind, Measure, Method, Policy }
 import ./service { Service }
 import ./trial { Money, Outcome, Trial, days_in_year }
 
@@ -81,12 +81,20 @@ fn setting_names(method: Method) -> List<Text> {
   }
 }
 
-fn settings(policy: Policy, season: Size, index: Size) -> List<Int> {
+// The number for a shelf label. It's never rounded here, since that level wasn't tested.
+fn label(level: Int, step: CaseSize) -> Int {
+  require level % step == 0
+
+  level / step
+}
+
+// Levels are counted in steps of this many units.
+fn settings(policy: Policy, season: Size, index: Size, step: CaseSize = 1) -> List<Int> {
   level = policy.levels[season][index]
   match policy.method {
-    :reorder_point(lots) => [level, lots[season][index]]
-    :periodic(_) => [level]
-    :joint(spans) => [level, level + spans[season][index]]
+    :reorder_point(lots) => [label(level, step), lots[season][index]]
+    :periodic(_) => [label(level, step)]
+    :joint(spans) => [label(level, step), label(level + spans[season][index], step)]
   }
 }
 
@@ -106,11 +114,18 @@ fn stand_in_note(items: [Item], year: Calendar, season: Size) -> Text {
   if lines.is_empty() { "" } else { "\n{lines}" }
 }
 
-fn season_details(chosen: Trial, supplier: Supplier, year: Calendar, season: Size) -> Text {
+fn season_details(
+  chosen: Trial,
+  supplier: Supplier,
+  year: Calendar,
+  season: Size,
+  measure: Measure,
+) -> Text {
   shown = chosen.outcomes.map(outcome => outcome.seasons[season])
   var rows: List<List<Text>> = [["Item"] + setting_names(chosen.policy.method) + ["Served"]]
   for i, item in supplier.items {
-    levels = settings(chosen.policy, season, i).map(number => number.with_commas())
+    levels =
+      settings(chosen.policy, season, i, measure.step(item)).map(number => number.with_commas())
     rows.push([item.name] + levels + [served(shown[i])])
   }
 
@@ -120,7 +135,7 @@ fn season_details(chosen: Trial, supplier: Supplier, year: Calendar, season: Siz
 }
 
 // If there are seasons, the levels go in their tables, and not in the items'.
-fn details(chosen: Trial, supplier: Supplier, year: Calendar) -> Text {
+fn details(chosen: Trial, supplier: Supplier, year: Calendar, measure: Measure) -> Text {
   method = chosen.policy.method
   var header: List<Text> = ["Item", "Case"]
   if not year.has_seasons() { header.extend(setting_names(method)) }
@@ -132,7 +147,9 @@ fn details(chosen: Trial, supplier: Supplier, year: Calendar) -> Text {
     outcome = chosen.outcomes[i]
     var row: List<Text> = [item.name, item.case_size.with_commas()]
     if not year.has_seasons() {
-      row.extend(settings(chosen.policy, 0, i).map(number => number.with_commas()))
+      row.extend(
+        settings(chosen.policy, 0, i, measure.step(item)).map(number => number.with_commas())
+      )
     }
 
     row.extend([
@@ -147,7 +164,7 @@ fn details(chosen: Trial, supplier: Supplier, year: Calendar) -> Text {
   note = untested_note(chosen.outcomes.map(outcome => outcome.overall))
   var text = "{instructions(method, supplier)}\n\n{table_of(rows)}{note}"
   for season in 0..year.seasons.size {
-    text.add("\n{season_details(chosen, supplier, year, season)}")
+    text.add("\n{season_details(chosen, supplier, year, season, measure)}")
   }
 
   if chosen.orders < fewest_reliable_orders {
@@ -191,7 +208,8 @@ fn shortfalls(compared: Comparison) -> Text {
 pub fn section(compared: Comparison) -> Text {
   (supplier, year) = (compared.supplier, compared.scenario.calendar)
   verdict = if compared.recommended is some(chosen) {
-    "Recommended: {chosen.policy.method.kind().title}\n{details(chosen, supplier, year)}"
+    title = chosen.policy.method.kind().title
+    "Recommended: {title}\n{details(chosen, supplier, year, compared.measure)}"
   } else {
     "Nothing is recommended, since no tested policy meets every target.\n\n{shortfalls(compared)}"
   }
@@ -199,13 +217,18 @@ pub fn section(compared: Comparison) -> Text {
   "== {printf.replace_control_chars(supplier.name)} ==\n\n{overview(compared)}\n{verdict}"
 }
 
-pub fn heading(found: Catalog, length: Days, seed: Int) -> Text {
+pub fn heading(found: Catalog, length: Days, seed: Int, measure: Measure) -> Text {
   on_record = time.days_between(found.first_day, found.last_day) + 1
+  (counted_in, rounding) = match measure {
+    :units => ("units", "Round up to whole cases")
+    :cases => ("full cases", "Leave out any part case")
+  }
+
   """
     Sales history: {found.first_day} to {found.last_day} ({on_record.with_noun("day", "days")})
     Simulated: {length.with_noun("day", "days")}, with seed {seed}
-    Orders and costs are for an average year. Stock levels are in units, and
-    count what's on hand and on order, less back orders. Round up to whole cases.
+    Orders and costs are for an average year. Stock levels are in {counted_in}, and
+    count what's on hand and on order, less back orders. {rounding}.
 
     """
 }

@@ -1,4 +1,5 @@
 import ./samples { item, seasons, supplier }
+import ./stock
 
 // It sells a case a day.
 fn steady() -> Supplier {
@@ -101,7 +102,7 @@ fn details_of(take method: Method, orders: Size = 10) -> Text {
     cost: 60,
   }
 
-  details(chosen, supplier([item([1]), jam]), Calendar {})
+  details(chosen, supplier([item([1]), jam]), Calendar {}, :units)
 }
 
 test "a joint order's settings are under the right headings, beside each item's own figures" {
@@ -136,6 +137,13 @@ test "the best that an item was served is from whichever trial served it best" {
 
 test "a joint order tops up to the level plus the span" {
   expect settings(Policy { method: :joint([[5, 7]]), levels: [[1, 2]] }, 0, 1) == [2, 9]
+}
+
+test "in cases, the levels are divided by the case size, and a lot isn't" {
+  levels: List<List<stock.Count>> = [[0, 60]]
+  expect settings(Policy { method: :joint([[0, 204]]), levels }, 0, 1, 12) == [5, 22]
+  expect settings(Policy { method: :reorder_point([[1, 24]]), levels }, 0, 1, 12) == [5, 24]
+  expect settings(Policy { method: :periodic(7), levels }, 0, 0, 12) == [0]
 }
 
 test "a run with few orders is flagged" {
