@@ -42,9 +42,9 @@ def past_sales(name, season):
     return [sale["units"] for sale in [sale for sale in own if season_of(sale["date"]) == season] or own]
 
 
-def read_ledger():
+def read_ledger(options):
     ledger = {}
-    for row in csv.DictReader(io.StringIO(run("--ledger"))):
+    for row in csv.DictReader(io.StringIO(run("--ledger", *options))):
         row.pop("supplier")
         day = int(row["day"]) - 1
         if seasons:
@@ -93,7 +93,7 @@ def filled_out(order, spare, items, minimum, season):
     return order
 
 
-def audit_orders(section, supplier, items, books, levels):
+def audit_orders(section, supplier, items, books, levels, in_cases):
     """Checks each evening's order against the report's instructions, and returns their kind and
     how many orders were filled out."""
     kind = re.search(r"Recommended: (.*)", section)[1]
@@ -107,12 +107,14 @@ def audit_orders(section, supplier, items, books, levels):
             position = row["closing"] + row["on_order"] - row["ordered"] - row["backordered"]
             goal = cells[1] if kind == "Joint order" else level
             step = item["case_size"] * (cells[1] if kind == "Fixed reorder point" else 1)
+            counted = item["case_size"] if in_cases else 1  # any part of this is left out
             units = 0
-            while position + units < goal:
+            while (position + units) // counted < goal:
                 units += step
-            is_due |= position < level
+            is_due |= position // counted < level
+            assert level % 1 == goal % 1 == 0 and level <= goal
             wanted.append(units)
-            spare.append(int(position - level))
+            spare.append(int(position - level * counted))
             ordered.append(row["ordered"])
 
         if not is_due or (interval and day % int(interval[1])):
@@ -172,12 +174,12 @@ def audit_seasons(section, supplier, items, books):
     return tables
 
 
-def audit_shop():
+def audit_shop(*options, fewest_fills=100):
     write("suppliers.csv", suppliers)
     write("items.csv", items)
     write("sales.csv", sales)
 
-    report, ledger = run(), read_ledger()
+    report, ledger = run(*options), read_ledger(options)
     kinds, all_fills, total = set(), 0, 0
     for supplier, section in zip(suppliers, report.split("\n== ")[1:]):
         own = [item for item in items if item["supplier"] == supplier["supplier"]]
@@ -187,19 +189,19 @@ def audit_shop():
             assert len(rows) == DAYS
             audit_books(item, rows, supplier)
         levels = audit_seasons(section, supplier, own, books) or {ALL_YEAR: [cells[1:] for cells in printed]}
-        kind, fills = audit_orders(section, supplier, own, books, levels)
+        kind, fills = audit_orders(section, supplier, own, books, levels, "--in-cases" in options)
         kinds.add(kind)
         all_fills += fills
         total += audit_figures(section, supplier, own, books, printed)
 
     assert len(kinds) == 3, kinds
-    assert all_fills >= 100, all_fills
+    assert all_fills >= fewest_fills, all_fills
     assert report.endswith(f"come to {total:,} a year.\n")
 
     # Other terms mostly call for other policies, and those face the same demand on the same days.
     write("suppliers.csv", [dict(supplier, minimum=0, freight=500) for supplier in suppliers])
     changed = 0
-    for name, rows in read_ledger().items():
+    for name, rows in read_ledger(options).items():
         assert [row["demand"] for row in rows] == [row["demand"] for row in ledger[name]]
         changed += [row["ordered"] for row in rows] != [row["ordered"] for row in ledger[name]]
     assert changed > len(items) / 2, changed
@@ -223,6 +225,7 @@ sales = [
 ]
 seasons, season_on = {}, [ALL_YEAR] * 2 * DAYS
 audit_shop()
+audit_shop("--in-cases", fewest_fills=50)  # The two suppliers that fill out most get other kinds.
 
 # Now the middle of March sells more, and some items only went on sale after it.
 seasons = {"Spring": "03-21", "Winter": "11-15", "Fair": "03-08"}
@@ -235,3 +238,4 @@ sales = [
     for sale in sales if sale["date"] >= on_sale_from[sale["item"]]
 ]
 audit_shop()
+audit_shop("--in-cases")

@@ -49,3 +49,7 @@ sed -n 's/^M.*,\(.*\)/2025-\1,Grit,1000000000/p' long/seasons.csv >> long/sales.
 "$PROGRAM" long --days 100000 --ledger > out
 [ "$(wc -l < out)" -eq 200001 ]
 tail -n 1 out | grep -q ',2299-10-17,M10$'
+
+# The largest cases and levels, in cases.
+"$PROGRAM" long --days 100000 --in-cases > out
+[ "$(grep -c '^Recommended: ' out)" = 2 ]
