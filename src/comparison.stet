@@ -2,7 +2,7 @@
 import parallel
 import ./calendar { Calendar }
 import ./catalog { Days, Item, Positive, Rate, Supplier }
-import ./policy { Kind, Measure, Method, Policy }
+import ./policy { Kind, Measure, Method, Policy, is_within_a_case }
 import ./scenario { Scenario }
 import ./simulation { first_units_in, season_demand, starting_units, total_demand }
 import ./trial { Trial, days_in_year, is_earned, is_fair, serves_all }
@@ -57,9 +57,13 @@ spec fn has_verdict(
   method: Method,
   supplier: Supplier,
   scenario: Scenario,
+  measure: Measure,
 ) -> Bool {
   any tried in trials {
-    tried.policy.method == method and is_conclusive(tried, supplier, scenario)
+    is_conclusive(tried, supplier, scenario) and match measure {
+      :units => tried.policy.method == method
+      :cases => is_within_a_case(tried.policy.method, method, supplier.items)
+    }
   }
 }
 
@@ -76,7 +80,10 @@ fn try_method(
     }
   }
 
-  claim if succeeds { has_verdict(result, method, supplier, future) }
+  claim if succeeds { has_verdict(result, method, supplier, future, measure) }
+  claim if succeeds and measure is :cases {
+    every tried in result { tried.policy.is_in_whole_cases(supplier.items) }
+  }
 
   levels = tuning.fit(supplier, method, practice)
   in_units = tuning.confirm(supplier, Policy { method, levels }, future)
@@ -141,6 +148,11 @@ pub type Comparison {
   // Each trial's service and costs were earned by the very policy that it names.
   claim every tried in @trials { is_earned(tried, @supplier, @scenario) }
 
+  // If the buyer counts in cases, so did every trial.
+  claim if @measure is :cases {
+    every tried in @trials { tried.policy.is_in_whole_cases(@supplier.items) }
+  }
+
   // Every kind of policy was tried, and none was given up on while a level was less than ample.
   claim every kind: Kind {
     any tried in @trials {
@@ -170,7 +182,9 @@ pub fn compare(
   measure: Measure = :units,
 ) -> Comparison {
   claim if succeeds {
-    identical(result.supplier, old supplier) and result.scenario.days.size == length
+    identical(result.supplier, old supplier)
+      and result.scenario.days.size == length
+      and result.measure == measure
   }
 
   // Policies aren't judged on the draws that their levels were fitted to.
@@ -181,7 +195,7 @@ pub fn compare(
   // No method is dropped on the way, though it might have been the cheapest.
   claim if succeeds {
     every method in methods(old supplier, length, year) {
-      has_verdict(result.trials, method, result.supplier, result.scenario)
+      has_verdict(result.trials, method, result.supplier, result.scenario, measure)
     }
   }
 

@@ -42,6 +42,33 @@ pub spec fn Policy.level(self, season: Int, index: Int) -> Int {
   @levels.get(season)?.get(index) else 0
 }
 
+// What a joint order tops up to. The other kinds only have the one level.
+pub spec fn Policy.top_up(self, season: Int, index: Int) -> Int {
+  @level(season, index)
+    + if @method is :joint(spans) { spans.get(season)?.get(index) else 0 } else { 0 }
+}
+
+pub spec fn Policy.is_in_whole_cases(self, items: [Item]) -> Bool {
+  every s in 0..@levels.size {
+    every i, item in items {
+      @level(s, i) % item.case_size == 0 and @top_up(s, i) % item.case_size == 0
+    }
+  }
+}
+
+// They're the same, apart from a joint order's spans, which may differ by less than a case.
+pub spec fn is_within_a_case(a: Method, b: Method, items: [Item]) -> Bool {
+  if a is :joint(spans) and b is :joint(others) {
+    every s, row in spans {
+      every i, item in items {
+        ((row.get(i) else 0) - (others.get(s)?.get(i) else 0)).abs() < item.case_size
+      }
+    }
+  } else {
+    a == b
+  }
+}
+
 fn round_up_to_cases(
   items: [Item],
   seasons: Size,
@@ -56,6 +83,14 @@ fn round_up_to_cases(
 // Rounds each reorder point and each top-up level up to whole cases. That makes another policy,
 // which orders on other days, and so may serve an item worse.
 pub fn Policy.in_whole_cases(self, items: [Item]) -> Policy {
+  claim result.is_in_whole_cases(items) and is_within_a_case(result.method, @method, items)
+  claim result.levels.size == @levels.size and every s in 0..@levels.size {
+    every i, item in items {
+      0 <= result.level(s, i) - @level(s, i) < item.case_size
+        and 0 <= result.top_up(s, i) - @top_up(s, i) < item.case_size
+    }
+  }
+
   levels = round_up_to_cases(items, @levels.size, (s, i) => @levels[s][i])
   :joint(spans) = @method else return Policy { method: @method, levels }
 

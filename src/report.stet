@@ -85,11 +85,22 @@ fn setting_names(method: Method) -> List<Text> {
 fn label(level: Int, step: CaseSize) -> Int {
   require level % step == 0
 
+  // A buyer who leaves out any part case reorders just when the trial did, and tops up by as much.
+  claim every position: Int { (position.floor_div(step) < result) == (position < level) }
+  claim every position: Int {
+    result - position.floor_div(step) == (level - position).ceil_div(step)
+  }
+
   level / step
 }
 
 // Levels are counted in steps of this many units.
 fn settings(policy: Policy, season: Size, index: Size, step: CaseSize = 1) -> List<Int> {
+  claim result.size > 0 and result[0] * step == policy.level(season, index)
+  claim if policy.method is :joint(_) {
+    result.size == 2 and result[1] * step == policy.top_up(season, index) and result[0] <= result[1]
+  }
+
   level = policy.levels[season][index]
   match policy.method {
     :reorder_point(lots) => [label(level, step), lots[season][index]]

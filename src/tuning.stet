@@ -209,7 +209,11 @@ fn raise(
   steps: [Positive],
 ) {
   proved require every row in levels { row.size == limits.size }
+  proved require steps.size == limits.size
   claim levels.size == old levels.size and every row in levels { row.size == limits.size }
+  claim every s, row in levels {
+    every i, level in row { level == (old levels)[s][i] or level % steps[i] == 0 }
+  }
 
   for s, edit row in levels {
     for i, edit level in row {
@@ -243,6 +247,9 @@ pub fn confirm(
 
   claim if succeeds { result.size > 0 and result[0].policy == old policy }
   claim if succeeds { is_conclusive(result[result.size - 1], supplier, scenario) }
+  claim if succeeds and measure is :cases and (old policy).is_in_whole_cases(supplier.items) {
+    every tried in result { tried.policy.is_in_whole_cases(supplier.items) }
+  }
 
   ceilings = List.filled_by(supplier.items.size, i => ceiling(supplier, i, scenario))
   safe = safe_levels(supplier, policy.method, scenario, ceilings)
