@@ -148,9 +148,36 @@ left over can have very low levels.
 
 Seasons take longer to fit: about five minutes for 1,000 items with twelve of them.
 
+## Levels in cases
+To get levels for shelf labels, add `--in-cases`, with any of the other options:
+
+    tmp/main example --in-cases
+
+Each level is rounded up to a whole number of the item's cases, in each season too. So House blend's
+56 and 263 become 5 and 22:
+
+    Item           Case  Reorder below  Top up to  Served  Target  Holding  Freight
+    House blend      12              5         22  99.37%  99.00%   564.28   326.03
+    Espresso         12              1         13  98.21%  95.00%   345.33   235.37
+    Decaf             6              1          3  99.62%  95.00%    59.00    26.85
+    Single origin     6              1          6  96.60%  90.00%   125.67    90.05
+
+Count what's on hand and on order, less back orders, and leave out any part case. If that leaves you
+owing even one unit, you're below a level of 0, and a part case that's owed counts as a whole one.
+
+Rounded levels usually hold more stock, and they move the days on which you order, which can even
+make an item miss its target. So they're tested too, and raised by whole cases where they fall
+short. The report gives their own service and costs, and recommends the cheapest policy in whole
+cases that meets the targets. That may not be the one that's cheapest in units: the example's Paper
+Co changes from a periodic top-up to a joint order.
+
+The sheets and the ledger still count in units. With `--in-cases`, the ledger follows the levels in
+cases.
+
 ## What's proved
 The proofs start from a supplier and the seasons as they were read from the sheets, and end at the
-comparison that's handed to the report. They cover every run that finishes.
+comparison that's handed to the report, and the numbers for its levels. They cover every run that
+finishes.
 
 **The books**
 - Opening stock plus receipts minus shipments is closing stock, in whole units.
@@ -185,6 +212,14 @@ comparison that's handed to the report. They cover every run that finishes.
   may still be cheaper, or meet the targets.
 - The items' shares of the freight add up to it.
 
+**Levels in cases**
+- In a comparison in cases, every tested policy's reorder points and top-up levels are whole cases,
+  in every season. All of the above holds for those very levels.
+- Rounding takes each level to the next whole case, and leaves one that's whole as it is.
+- The numbers for the report are exactly the policy's levels, and no top-up level is below its
+  reorder point. Counting full cases against them finds an item low just when counting units does,
+  and tops it up by as many cases.
+
 ## What's checked as it runs
 No count of stock is ever negative, and arithmetic doesn't overflow. If either check failed, the
 program would stop with a panic.
@@ -197,8 +232,10 @@ program would stop with a panic.
   that the draws are independent.
 - Which order cycles and lots are tried, that the search finds low levels, and that it ends.
 - That freight is shared by value.
+- That `--in-cases` asks for a comparison in cases, that it starts from the levels that were found
+  in units, and that each row of the report uses its own item's case size.
 - The printed report, including which items it calls untested, the ledger and the exit codes.
 
 The simulation and filling out are also compared with slow models. test/audit.py follows the printed
 instructions through the ledger, case by case, and works out the report's figures again, with and
-without seasons.
+without seasons, and in units and in cases.
