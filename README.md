@@ -175,9 +175,12 @@ The sheets and the ledger still count in units. With `--in-cases`, the ledger fo
 cases.
 
 ## What's proved
-The proofs start from a supplier and the seasons as they were read from the sheets, and end at the
-comparison that's handed to the report, and the numbers for its levels. They cover every run that
-finishes.
+These rules are proved for every simulated run that finishes. Reading your sheets and printing the
+results are only tested.
+
+Your own shelves can do much worse than the simulation if they differ from it. It assumes that a
+late order never holds up the ones behind it. It also starts periodic top-ups on the day after the
+history ends. With seasons, starting on another day can leave you far short of your targets.
 
 **The books**
 - Opening stock plus receipts minus shipments is closing stock, in whole units.
@@ -201,28 +204,29 @@ finishes.
 - No item's demand comes from another season if it has history in this one.
 - A tested policy's service and costs come from following that very policy, with its own levels,
   through the whole run. Each item's holding, and the freight, are right to the nearest cent.
-- The recommended policy met every item's target in the test: in every season, on any demand beyond
-  its opening stock, and on the run as a whole. No tested policy that did costs less. Of those that
-  cost the same, it's the one that was tested first.
+- The recommended policy met every item's target on any demand beyond its opening stock, both over
+  the run and in each season. All years count together, so any one year can fall far short.
+- No tested policy that met the targets costs less. A tie goes to the one that was tested first. A
+  policy that wasn't tested may still be cheaper.
 - Demand, and what's served of it, counts in the season of its day. The run's first units, up to the
   opening stock, count in none.
-- Nothing is recommended only if no tested policy met the targets. All three kinds are always
-  tested. None is given up on until each item that misses its target has, in every season, a level
-  that covers its opening stock, the minimum and the whole run's demand. A policy that wasn't tested
-  may still be cheaper, or meet the targets.
+- There's a recommendation whenever a tested policy met the targets.
+- All three kinds are always tested. A kind is only given up on if an item still misses its target
+  with huge levels in every season: its opening stock, plus the minimum, plus the whole run's demand.
 - The items' shares of the freight add up to it.
 
 **Levels in cases**
-- In a comparison in cases, every tested policy's reorder points and top-up levels are whole cases,
-  in every season. All of the above holds for those very levels.
-- Rounding takes each level to the next whole case, and leaves one that's whole as it is.
-- The numbers for the report are exactly the policy's levels, and no top-up level is below its
-  reorder point. Counting full cases against them finds an item low just when counting units does,
-  and tops it up by as many cases.
+- Every tested policy's reorder points and top-up levels are whole cases, in every season. All of
+  the above holds for those very levels.
+- Rounding takes each level up to the next whole case, and leaves one that's whole as it is.
+- No top-up level is below its reorder point.
+- Counting full cases finds an item low just when counting units does, and tops it up by as many
+  cases. That doesn't go for filling out, where the test counts part cases too to see which will
+  sell soonest.
 
 ## What's checked as it runs
-No count of stock is ever negative, and arithmetic doesn't overflow. If either check failed, the
-program would stop with a panic.
+No count of stock is ever negative, and arithmetic doesn't overflow. A level that's printed in cases
+divides exactly, so printing never rounds it. If a check failed, the program would stop with a panic.
 
 ## What's only tested
 - Reading the sheets, and adding up each item's history and each season's rate of sales from them.
@@ -232,9 +236,9 @@ program would stop with a panic.
   that the draws are independent.
 - Which order cycles and lots are tried, that the search finds low levels, and that it ends.
 - That freight is shared by value.
-- That `--in-cases` asks for a comparison in cases, that it starts from the levels that were found
-  in units, and that each row of the report uses its own item's case size.
-- The printed report, including which items it calls untested, the ledger and the exit codes.
+- That `--in-cases` turns on the rules for cases, and starts from the levels found in units.
+- The printed report, the ledger and the exit codes. That includes which items are called untested,
+  and that each row has the levels, lot and case size of its own item and season.
 
 The simulation and filling out are also compared with slow models. test/audit.py follows the printed
 instructions through the ledger, case by case, and works out the report's figures again, with and
