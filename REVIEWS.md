@@ -60,3 +60,66 @@ Each of these follows README.md or NOTES.md, exits with 0, and could hurt a buye
    untested item.
 
 NOTES.md's open question still stands: `--in-cases` can change the policy, and not just its units.
+
+## 2027-01-07, of 0cc3a7f
+The code is the same as above, so those two bugs are still there. This review looked at costs, short
+seasons, sales that don't fit the model, and size. Figures for other draws, or for other sales, come
+from a separate simulator that follows the printed report.
+
+These turned up nothing:
+- About 70 odd cells, headings and encodings, options in any order, and the 24 given cases.
+- 380 made-up shops, each with another seed, higher targets, `--in-cases`, and any seasons reversed.
+- 60 shops' reports and ledgers, against builds from before `--in-cases` and before seasons.
+- 1,000 items took 78 seconds, 156 with a large minimum, and 232 with twelve seasons, as README.md
+  says. With both, for which it gives no figure, they took 14 minutes and over 5 GB.
+
+### Bug
+**3. A short season can get a level of many years' sales, which the run never orders up to. The
+policy is then recommended as the cheapest, at a third of what it costs to follow.**
+
+    suppliers.csv   supplier,lead_days,days_late,minimum,freight
+                    Card Co,14,,0,20
+    items.csv       item,supplier,case_size,unit_cost,holding_cost,shortage
+                    Cards,Card Co,25,2,0.5,lost
+    seasons.csv     season,starts
+                    Peak,02-12
+                    Quiet,02-15
+    sales.csv       a row of Cards for each day of 2026: 20 units on 02-12, 02-13 and 02-14,
+                    10 on the 1st, 8th, 15th and 22nd of each month, and 0 on the other days
+
+- Right: the shop sells 540 a year, so it shouldn't be told to buy nearly seven years' stock for a
+  three-day peak. The advice should cost about what's shown, and no more than the other kinds.
+- Seen, with no options: a joint order, at 103.34 a year, against 115.04 and 119.59 for the other
+  kinds. Peak's levels are to reorder below 27 and **top up to 3,667**, and Quiet's are 15 and 257.
+  There's no warning, and it exits with 0.
+- The ledger's largest order is 275, so the figure has none of that level's cost. On the ledger's
+  demand, the simulator gives the same orders and the same 103.34.
+- On 200 other draws of 50 years, the advice placed an order of over 3,000 units in 186, and within
+  ten years in 77. It cost 305 a year on average. With Peak topped up to 257, it cost 105.
+- It can be worse. Take cases of 1, back orders, Quiet from 02-13, and sales of 10 on 02-12 and 5 on
+  each 1st and 15th. That's 130 a year, and Peak is topped up to 3,658. It shows 51.33, and costs
+  494. `--in-cases` gives the same advice.
+- Of about 3,900 one-item shops with a peak of one to seven days, 87 got a level or a lot of over
+  five years' sales. For 17, one of ten other draws cost over twice what was shown. Fixed reorder
+  points do it too, with lots such as 3,650 for an item that sells 385 a year. And one periodic
+  top-up was to 84,040 in a two-day season, for an item that sells 471 a year.
+
+### For the owner to decide
+Each of these follows SPEC.md, README.md or NOTES.md, exits with 0, and gives no warning. Worst
+first. Question 1 above is already settled as built, by the ticket in 0250edf.
+
+8. **Should a new item with no `on_sale_from` get a warning?** Give an item 10 sales a day for just
+   the last 31 days of a year's history. It's topped up to 34 every 21 days, for 95.46%. At 10 a
+   day, that serves 17%.
+9. **Should busy days that come in a row get a warning?** Each day is drawn by itself. Take 30 sales
+   a day on the 1st to the 7th of each month and 5 on the others, with `lead_days` 7. The advice
+   shows 95.07%, and serves 62% of that very history, played in order. Twelve seasons can't
+   describe it.
+10. **Should an item that has sales ever show `no demand`?** With `--days 365`, a pump that sold
+    once in each of three years did, beside a daily seller, for 8 of 20 seeds. Five of those said to
+    reorder it below 0, which for lost sales is never. Nothing said to raise `--days`.
+11. **Should there be a limit on how long a back order waits?** Of 137 made-up shops' ledgers, four
+    kept one waiting over 150 days. The longest was 691, until an order reached the minimum.
+12. **Should weekly or monthly totals in sales.csv get a warning?** Each is taken as one day's sales.
+    With `lead_days` 3, 10 a day is reordered below 13. As weekly rows of 70 it's 77, and as monthly
+    rows of 300 it's 295.
