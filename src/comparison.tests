@@ -1,4 +1,5 @@
-import ./catalog { Amount, Shortage }
+import time
+import ./catalog { Amount, Shortage, Units }
 import ./samples { item, seasons, supplier }
 import ./simulation
 
@@ -95,7 +96,7 @@ test "the recommended policy does what its trial says, when it's played again" (
   measure: Measure,
 ) {
   items = setups.map(setup => Item {
-    ..item(setup.sales.map(units => catalog.Units(units))),
+    ..item(setup.sales.map(units => Units(units))),
     holding_cost: Amount(setup.holding),
     shortage: setup.shortage,
     target: setup.target,
@@ -169,4 +170,33 @@ test "levels that miss a target once they're rounded up aren't recommended" {
   rounded = Policy { method: :joint([[36, 12]]), levels: [[6, 12]] }
   expect in_cases.trials.any(tried => tried.policy == rounded and not tried.meets_targets())
   expect in_cases.recommended is some(chosen) and chosen.meets_targets()
+}
+
+// Through 2026, cards sold `peak` a day from February 12 to 14, and 10 on four days of each month.
+fn card_shop(peak: Units) -> (Supplier, Calendar) {
+  year = seasons([212, 215], "2026-12-31")
+  sales = List.filled_by(365, i => {
+    date = time.Date.from_day_number(year.last_on_record - 364 + i)
+    Units(
+      if year.season_on(i - 364) == 0 { peak } else if date.day is 1 | 8 | 15 | 22 { 10 } else { 0 }
+    )
+  })
+
+  cards = Item { ..item(sales, year), case_size: 25, unit_cost: 2, holding_cost: 0.5 }
+  (Supplier { ..supplier([cards]), freight: 20, lead_days: 14 }, year)
+}
+
+test "advice for a three-day peak costs about as much on draws that it has never seen" {
+  (cards, year) = card_shop(peak: 20)
+  chosen = compare(cards, 18_250, 1, year).recommended else panic("some policy meets the target")
+  fresh = trial.evaluate(cards, chosen.policy, scenario.draw(cards, 100_000, 99, :judging, year))
+  expect F64(fresh.cost) < 1.1 * F64(chosen.cost)
+}
+
+test "a peak's level isn't years of sales when no level was enough on the practice run" {
+  // It sells 1,080 a year. With this seed, only the practice run has a sale before any delivery.
+  var (cards, year) = card_shop(peak: 200)
+  cards.items[0] = Item { ..cards.items[0], target: 100, opening_stock: 0 }
+  chosen = compare(cards, 18_250, 8, year).recommended else panic("some policy meets the target")
+  expect chosen.policy.levels.all(levels => levels[0] <= 1100)
 }

@@ -740,3 +740,80 @@ test "the help lists --in-cases, and says that there may be a seasons.csv" with 
     expect help.contains("\n  --in-cases ") and help.contains("may have seasons.csv")
   })
 }
+
+// Makes it a shop whose cards sold 1 on a day in Quiet, and 100 on one in a three-day Peak. That's
+// 662 a year, so their cap is 27 cases.
+fn sell_cards(minimum: Int) {
+  write_shop(
+    ["Acme,1,,{minimum},10"],
+    ["Cards,Acme,25,2,0,lost,,"],
+    ["2026-02-11,Cards,1", "2026-02-12,Cards,100"],
+  )
+  write_seasons("Peak,02-12\nQuiet,02-15")
+}
+
+fn units_heading(history: Str, length: Str) -> Text {
+  """
+    Sales history: {history}
+    Simulated: {length}, with seed 1
+    Orders and costs are for an average year. Stock levels are in units, and
+    count what's on hand and on order, less back orders. Round up to whole cases.
+
+    == Acme ==
+
+
+    """
+}
+
+test "a short season's lot is cut to a year's sales" with scenarios {
+  with_tool(() => {
+    sell_cards(minimum: 0)
+    expect run_command("shop --days 6") == CommandResult {
+      stdout: units_heading("2026-02-11 to 2026-02-12 (2 days)", "6 days") + """
+        Policy               Tested  Orders  Holding   Freight     Total
+        Fixed reorder point       2    60.8     0.00    608.33    608.33
+        Periodic top-up           1   121.7     0.00  1,216.67  1,216.67
+        Joint order               1    60.8     0.00    608.33    608.33
+
+        Recommended: Fixed reorder point
+        Each evening, order enough lots to bring each item back to its reorder point.
+
+        Item   Case   Served  Target  Holding  Freight
+        Cards    25  100.00%  95.00%     0.00   608.33
+
+        Peak starts on 02-12. Change to these levels 1 day before.
+
+        Item   Reorder below  Cases in a lot   Served
+        Cards              1              27  100.00%
+
+        Quiet starts on 02-15. Change to these levels 1 day before.
+
+        Item   Reorder below  Cases in a lot   Served
+        Cards              0              15  100.00%
+
+        This rests on just 1 order. Raise --days to be surer.
+
+        Holding and freight come to 608.33 a year.
+
+        """,
+    }
+  })
+}
+
+test "a lot goes above a year's sales to meet the minimum" with scenarios {
+  with_tool(() => {
+    sell_cards(minimum: 2000)
+    expect run_command("shop --days 6 --ledger") == CommandResult {
+      stdout: """
+        {ledger_columns},date,season
+        Acme,Cards,1,100,0,100,0,100,100,0,1000,0,1000,2026-02-13,Peak
+        Acme,Cards,2,0,1000,100,900,100,100,0,0,0,0,2026-02-14,Peak
+        Acme,Cards,3,900,0,1,899,1,1,0,0,0,0,2026-02-15,Quiet
+        Acme,Cards,4,899,0,1,898,1,1,0,0,0,0,2026-02-16,Quiet
+        Acme,Cards,5,898,0,1,897,1,1,0,0,0,0,2026-02-17,Quiet
+        Acme,Cards,6,897,0,1,896,1,1,0,0,0,0,2026-02-18,Quiet
+
+        """,
+    }
+  })
+}
