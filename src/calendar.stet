@@ -70,6 +70,12 @@ pub fn Calendar.season_before(self, season: Size) -> Size {
   if @has_seasons() { season_of(@seasons, @seasons[season].starts - 1) } else { 0 }
 }
 
+// How many days the season has in a year that has no February 29.
+pub fn Calendar.season_length(self, season: Size) -> Size {
+  new_years_eve = time.Date { year: 2001, month: 12, day: 31 }
+  Calendar { ..self, last_on_record: new_years_eve.day_number() }.ages_in(season, 365).size
+}
+
 // Of the last `days` days on record, returns the ages of those in this season, lowest first.
 pub fn Calendar.ages_in(self, season: Size, days: Int) -> List<Int> {
   claim result.is_sorted()

@@ -1,4 +1,5 @@
 // What the buyer lists: suppliers, and the items that each one sells.
+import big
 import ./calendar { Calendar }
 
 // These ranges are far beyond any real shop's. They keep a simulation's arithmetic exact.
@@ -32,9 +33,24 @@ pub fn Rate.sales_over(self, days: Positive) -> Int {
   Int((i128(@total) * days + @days - 1) / @days)
 }
 
+// Each season's rate times its days, added up and then rounded up to a whole unit. A float could
+// round a whole number up, and twelve rates' common divisor may not fit in an i128.
+fn sales_in_year(year: Calendar, rate_in: fn(Size) -> Rate) -> Total {
+  var units = big.Integer.from_int(0), divisor = big.Integer.from_int(1)
+  for season in 0..year.season_count() {
+    rate = rate_in(season)
+    added = divisor.mul_int(rate.total).mul_int(year.season_length(season))
+    units = units.mul_int(rate.days).add(added)
+    divisor = divisor.mul_int(rate.days)
+  }
+
+  units.div_rounded(divisor, :ceiling)?.to_int() else panic("it's at most a billion a day")
+}
+
 // An item's daily sales. A day is known by its age, which is 0 for the last day on record.
 pub type History {
   pub readonly days: Positive,
+  yearly: Total,  // a year's sales, rounded up
   by_age: Map<Int, Units>,
   total: Total,
   by_season: Map<Int, Rate>,  // for each listed season in which it has a day
@@ -51,7 +67,8 @@ pub fn History.new(days: Positive, take by_age: Map<Int, Units>, year: Calendar)
   }
 
   total = by_age.values().sum()
-  History { days, by_age, total, by_season }
+  yearly = sales_in_year(year, season => by_season.get(season) else Rate { total, days })
+  History { days, yearly, by_age, total, by_season }
 }
 
 // Nothing was sold on a day that has no entry.
@@ -74,6 +91,11 @@ pub data Item {
   history: History,
   opening_stock: Units? = none,
 }
+
+// An item's cap is a year's sales, rounded up to whole cases, and at least one case.
+pub fn Item.cap_in_cases(self) -> Positive { max(1, @history.yearly.ceil_div(@case_size)) }
+
+pub fn Item.cap_in_units(self) -> Positive { @cap_in_cases() * @case_size }
 
 // Suppliers share neither freight nor minimums, so each one is tested by itself.
 pub data Supplier {

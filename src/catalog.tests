@@ -1,4 +1,4 @@
-import ./samples { history, seasons }
+import ./samples { history, item, seasons }
 
 test "average sales are rounded up to a whole unit" {
   expect [1, 3, 4].map(days => history([1, 0, 1]).rate(0).sales_over(days)) == [1, 2, 3]
@@ -15,4 +15,32 @@ test "a season's rate takes all years together, and is 0 if it has days but no s
   past = history([9] + List.filled(364, 0) + [2], seasons([101, 102]))
   expect past.rate(0) == Rate { total: 11, days: 2 }
     and past.rate(1) == Rate { total: 0, days: 364 }
+}
+
+test "a year's sales are each season's rate times its days, whether or not it's a leap year" {
+  // Season 0 has 2 days, and sold 100 on one of them. Season 1 has 1 day, and no history.
+  year = seasons([227, 301, 302], each("2027-02-27", "2028-02-27"))
+  expect history([1, 0, 100], year).yearly == 100 * 2 + 362 / 2 + 34
+}
+
+test "a cap is a year's sales rounded up to whole cases, and at least one case" {
+  caps = [1, 364, 365, 366].map(case_size => Item { ..item([2]), case_size }.cap_in_units())
+  expect caps == [730, 1092, 730, 732] and item([0]).cap_in_cases() == 1
+}
+
+fn monthly(last_on_record: Str) -> Calendar {
+  seasons(List.filled_by(12, month => calendar.MonthDay(101 + 100 * month)), last_on_record)
+}
+
+test "a history of whole years gives its exact average, rounded up just once" (
+  sales: [(u16, Units)],
+) {
+  var daily = List.filled(3 * 365, Units(0))
+  for (day, units) in sales { daily[Int(day) % daily.size] = units }
+  expect history(daily, monthly("2027-12-31")).yearly == daily.sum().ceil_div(3)
+}
+
+test "a year's sales are exact for the largest sales over a long history" {
+  daily = List.filled(40_000, Units(1_000_000_000))
+  expect history(daily, monthly("2027-12-31")).yearly == 365_000_000_000
 }
