@@ -135,6 +135,26 @@ proof fn seasons_are_stocked(tried: Trial, supplier: Supplier, scenario: Scenari
   }
 }
 
+// No lot or gap is above its item's cap, except a lot that one case less would put under the
+// minimum.
+spec fn is_within_caps(method: Method, supplier: Supplier) -> Bool {
+  match method {
+    :reorder_point(lots) => every row in lots {
+      every i, item in supplier.items {
+        lot = row.get(i) else 1
+        lot <= item.cap_in_cases()
+          or (lot - 1) * item.case_size * item.unit_cost.units < supplier.minimum.units
+      }
+    }
+    :periodic(_) => true
+    :joint(spans) => every row in spans {
+      every i, item in supplier.items {
+        (row.get(i) else 0) <= item.cap_in_cases() * item.case_size
+      }
+    }
+  }
+}
+
 pub type Comparison {
   pub readonly supplier: Supplier,
   pub readonly scenario: Scenario,
@@ -151,6 +171,11 @@ pub type Comparison {
   // If the buyer counts in cases, so did every trial.
   claim if @measure is :cases {
     every tried in @trials { tried.policy.is_in_whole_cases(@supplier.items) }
+  }
+
+  // A short season's rate of sales doesn't buy years of stock.
+  claim if @scenario.calendar.has_seasons() {
+    every tried in @trials { is_within_caps(tried.policy.method, @supplier) }
   }
 
   // Every kind of policy was tried, and none was given up on while a level was less than ample.

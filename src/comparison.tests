@@ -200,3 +200,33 @@ test "a peak's level isn't years of sales when no level was enough on the practi
   chosen = compare(cards, 18_250, 8, year).recommended else panic("some policy meets the target")
   expect chosen.policy.levels.all(levels => levels[0] <= 1100)
 }
+
+test "a level is only above its cap if a target would be missed at the cap" (
+  setup: Setup,
+  peak: u8,
+  minimum: u16,
+  wait: Small,
+  is_empty_at_first: Bool,
+  measure: Measure,
+) {
+  // It only sells on the three days from December 30, which are in two seasons.
+  year = seasons([1231, 102, 1230])
+  sales = [Units(setup.sales[0]), Units(setup.sales[1]), Units(peak)]
+  cards = Item {
+    ..item([Units(0)] + sales, year),
+    shortage: setup.shortage,
+    target: setup.target,
+    opening_stock: if is_empty_at_first { 0 } else { none },
+  }
+
+  acme = Supplier { ..supplier([cards]), minimum: Amount(minimum), delays: [0, wait] }
+  compared = compare(acme, 370, 1, year, measure)
+  for tried in compared.trials.filter(tried => tried.meets_targets()) {
+    for season, levels in tried.policy.levels {
+      if levels[0] <= cards.cap_in_units() { continue }
+      var cut = copy tried.policy
+      cut.levels[season][0] = cards.cap_in_units()
+      expect not trial.evaluate(acme, cut, compared.scenario).meets_targets()
+    }
+  }
+}
