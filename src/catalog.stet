@@ -97,6 +97,11 @@ pub fn Item.cap_in_cases(self) -> Positive { max(1, @history.yearly.ceil_div(@ca
 
 pub fn Item.cap_in_units(self) -> Positive { @cap_in_cases() * @case_size }
 
+// A short season's rate, kept up for months, would come to many years' sales.
+pub fn Item.cut_to_cap(self, units: Total, year: Calendar) -> Total {
+  if year.has_seasons() { min(units, @cap_in_units()) } else { units }
+}
+
 // Suppliers share neither freight nor minimums, so each one is tested by itself.
 pub data Supplier {
   name: Text,

@@ -5,6 +5,7 @@ import ./catalog { Days, Item, Positive, Rate, Supplier }
 import ./policy { Kind, Measure, Method, Policy, is_within_a_case }
 import ./scenario { Scenario }
 import ./simulation { first_units_in, season_demand, starting_units, total_demand }
+import ./stock { Count }
 import ./trial { Trial, days_in_year, is_earned, is_fair, serves_all }
 import ./tuning { is_conclusive }
 
@@ -14,14 +15,15 @@ const cycles: List<Positive> = [1, 2, 3, 4, 5, 7, 10, 14, 21, 28, 42, 56, 91, 18
 // A cycle that doesn't repeat this often in the run can't be judged by it.
 const fewest_repeats = 10
 
-// The nearest whole number of cases, and at least one.
-fn lot_of(item: Item, units: F64) -> Positive {
-  max(1, (units / F64(item.case_size)).round().to_int() else panic("it's at most a year's sales"))
+// The nearest whole number of cases, and at least one. With seasons, it's cut to the item's cap.
+fn lot_of(item: Item, units: F64, year: Calendar) -> Positive {
+  cases = (units / F64(item.case_size)).round().to_int() else panic("it's at most a year's sales")
+  max(1, if year.has_seasons() { min(cases, item.cap_in_cases()) } else { cases })
 }
 
 // The lot for an item that's ordered by itself. That's the economic order quantity, which balances
 // freight against holding, up to a year's sales. It's raised if it doesn't meet the minimum.
-fn solo_lot(supplier: Supplier, item: Item, rate: Rate) -> Positive {
+fn solo_lot(supplier: Supplier, item: Item, rate: Rate, year: Calendar) -> Positive {
   yearly = rate.mean() * F64(days_in_year)
   economic = if item.holding_cost == 0 {
     yearly
@@ -30,7 +32,7 @@ fn solo_lot(supplier: Supplier, item: Item, rate: Rate) -> Positive {
   }
 
   for_minimum = supplier.minimum.units.ceil_div(item.unit_cost.units).ceil_div(item.case_size)
-  max(lot_of(item, economic), for_minimum)
+  max(lot_of(item, economic, year), for_minimum)
 }
 
 fn methods(supplier: Supplier, length: Days, year: Calendar = Calendar {}) -> List<Method> {
@@ -38,15 +40,19 @@ fn methods(supplier: Supplier, length: Days, year: Calendar = Calendar {}) -> Li
     any method in result { method.kind() == kind }
   }
 
-  solo_lots = supplier.map_seasons(year, (item, rate) => solo_lot(supplier, item, rate))
+  solo_lots = supplier.map_seasons(year, (item, rate) => solo_lot(supplier, item, rate, year))
   var all: List<Method> = [:reorder_point(solo_lots)]
   for cycle in cycles {
     if cycle > 1 and cycle * fewest_repeats > length { break }
 
-    lots = supplier.map_seasons(year, (item, rate) => lot_of(item, rate.mean() * F64(cycle)))
+    lots = supplier.map_seasons(year, (item, rate) => lot_of(item, rate.mean() * F64(cycle), year))
     all.push_unique(:reorder_point(lots))
     all.push(:periodic(cycle))
-    all.push_unique(:joint(supplier.map_seasons(year, (_, rate) => rate.sales_over(cycle))))
+    spans = supplier.map_seasons(
+      year,
+      (item, rate) => Count(item.cut_to_cap(rate.sales_over(cycle), year)),
+    )
+    all.push_unique(:joint(spans))
   }
 
   all

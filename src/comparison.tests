@@ -21,7 +21,7 @@ test "items are ordered together when freight is dear" {
 
 test "a lot for one item is large enough to meet the minimum" {
   acme = Supplier { ..supplier([item([1])]), minimum: 601 }
-  expect solo_lot(acme, acme.items[0], acme.items[0].history.rate(0)) == 101
+  expect solo_lot(acme, acme.items[0], acme.items[0].history.rate(0), Calendar {}) == 101
 }
 
 test "a short run only tries the cycles that repeat in it" {
