@@ -92,12 +92,17 @@ fn try_method(
   }
 
   levels = tuning.fit(supplier, method, practice)
-  in_units = tuning.confirm(supplier, Policy { method, levels }, future)
+
+  // A level that needn't be above its cap isn't allowed, so the trial that had it is replaced.
+  var in_units = tuning.confirm(supplier, Policy { method, levels }, future)
+  tuning.cut_to_caps(supplier, edit in_units[in_units.size - 1], future)
   if measure is :units { return in_units }
 
   // Rounded levels have to earn their own figures, so the trials in units don't count.
   rounded = in_units[in_units.size - 1].policy.in_whole_cases(supplier.items)
-  tuning.confirm(supplier, rounded, future, measure)
+  var in_cases = tuning.confirm(supplier, rounded, future, measure)
+  tuning.cut_to_caps(supplier, edit in_cases[in_cases.size - 1], future)
+  in_cases
 }
 
 // No item goes short by more than its target allows, whether that's taken as a share of the demand

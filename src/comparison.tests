@@ -201,6 +201,21 @@ test "a peak's level isn't years of sales when no level was enough on the practi
   expect chosen.policy.levels.all(levels => levels[0] <= 1100)
 }
 
+// Whether a trial that met the targets would still meet them with one of its levels cut to the cap.
+fn has_needless_level(compared: Comparison) -> Bool {
+  cap = compared.supplier.items[0].cap_in_units()
+  for tried in compared.trials.filter(tried => tried.meets_targets()) {
+    for season, levels in tried.policy.levels {
+      if levels[0] <= cap { continue }
+      var cut = copy tried.policy
+      cut.levels[season][0] = cap
+      if trial.evaluate(compared.supplier, cut, compared.scenario).meets_targets() { return true }
+    }
+  }
+
+  false
+}
+
 test "a level is only above its cap if a target would be missed at the cap" (
   setup: Setup,
   peak: u8,
@@ -220,13 +235,20 @@ test "a level is only above its cap if a target would be missed at the cap" (
   }
 
   acme = Supplier { ..supplier([cards]), minimum: Amount(minimum), delays: [0, wait] }
-  compared = compare(acme, 370, 1, year, measure)
-  for tried in compared.trials.filter(tried => tried.meets_targets()) {
-    for season, levels in tried.policy.levels {
-      if levels[0] <= cards.cap_in_units() { continue }
-      var cut = copy tried.policy
-      cut.levels[season][0] = cards.cap_in_units()
-      expect not trial.evaluate(acme, cut, compared.scenario).meets_targets()
-    }
+  expect not has_needless_level(compare(acme, 370, 1, year, measure))
+}
+
+test "a minimum of several years' sales leaves no level needlessly above the cap" {
+  year = seasons([1231, 102, 1230])
+  acme = Supplier { ..supplier([Item { ..item([0, 0, 0, 1], year), target: 1.01 }]), minimum: 5 }
+  expect not has_needless_level(compare(acme, 370, 1, year, each(Measure.all)))
+}
+
+test "without seasons, a first guess may be above a year's sales" {
+  acme = Supplier {
+    ..supplier([Item { ..item([1]), target: 100, opening_stock: 0 }]),
+    lead_days: 400,
   }
+
+  expect compare(acme, 500, 1).trials[0].policy.levels == [[401]]
 }

@@ -152,8 +152,8 @@ fn Search.learn(edit self, outcome: Outcome, year: Calendar) {
 }
 
 // Returns the lowest level that was enough for each season and item. An item for which none were
-// gets its first guesses, which are average sales until the next order could arrive. All of the
-// levels are searched at once.
+// gets its first guesses, which are average sales until the next order could arrive, cut to its
+// cap. All of the levels are searched at once.
 pub fn fit(supplier: Supplier, method: Method, practice: Scenario) -> List<List<Count>> {
   (year, days) = (practice.calendar, days_to_cover(supplier, method))
   guesses = supplier.map_seasons(year, (_, rate) => Count(rate.sales_over(days)))
@@ -170,7 +170,8 @@ pub fn fit(supplier: Supplier, method: Method, practice: Scenario) -> List<List<
     for i, edit search in searches { search.learn(tried.outcomes[i], year) }
   }
 
-  var fitted = guesses
+  var fitted =
+    supplier.map_seasons(year, (item, rate) => Count(item.cut_to_cap(rate.sales_over(days), year)))
   for i, search in searches {
     if not search.has_room().has(true) { continue }
     for season, bracket in search.brackets { fitted[season][i] = bracket.level() }
@@ -268,5 +269,53 @@ pub fn confirm(
     trials.push(tried)
     if limits == by_item { return trials }
     raise(edit policy.levels, edit raises, limits, steps)
+  }
+}
+
+// Cuts these items' levels in one season to their caps, except where a target would be missed, and
+// replaces `best` with the trial of the levels that are left.
+fn cut_levels(
+  supplier: Supplier,
+  edit best: Trial,
+  season: Size,
+  indexes: [Size],
+  scenario: Scenario,
+) {
+  if indexes.is_empty() { return }
+  var policy = copy best.policy
+  for i in indexes { policy.levels[season][i] = supplier.items[i].cap_in_units() }
+  tried = trial.evaluate(supplier, policy, scenario)
+  if tried.meets_targets() {
+    best = tried
+    return
+  }
+
+  served = indexes.filter(i => tried.outcomes[i].meets_target())
+  if served.size < indexes.size {
+    cut_levels(supplier, edit best, season, served, scenario)
+  } else if indexes.size > 1 {
+    // Another item missed its target, since the orders moved, and any of these may be why.
+    cut_levels(supplier, edit best, season, indexes[..indexes.size / 2], scenario)
+    cut_levels(supplier, edit best, season, indexes[indexes.size / 2..], scenario)
+  }
+}
+
+// With seasons, lowers each level that's above its item's cap to the cap, unless a target would
+// then be missed. The search leaves such levels in a season that it gave up on, or that it raised
+// along with the others. A season's are tried together, since a run for each would be too slow.
+pub fn cut_to_caps(supplier: Supplier, edit best: Trial, scenario: Scenario) {
+  if not scenario.calendar.has_seasons() or not best.meets_targets() { return }
+  loop {
+    before = copy best.policy.levels
+    for season, levels in before {
+      var above = List<Size>()
+      for i, item in supplier.items {
+        if levels[i] > item.cap_in_units() { above.push(i) }
+      }
+
+      cut_levels(supplier, edit best, season, above, scenario)
+    }
+
+    if best.policy.levels == before { return }
   }
 }
