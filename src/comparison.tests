@@ -252,3 +252,21 @@ test "without seasons, a first guess may be above a year's sales" {
 
   expect compare(acme, 500, 1).trials[0].policy.levels == [[401]]
 }
+
+test "each kind's best policy serves a seasonal shop from other start dates too" {
+  // Through 2026, bags sold 2 a day in the quiet season, and 10 in the busy one.
+  year = seasons([115, 1115], "2026-12-31")
+  sales = List.filled_by(365, i => Units(if year.season_on(i - 364) == 0 { 2 } else { 10 }))
+  bags = Item { ..item(sales, year), case_size: 50, unit_cost: 0.5, holding_cost: 0.1 }
+  paper = Supplier { ..supplier([bags]), freight: 100, lead_days: 10 }
+  compared = compare(paper, 18_250, 1, year)
+  for kind in Kind.all {
+    best = trial.recommend(compared.trials.filter(tried => tried.policy.method.kind() == kind))
+      else panic("every kind can meet the target")
+    for days_later in [6, 31, 100, 200] {
+      later = Scenario { days: copy compared.scenario.days[days_later..], calendar: year }
+      expect trial.evaluate(paper, best.policy, later).outcomes[0].seasons
+        .all(part => part.meets(90))
+    }
+  }
+}

@@ -817,3 +817,84 @@ test "a lot goes above a year's sales to meet the minimum" with scenarios {
     }
   })
 }
+
+test "with seasons, a periodic top-up gives its first date" with scenarios {
+  with_tool(() => {
+    write_shop(
+      ["Acme,3,,0,20"],
+      ["Tea,Acme,12,2,100,lost,100,48", "Cocoa,Acme,6,3,50,backorder,100,54"],
+      ["2026-10-04,Tea,12", "2026-10-04,Cocoa,12", "2026-10-05,Tea,12", "2026-10-05,Cocoa,12"],
+    )
+    write_seasons("Autumn,10-05\nWinter,10-21")
+    expect run_command("shop --days 30 --in-cases") == CommandResult {
+      stdout: cases_heading(30, "2026-10-04 to 2026-10-05 (2 days)") + """
+        == Acme ==
+
+        Policy               Tested  Orders   Holding   Freight     Total
+        Fixed reorder point       4   121.7  2,280.00  2,433.33  4,713.33
+        Periodic top-up           3   121.7  2,010.00  2,433.33  4,443.33
+        Joint order               3   121.7  2,020.00  2,433.33  4,453.33
+
+        Recommended: Periodic top-up
+        Every 3 days from 2026-10-06, top up each item.
+
+        Item   Case   Served   Target   Holding   Freight
+        Tea      12  100.00%  100.00%  1,320.00    983.51
+        Cocoa     6  100.00%  100.00%    690.00  1,449.82
+
+        Autumn starts on 10-05. Change to these levels 3 days before.
+
+        Item   Top up to   Served
+        Tea            5  100.00%
+        Cocoa         10  100.00%
+
+        Winter starts on 10-21. Change to these levels 3 days before.
+
+        Item   Top up to   Served
+        Tea            5  100.00%
+        Cocoa         10  100.00%
+
+        Holding and freight come to 4,443.33 a year.
+
+        """,
+    }
+  })
+}
+
+test "with seasons, only periodic top-ups are kept to 56 days apart" with scenarios {
+  with_tool(() => {
+    write_shop(
+      ["Acme,1,,0,100"],
+      ["Bags,Acme,10,1,1,lost,100,"],
+      ["2026-12-30,Bags,10", "2026-12-31,Bags,10"],
+    )
+    write_seasons("Winter,12-31\nSummer,07-01")
+    expect run_command("shop --days 910") == CommandResult {
+      stdout: units_heading("2026-12-30 to 2026-12-31 (2 days)", "910 days") + """
+        Policy               Tested  Orders  Holding  Freight   Total
+        Fixed reorder point      14     4.0   450.00   401.10  851.10
+        Periodic top-up          12     6.8   277.77   681.87  959.64
+        Joint order              13     4.0   459.40   401.10  860.50
+
+        Recommended: Fixed reorder point
+        Each evening, order enough lots to bring each item back to its reorder point.
+
+        Item  Case   Served   Target  Holding  Freight
+        Bags    10  100.00%  100.00%   450.00   401.10
+
+        Winter starts on 12-31. Change to these levels 1 day before.
+
+        Item  Reorder below  Cases in a lot   Served
+        Bags              1              91  100.00%
+
+        Summer starts on 07-01. Change to these levels 1 day before.
+
+        Item  Reorder below  Cases in a lot   Served
+        Bags              1              91  100.00%
+
+        Holding and freight come to 851.10 a year.
+
+        """,
+    }
+  })
+}
