@@ -189,6 +189,13 @@ pub type Comparison {
     every tried in @trials { is_within_caps(tried.policy.method, @supplier) }
   }
 
+  // Nor are top-ups so far apart that they all fall in the same few seasons.
+  claim if @scenario.calendar.has_seasons() {
+    every tried in @trials {
+      if tried.policy.method is :periodic(interval) { interval <= 56 }
+    }
+  }
+
   // Every kind of policy was tried, and none was given up on while a level was less than ample.
   claim every kind: Kind {
     any tried in @trials {

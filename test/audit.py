@@ -97,7 +97,11 @@ def audit_orders(section, supplier, items, books, levels, in_cases):
     """Checks each evening's order against the report's instructions, and returns their kind and
     how many orders were filled out."""
     kind = re.search(r"Recommended: (.*)", section)[1]
-    interval = re.search(r"Every (\d+) days", section)
+    interval = re.search(r"Every (\d+) days(?: from (.*))?, ", section)
+    if interval and seasons:
+        assert int(interval[1]) <= 56 and interval[2] == str(FIRST_DAY), interval[0]
+    elif interval:
+        assert interval[2] is None
     fills = 0
     for day in range(DAYS):
         ordered, wanted, spare, is_due = [], [], [], False
