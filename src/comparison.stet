@@ -15,6 +15,9 @@ const cycles: List<Positive> = [1, 2, 3, 4, 5, 7, 10, 14, 21, 28, 42, 56, 91, 18
 // A cycle that doesn't repeat this often in the run can't be judged by it.
 const fewest_repeats = 10
 
+// With seasons, top-ups that are further apart can skip a season, or not, by the day they start on.
+const longest_seasonal_interval = 56
+
 // The nearest whole number of cases, and at least one. With seasons, it's cut to the item's cap.
 fn lot_of(item: Item, units: F64, year: Calendar) -> Positive {
   cases = (units / F64(item.case_size)).round().to_int() else panic("it's at most a year's sales")
@@ -47,7 +50,7 @@ fn methods(supplier: Supplier, length: Days, year: Calendar = Calendar {}) -> Li
 
     lots = supplier.map_seasons(year, (item, rate) => lot_of(item, rate.mean() * F64(cycle), year))
     all.push_unique(:reorder_point(lots))
-    all.push(:periodic(cycle))
+    if cycle <= longest_seasonal_interval or not year.has_seasons() { all.push(:periodic(cycle)) }
     spans = supplier.map_seasons(
       year,
       (item, rate) => Count(item.cut_to_cap(rate.sales_over(cycle), year)),

@@ -39,6 +39,14 @@ test "a long run tries every kind with orders that last from a day to a year" {
     and all.has(:joint([[6 * days]]))
 }
 
+test "with seasons, top-ups stop at 56 days apart, and the other kinds still go up to a year" {
+  year = seasons([101, 701])
+  all = methods(supplier([item([6, 6], year)]), 3650, year)
+  expect all.filter_map(method => if method is :periodic(interval) { interval } else { none }).max()
+    == 56
+  expect all.has(:reorder_point([[365], [365]])) and all.has(:joint([[6 * 365], [6 * 365]]))
+}
+
 test "each season's lots and spans are sized from its own sales" {
   // It sells a case a day in season 0, and four in season 1.
   year = seasons([101, 701])

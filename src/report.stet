@@ -53,11 +53,13 @@ fn overview(compared: Comparison) -> Text {
   table_of(rows)
 }
 
-fn instructions(method: Method, supplier: Supplier) -> Text {
+fn instructions(method: Method, supplier: Supplier, year: Calendar = Calendar {}) -> Text {
   rule = match method {
     :reorder_point(_) =>
       "Each evening, order enough lots to bring each item back to its reorder point."
     :periodic(1) => "Each evening, top up each item."
+    :periodic(interval) if year.has_seasons() =>
+      "Every {interval} days from {year.date_text(1)}, top up each item."
     :periodic(interval) => "Every {interval} days, top up each item."
     :joint(_) => "When any item is below its reorder point, top up every item."
   }
@@ -173,7 +175,7 @@ fn details(chosen: Trial, supplier: Supplier, year: Calendar, measure: Measure) 
   }
 
   note = untested_note(chosen.outcomes.map(outcome => outcome.overall))
-  var text = "{instructions(method, supplier)}\n\n{table_of(rows)}{note}"
+  var text = "{instructions(method, supplier, year)}\n\n{table_of(rows)}{note}"
   for season in 0..year.seasons.size {
     text.add("\n{season_details(chosen, supplier, year, season, measure)}")
   }

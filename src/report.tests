@@ -77,6 +77,13 @@ test "the instructions say what to do about a minimum" {
   expect instructions(:joint([[1]]), acme).ends_with("1,500, add the cases that will sell soonest.")
 }
 
+test "with seasons, top-ups give the run's first date, unless they're each evening" {
+  year = seasons([101, 701], "2026-12-31")
+  expect instructions(:periodic(2), steady(), year)
+    == "Every 2 days from 2027-01-01, top up each item."
+  expect instructions(:periodic(1), steady(), year) == "Each evening, top up each item."
+}
+
 // Tea's orders are worth 60 in all, and jam's 240.
 fn details_of(take method: Method, orders: Size = 10) -> Text {
   jam = Item { ..item([1]), name: "Jam", case_size: 12, unit_cost: 2 }
