@@ -898,3 +898,56 @@ test "with seasons, only periodic top-ups are kept to 56 days apart" with scenar
     }
   })
 }
+
+// Replaces the items with these, whose cells end at on_sale_from.
+fn write_items_with_dates(rows: [Str]) {
+  write_file("shop/items.csv", "{items.lines()[0]},on_sale_from\n{rows.join("\n")}\n")
+}
+
+test "an item that first sold over 30 days into the history may be new" with scenarios {
+  with_tool(() => {
+    write_shop(
+      ["Acme,1,,0,0"],
+      [],
+      [
+        "2026-01-01,Mug,0", "2026-01-31,Jam,1", "2026-02-01,Mug,1", "2026-02-01,Cup,1",
+        "2026-03-14,Vase,1", "2026-02-10,Vase,1",
+      ],
+    )
+    write_items_with_dates([
+      "Vase,Acme,1,1,0,lost,,50,", "Mug,Acme,1,1,0,lost,,50,", "Jam,Acme,1,1,0,lost,,50,",
+      "Cup,Acme,1,1,0,lost,,50,2026-01-01", "Mate,Acme,1,1,0,lost,,50,",
+    ])
+    result = run_command("shop --days 1")
+    expect result.exit_code == 0 and result.stdout.ends_with("""
+      This rests on just 0 orders. Raise --days to be surer.
+
+      Vase first sold on 2026-02-10. If it's new, give it an on_sale_from, or its levels will be too low.
+      Mug first sold on 2026-02-01. If it's new, give it an on_sale_from, or its levels will be too low.
+
+      Holding and freight come to 0.00 a year.
+
+      """)
+
+    ledger = run_command("shop --days 1 --ledger")
+    expect ledger.exit_code == 0
+      and ledger.stderr == ""
+      and not ledger.stdout.contains("first sold")
+  })
+}
+
+test "an item that may be new is named even if nothing is recommended" with scenarios {
+  with_tool(() => {
+    write_shop(["Acme,2,,0,0"], [], ["2026-01-01,Mug,0", "2026-03-01,Tea,10", "2026-03-01,Mug,1"])
+    write_items_with_dates(["Tea,Acme,10,1,1,lost,,0,2026-03-01", "Mug,Acme,1,1,0,lost,,50,"])
+    result = run_command("shop --days 2")
+    expect result.exit_code == 1 and result.stdout.ends_with("""
+
+
+      Mug first sold on 2026-03-01. If it's new, give it an on_sale_from, or its levels will be too low.
+
+      No policy is recommended for 1 supplier.
+
+      """)
+  })
+}
