@@ -200,3 +200,41 @@ test "when nothing meets the targets, each season says how close each item came"
 
     """
 }
+
+table SaleDay | days_in: Int {
+  first       | 0
+  last_early  | 30
+  first_late  | 31
+  last        | 60
+}
+
+data Sale { day: SaleDay, is_zero: Bool }
+data Listed { sales: [Sale?; 3], has_date: Bool }
+
+test "a section ends with a line for just those undated items that first sold late" (
+  listed: [Listed; 3],
+  has_seasons: Bool,
+) {
+  var items = "item,supplier,case_size,unit_cost,holding_cost,shortage,opening_stock,on_sale_from\n"
+  var sales = "date,item,units\n2026-01-01,I0,0\n2026-03-02,I0,0\n", expected = ""
+  date_of = ["2026-01-01", "2026-01-31", "2026-02-01", "2026-03-02"]
+  for i, entry in listed {
+    items.add("I{i},Acme,1,1,1,lost,0,{if entry.has_date { "2025-06-01" } else { "" }}\n")
+    rows = entry.sales.filter_map(sale => sale)
+    for sale in rows {
+      sales.add("{date_of[Int(sale.day)]},I{i},{if sale.is_zero { 0 } else { 90 }}\n")
+    }
+
+    first = rows.filter(sale => not sale.is_zero).min_by(sale => sale.day.days_in) else continue
+    if entry.has_date or first.day is :first | :last_early { continue }
+    expected.add("I{i} first sold on {date_of[Int(first.day)]}. ")
+    expected.add("If it's new, give it an on_sale_from, or its levels will be too low.\n")
+  }
+
+  suppliers = "supplier,lead_days,days_late,minimum,freight\nAcme,2,,0,0\n"
+  seasons_text: Text? = if has_seasons { "season,starts\nA,03-02\nB,03-05\n" } else { none }
+  found = input.parse(suppliers, items, sales, 95, seasons_text)
+  text = section(comparison.compare(found.suppliers[0], 9, 1, found.calendar))
+  expect text.count("first sold") == expected.count("first sold") and not text.ends_with("\n\n")
+  expect expected.is_empty() or text.ends_with("\n\n{expected}") and not text.contains("\n\n\n")
+}
