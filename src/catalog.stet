@@ -74,6 +74,16 @@ pub fn History.new(days: Positive, take by_age: Map<Int, Units>, year: Calendar)
 // Nothing was sold on a day that has no entry.
 pub fn History.sold(self, age: Int) -> Units { @by_age.get(age) else 0 }
 
+// The age of the oldest day with a sale. A row of 0 units isn't one.
+pub fn History.first_sale(self) -> Int? {
+  claim if result is some(first) { @sold(first) > 0 }
+  claim every age: Int {
+    if @sold(age) > 0 { result is some(first) and age <= first }
+  }
+
+  @by_age.keys().filter(age => @sold(age) > 0).max()
+}
+
 pub fn History.has_day_in(self, season: Int) -> Bool { @by_season.has(season) }
 
 // If the item has no day in this season, all of its days stand in.
@@ -90,6 +100,7 @@ pub data Item {
   target: Target,  // the share of demand to serve from the shelf
   history: History,
   opening_stock: Units? = none,
+  has_on_sale_from: Bool = false,  // if not, its history has every day on record
 }
 
 // An item's cap is a year's sales, rounded up to whole cases, and at least one case.

@@ -244,6 +244,7 @@ pub fn parse(
         year,
       ),
       opening_stock: cells.opening_stock,
+      has_on_sale_from: cells.on_sale_from is not none,
     })
   }
 

@@ -13,6 +13,9 @@ import ./trial { Money, Outcome, Trial, days_in_year }
 // With fewer orders than this, the start and the end of the run sway its figures.
 const fewest_reliable_orders = 10
 
+// An item whose first sale came longer than this after the history's first day may be new.
+const latest_first_sale_days = 30
+
 fn money(amount: Money) -> Text { amount.text().with_commas() }
 
 fn percent(share: Percent) -> Text { "{share}%" }
@@ -218,6 +221,20 @@ fn shortfalls(compared: Comparison) -> Text {
   text
 }
 
+// What ends a supplier's section.
+fn new_item_note(items: [Item], year: Calendar) -> Text {
+  var lines = ""
+  for item in items {
+    if item.has_on_sale_from { continue }
+    age = item.history.first_sale() else continue
+    if item.history.days - 1 - age <= latest_first_sale_days { continue }
+    lines.add("{printf.replace_control_chars(item.name)} first sold on {year.date_text(-age)}. ")
+    lines.add("If it's new, give it an on_sale_from, or its levels will be too low.\n")
+  }
+
+  if lines.is_empty() { "" } else { "\n{lines}" }
+}
+
 pub fn section(compared: Comparison) -> Text {
   (supplier, year) = (compared.supplier, compared.scenario.calendar)
   verdict = if compared.recommended is some(chosen) {
@@ -228,6 +245,7 @@ pub fn section(compared: Comparison) -> Text {
   }
 
   "== {printf.replace_control_chars(supplier.name)} ==\n\n{overview(compared)}\n{verdict}"
+    + new_item_note(supplier.items, year)
 }
 
 pub fn heading(found: Catalog, length: Days, seed: Int, measure: Measure) -> Text {

@@ -163,6 +163,12 @@ test "a name can't put control characters on the terminal" {
   expect not section(comparison.compare(acme, 20, 1)).contains("\u{1b}")
 }
 
+test "nor can an item's that may be new" {
+  acme = supplier([Item { ..item(List.filled(31, 0) + [1]), name: "\u{1b}[2J" }])
+  text = section(comparison.compare(acme, 20, 1))
+  expect text.contains("first sold") and not text.contains("\u{1b}")
+}
+
 test "nor can a season's, or an item's in a season's notes" {
   var year = seasons([101, 105])
   year.seasons[1].name = "\u{1b}[2J"
