@@ -919,15 +919,34 @@ test "an item that first sold over 30 days into the history may be new" with sce
       "Cup,Acme,1,1,0,lost,,50,2026-01-01", "Mate,Acme,1,1,0,lost,,50,",
     ])
     result = run_command("shop --days 1")
-    expect result.exit_code == 0 and result.stdout.ends_with("""
-      This rests on just 0 orders. Raise --days to be surer.
+    expect result == CommandResult {
+      stdout: units_heading("2026-01-01 to 2026-03-14 (73 days)", "1 day") + """
+        Policy               Tested  Orders  Holding  Freight  Total
+        Fixed reorder point       2     0.0     0.00     0.00   0.00
+        Periodic top-up           1     0.0     0.00     0.00   0.00
+        Joint order               1     0.0     0.00     0.00   0.00
 
-      Vase first sold on 2026-02-10. If it's new, give it an on_sale_from, or its levels will be too low.
-      Mug first sold on 2026-02-01. If it's new, give it an on_sale_from, or its levels will be too low.
+        Recommended: Fixed reorder point
+        Each evening, order enough lots to bring each item back to its reorder point.
 
-      Holding and freight come to 0.00 a year.
+        Item  Case  Reorder below  Cases in a lot     Served  Target  Holding  Freight
+        Vase     1              0              10   untested  95.00%     0.00     0.00
+        Mug      1              0               5   untested  95.00%     0.00     0.00
+        Jam      1              0               5   untested  95.00%     0.00     0.00
+        Cup      1              0               5   untested  95.00%     0.00     0.00
+        Mate     1              0               1  no demand  95.00%     0.00     0.00
 
-      """)
+        An untested item never sold more than its opening stock. Raise --days to test its levels.
+
+        This rests on just 0 orders. Raise --days to be surer.
+
+        Vase first sold on 2026-02-10. If it's new, give it an on_sale_from, or its levels will be too low.
+        Mug first sold on 2026-02-01. If it's new, give it an on_sale_from, or its levels will be too low.
+
+        Holding and freight come to 0.00 a year.
+
+        """,
+    }
 
     ledger = run_command("shop --days 1 --ledger")
     expect ledger.exit_code == 0
@@ -941,13 +960,71 @@ test "an item that may be new is named even if nothing is recommended" with scen
     write_shop(["Acme,2,,0,0"], [], ["2026-01-01,Mug,0", "2026-03-01,Tea,10", "2026-03-01,Mug,1"])
     write_items_with_dates(["Tea,Acme,10,1,1,lost,,0,2026-03-01", "Mug,Acme,1,1,0,lost,,50,"])
     result = run_command("shop --days 2")
-    expect result.exit_code == 1 and result.stdout.ends_with("""
+    expect result == CommandResult {
+      exit_code: 1,
+      stdout: units_heading("2026-01-01 to 2026-03-01 (60 days)", "2 days") + """
+        Policy               Tested  Orders  Holding  Freight            Total
+        Fixed reorder point       2       -        -        -  misses a target
+        Periodic top-up           1       -        -        -  misses a target
+        Joint order               1       -        -        -  misses a target
 
+        Nothing is recommended, since no tested policy meets every target.
 
-      Mug first sold on 2026-03-01. If it's new, give it an on_sale_from, or its levels will be too low.
+        Item  Best served  Target
+        Tea         0.00%  95.00%
+        Mug      untested  95.00%
 
-      No policy is recommended for 1 supplier.
+        An untested item never sold more than its opening stock. Raise --days to test its levels.
 
-      """)
+        Mug first sold on 2026-03-01. If it's new, give it an on_sale_from, or its levels will be too low.
+
+        No policy is recommended for 1 supplier.
+
+        """,
+    }
+  })
+}
+
+test "an item that has sold is untested, but for a season whose days had no sale" with scenarios {
+  with_tool(() => {
+    write_shop(
+      ["Acme,1,,0,0"],
+      ["Pump,Acme,1,400,0,lost,,5"],
+      ["2026-01-01,Pump,1", "2026-03-02,Pump,0"],
+    )
+    write_seasons("Spring,03-01\nRest,03-04")
+    expect run_command("shop --days 2") == CommandResult {
+      stdout: units_heading("2026-01-01 to 2026-03-02 (61 days)", "2 days") + """
+        Policy               Tested  Orders  Holding  Freight  Total
+        Fixed reorder point       2     0.0     0.00     0.00   0.00
+        Periodic top-up           1     0.0     0.00     0.00   0.00
+        Joint order               1     0.0     0.00     0.00   0.00
+
+        Recommended: Fixed reorder point
+        Each evening, order enough lots to bring each item back to its reorder point.
+
+        Item  Case    Served  Target  Holding  Freight
+        Pump     1  untested  95.00%     0.00     0.00
+
+        An untested item never sold more than its opening stock. Raise --days to test its levels.
+
+        Spring starts on 03-01. Change to these levels 1 day before.
+
+        Item  Reorder below  Cases in a lot     Served
+        Pump              0               1  no demand
+
+        Rest starts on 03-04. Change to these levels 1 day before.
+
+        Item  Reorder below  Cases in a lot    Served
+        Pump              0               6  untested
+
+        An untested item never sold more than its opening stock. Raise --days to test its levels.
+
+        This rests on just 0 orders. Raise --days to be surer.
+
+        Holding and freight come to 0.00 a year.
+
+        """,
+    }
   })
 }
