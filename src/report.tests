@@ -1,5 +1,6 @@
 import ./samples { item, seasons, supplier }
 import ./stock
+import ./scenario
 
 // It sells a case a day.
 fn steady() -> Supplier {
@@ -243,4 +244,48 @@ test "a section ends with a line for just those undated items that first sold la
   text = section(comparison.compare(found.suppliers[0], 9, 1, found.calendar))
   expect text.count("first sold") == expected.count("first sold") and not text.ends_with("\n\n")
   expect expected.is_empty() or text.ends_with("\n\n{expected}") and not text.contains("\n\n\n")
+}
+
+// Whether it sold on each of the last few days.
+data SlowSeller { sold: [Bool; 6], days_on_sale: DaysOnSale }
+type DaysOnSale = Int where 1 <= it <= 6
+
+test "no demand is shown just where no draw could have had any, and untested has its line" (
+  sellers: [SlowSeller; 2],
+  seed: u8,
+  has_seasons: Bool,
+  is_blocked: Bool,
+) {
+  year = if has_seasons { seasons([101, 103, 1230]) } else { Calendar {} }
+  slow = List.filled_by(2, i => {
+    sold = sellers[i].sold.first_items(sellers[i].days_on_sale)
+    Item {
+      ..item(sold.map(is_sold => catalog.Units(if is_sold { 1 } else { 0 })), year),
+      name: "I{i}",
+    }
+  })
+
+  jam = Item {
+    ..item([5], year),
+    name: "Jam",
+    target: 100,
+    opening_stock: if is_blocked { 0 } else { 10 },
+  }
+
+  acme = supplier(slow + [jam])
+  text = section(comparison.compare(acme, if has_seasons { 3 } else { 1 }, seed, year))
+
+  // The first table is for the whole run, and the others are for the seasons.
+  tables = text.split_text("\nItem ").list()[1..]
+  days = scenario.draw(acme, 20_000, seed, :practice, year).days
+  expect tables.size == 1 + year.seasons.size
+  for t, shown in tables {
+    has_untested = shown.lines()[1..=acme.items.size].any(row => row.contains("untested"))
+    expect shown.count(untested_line) == if has_untested { 1 } else { 0 }
+    for i in 0..slow.size {
+      row = shown.lines()[1 + i]
+      may_sell = days.any(day => (t == 0 or day.season == t - 1) and day.demand[i] > 0)
+      expect row.contains("no demand") == not may_sell
+    }
+  }
 }
