@@ -91,6 +91,12 @@ pub fn History.rate(self, season: Int) -> Rate {
   @by_season.get(season) else Rate { total: @total, days: @days }
 }
 
+// Whether there's a sale on any of the days that this season's demand is drawn from, or on any day
+// at all if `season` is none.
+pub fn History.may_sell_in(self, season: Size?) -> Bool {
+  if season is some(s) { @rate(s).total > 0 } else { @total > 0 }
+}
+
 pub data Item {
   name: Text,
   case_size: CaseSize,

@@ -20,14 +20,31 @@ fn money(amount: Money) -> Text { amount.text().with_commas() }
 
 fn percent(share: Percent) -> Text { "{share}%" }
 
-fn served(given: Service) -> Text {
-  if given.share() is some(share) { return percent(share) }
-  if given.is_untested() { "untested" } else { "no demand" }
+// What a table says of an item's service.
+type Served = share(Percent) | untested | no_demand
+
+// `season` is none for the whole run.
+fn service_in(outcome: Outcome, season: Size?) -> Service {
+  if season is some(s) { outcome.seasons[s] } else { outcome.overall }
+}
+
+// This goes by the history, since an item that seldom sells may have no demand in one run.
+fn served(outcome: Outcome, item: Item, season: Size? = none) -> Served {
+  if service_in(outcome, season).share() is some(share) { return :share(share) }
+  if item.history.may_sell_in(season) { :untested } else { :no_demand }
+}
+
+fn Served.cell(self) -> Text {
+  match self {
+    :share(share) => percent(share)
+    :untested => "untested"
+    :no_demand => "no demand"
+  }
 }
 
 // What follows a table that shows each item's service.
-fn untested_note(shown: [Service]) -> Text {
-  if not shown.any(given => given.is_untested()) { return "" }
+fn untested_note(shown: [Served]) -> Text {
+  if not shown.has(:untested) { return "" }
   "\nAn untested item never sold more than its opening stock. Raise --days to test its levels.\n"
 }
 
@@ -137,12 +154,13 @@ fn season_details(
   season: Size,
   measure: Measure,
 ) -> Text {
-  shown = chosen.outcomes.map(outcome => outcome.seasons[season])
+  shown =
+    List.filled_by(supplier.items.size, i => served(chosen.outcomes[i], supplier.items[i], season))
   var rows: List<List<Text>> = [["Item"] + setting_names(chosen.policy.method) + ["Served"]]
   for i, item in supplier.items {
     levels =
       settings(chosen.policy, season, i, measure.step(item)).map(number => number.with_commas())
-    rows.push([item.name] + levels + [served(shown[i])])
+    rows.push([item.name] + levels + [shown[i].cell()])
   }
 
   lead = supplier.lead_days.with_noun("day", "days")
@@ -159,6 +177,7 @@ fn details(chosen: Trial, supplier: Supplier, year: Calendar, measure: Measure) 
 
   var rows: List<List<Text>> = [header]
   freight = chosen.freight_shares(supplier.items)
+  shown = List.filled_by(supplier.items.size, i => served(chosen.outcomes[i], supplier.items[i]))
   for i, item in supplier.items {
     outcome = chosen.outcomes[i]
     var row: List<Text> = [item.name, item.case_size.with_commas()]
@@ -169,7 +188,7 @@ fn details(chosen: Trial, supplier: Supplier, year: Calendar, measure: Measure) 
     }
 
     row.extend([
-      served(outcome.overall),
+      shown[i].cell(),
       percent(outcome.target),
       money(outcome.holding),
       money(freight[i]),
@@ -177,8 +196,7 @@ fn details(chosen: Trial, supplier: Supplier, year: Calendar, measure: Measure) 
     rows.push(row)
   }
 
-  note = untested_note(chosen.outcomes.map(outcome => outcome.overall))
-  var text = "{instructions(method, supplier, year)}\n\n{table_of(rows)}{note}"
+  var text = "{instructions(method, supplier, year)}\n\n{table_of(rows)}{untested_note(shown)}"
   for season in 0..year.seasons.size {
     text.add("\n{season_details(chosen, supplier, year, season, measure)}")
   }
@@ -194,27 +212,26 @@ fn details(chosen: Trial, supplier: Supplier, year: Calendar, measure: Measure) 
 
 // Says how close each item came, in whichever trial served it best. An item has the same demand and
 // opening stock in every trial, so the most units is the best share.
-fn best_served(compared: Comparison, service_of: fn(Outcome) -> Service) -> Text {
+fn best_served(compared: Comparison, season: Size? = none) -> Text {
   items = compared.supplier.items
   best = List.filled_by(items.size, i => {
-    all = compared.trials.map(tried => service_of(tried.outcomes[i]))
-    all.max_by(given => given.from_shelf) else panic("every kind of policy is tried")
+    closest = compared.trials.max_by(tried => service_in(tried.outcomes[i], season).from_shelf)
+      else panic("every kind of policy is tried")
+    served(closest.outcomes[i], items[i], season)
   })
 
   var rows: List<List<Text>> = [["Item", "Best served", "Target"]]
-  for i, item in items {
-    rows.push([item.name, served(best[i]), percent(item.target)])
-  }
+  for i, item in items { rows.push([item.name, best[i].cell(), percent(item.target)]) }
 
   "{table_of(rows)}{untested_note(best)}"
 }
 
 fn shortfalls(compared: Comparison) -> Text {
   year = compared.scenario.calendar
-  var text = best_served(compared, outcome => outcome.overall)
+  var text = best_served(compared)
   for i, season in year.seasons {
     text.add("\n{season_start(season)}\n\n")
-    text.add(best_served(compared, outcome => outcome.seasons[i]))
+    text.add(best_served(compared, i))
     text.add(stand_in_note(compared.supplier.items, year, i))
   }
 

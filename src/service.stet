@@ -56,9 +56,6 @@ pub fn Service.share(self) -> Percent? {
   Percent.units(Int(i128(@from_shelf - @opening) * 10_000 / (@demanded - @opening)))
 }
 
-// The item had demand, but its opening stock would have served that under any policy.
-pub fn Service.is_untested(self) -> Bool { 0 < @demanded <= @opening }
-
 // A target's units are hundredths of a percent.
 pub spec fn is_on_target(service: Service, target: Target) -> Bool {
   demanded = service.demanded - service.opening
