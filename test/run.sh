@@ -50,6 +50,23 @@ if [ -w /dev/full ]; then
   expect_text err 'the output is incomplete'
 fi
 
+# A seasons.csv that's a link to nothing isn't taken for a missing one, wherever it points.
+for target in seasons-2026.csv gone/seasons.csv ../elsewhere.csv sales.csv/x seasons.csv; do
+  ln -s "$target" shop/seasons.csv
+  for option in --in-cases --ledger; do
+    expect_exit 2 "$PROGRAM" shop "$option"
+    expect_text err seasons.csv
+    [ ! -s out ]
+  done
+  rm shop/seasons.csv
+done
+
+# A link to a sheet that's there is followed.
+printf 'season,starts\nEarly,03-01\nLate,03-03\n' > shop/seasons-2026.csv
+ln -s seasons-2026.csv shop/seasons.csv
+expect_exit 0 "$PROGRAM" shop --days 400
+expect_text out 'Late starts on 03-03.'
+
 expect_exit 2 "$PROGRAM" missing
 expect_text err 'no such file or folder'
 
