@@ -35,8 +35,9 @@ const exit_bad_input = 2
 const exit_output_lost = 3
 const exit_closed_pipe = 141  // what a shell reports for other tools after `| head`
 
+// A broken link exists, so it's refused, though reading it fails just as a missing file does.
 fn read_optional(file: Path) -> Text? {
-  io.read_text(file) catch io.Error { reason: :missing, .. } { return none }
+  if io.exists(file) { io.read_text(file) } else { none }
 }
 
 fn read_catalog(folder: Path, target: Target, length: Days) -> Catalog {
