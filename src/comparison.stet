@@ -38,14 +38,49 @@ fn solo_lot(supplier: Supplier, item: Item, rate: Rate, year: Calendar) -> Posit
   max(lot_of(item, economic, year), for_minimum)
 }
 
+// No lot or gap is above its item's cap, except a lot that one case less would put under the
+// minimum.
+spec fn is_within_caps(method: Method, supplier: Supplier) -> Bool {
+  match method {
+    :reorder_point(lots) => every row in lots {
+      every i, item in supplier.items {
+        lot = row.get(i) else 1
+        lot <= item.cap_in_cases()
+          or (lot - 1) * item.case_size * item.unit_cost.units < supplier.minimum.units
+      }
+    }
+    :periodic(_) => true
+    :joint(spans) => every row in spans {
+      every i, item in supplier.items {
+        (row.get(i) else 0) <= item.cap_in_cases() * item.case_size
+      }
+    }
+  }
+}
+
 fn methods(supplier: Supplier, length: Days, year: Calendar = Calendar {}) -> List<Method> {
   claim every kind: Kind {
     any method in result { method.kind() == kind }
   }
 
+  claim if year.has_seasons() {
+    every method in result { is_within_caps(method, supplier) }
+  }
+
+  claim if year.has_seasons() {
+    every method in result {
+      if method is :periodic(interval) { interval <= 56 }
+    }
+  }
+
   solo_lots = supplier.map_seasons(year, (item, rate) => solo_lot(supplier, item, rate, year))
   var all: List<Method> = [:reorder_point(solo_lots)]
-  for cycle in cycles {
+  for at, cycle in cycles {
+    // The first cycle is a day, which is tried with every kind.
+    invariant at == 0 or every kind: Kind {
+      any method in all { method.kind() == kind }
+    }
+
     if cycle > 1 and cycle * fewest_repeats > length { break }
 
     lots = supplier.map_seasons(year, (item, rate) => lot_of(item, rate.mean() * F64(cycle), year))
@@ -92,6 +127,16 @@ fn try_method(
   claim if succeeds { has_verdict(result, method, supplier, future, measure) }
   claim if succeeds and measure is :cases {
     every tried in result { tried.policy.is_in_whole_cases(supplier.items) }
+  }
+
+  claim if succeeds and is_within_caps(method, supplier) {
+    every tried in result { is_within_caps(tried.policy.method, supplier) }
+  }
+
+  claim if succeeds {
+    every tried in result {
+      if tried.policy.method is :periodic(_) { tried.policy.method == method }
+    }
   }
 
   levels = tuning.fit(supplier, method, practice)
@@ -145,26 +190,6 @@ proof fn seasons_are_stocked(tried: Trial, supplier: Supplier, scenario: Scenari
       part = tried.outcomes[i].seasons[s]
       (part.demanded - part.from_shelf) * 10_000
         <= (10_000 - supplier.items[i].target.units) * max(part.demanded - part.opening, 0)
-    }
-  }
-}
-
-// No lot or gap is above its item's cap, except a lot that one case less would put under the
-// minimum.
-spec fn is_within_caps(method: Method, supplier: Supplier) -> Bool {
-  match method {
-    :reorder_point(lots) => every row in lots {
-      every i, item in supplier.items {
-        lot = row.get(i) else 1
-        lot <= item.cap_in_cases()
-          or (lot - 1) * item.case_size * item.unit_cost.units < supplier.minimum.units
-      }
-    }
-    :periodic(_) => true
-    :joint(spans) => every row in spans {
-      every i, item in supplier.items {
-        (row.get(i) else 0) <= item.cap_in_cases() * item.case_size
-      }
     }
   }
 }

@@ -91,6 +91,16 @@ pub fn Policy.in_whole_cases(self, items: [Item]) -> Policy {
     }
   }
 
+  // A gap that fitted in some number of cases still does.
+  claim if result.method is :joint(rounded) and @method is :joint(spans) {
+    every s, row in rounded {
+      every i, item in items {
+        (row.get(i) else 0)
+          <= (spans.get(s)?.get(i) else 0).ceil_div(item.case_size) * item.case_size
+      }
+    }
+  }
+
   levels = round_up_to_cases(items, @levels.size, (s, i) => @levels[s][i])
   :joint(spans) = @method else return Policy { method: @method, levels }
 

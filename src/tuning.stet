@@ -6,7 +6,7 @@ import ./policy { Measure, Method, Policy }
 import ./scenario { Scenario }
 import ./simulation { starting_units, total_demand }
 import ./stock { Count }
-import ./trial { Outcome, Trial, is_earned, is_fair, is_served }
+import ./trial { Outcome, Trial, is_earned, is_fair, is_served, serves_all }
 
 // The search for one item's level in one season. It climbs in growing steps until a level is
 // enough, and then halves the range. It gives up at the ceiling.
@@ -281,6 +281,14 @@ fn cut_levels(
   indexes: [Size],
   scenario: Scenario,
 ) {
+  proved require is_fair(best, supplier, scenario) and is_earned(best, supplier, scenario)
+  claim is_fair(best, supplier, scenario) and is_earned(best, supplier, scenario)
+  claim best.policy.method == (old best).policy.method
+  claim best == old best or serves_all(best)
+  claim if (old best).policy.is_in_whole_cases(supplier.items) {
+    best.policy.is_in_whole_cases(supplier.items)
+  }
+
   if indexes.is_empty() { return }
   var policy = copy best.policy
   for i in indexes { policy.levels[season][i] = supplier.items[i].cap_in_units() }
@@ -304,6 +312,14 @@ fn cut_levels(
 // then be missed. The search leaves such levels in a season that it gave up on, or that it raised
 // along with the others. A season's are tried together, since a run for each would be too slow.
 pub fn cut_to_caps(supplier: Supplier, edit best: Trial, scenario: Scenario) {
+  proved require is_fair(best, supplier, scenario) and is_earned(best, supplier, scenario)
+  claim is_fair(best, supplier, scenario) and is_earned(best, supplier, scenario)
+  claim best.policy.method == (old best).policy.method
+  claim best == old best or serves_all(best)
+  claim if (old best).policy.is_in_whole_cases(supplier.items) {
+    best.policy.is_in_whole_cases(supplier.items)
+  }
+
   if not scenario.calendar.has_seasons() or not best.meets_targets() { return }
   loop {
     before = copy best.policy.levels
