@@ -1,11 +1,7 @@
 # Notes
 
 ## Open questions about the spec
-- May `--in-cases` change more than how the levels are written? The ticket only asks to round them
-  up. But a rounded level is another policy, which holds more stock and can even miss a target, so
-  the figures for units would break rule 6. The rounded levels are therefore tested, and the report
-  and the ledger are theirs. By rules 6 and 7, a level can then be raised further, or another policy
-  recommended. The example's House blend gets 5 and 22, but Paper Co changes to a joint order.
+None.
 
 ## Rules that must always hold
 1. Stock adds up: opening stock plus receipts minus shipments is closing stock, in whole units, and
@@ -31,6 +27,9 @@
 13. Seasons change no answer, and cost no time, for a folder without seasons.csv.
 14. With `--in-cases`, every level in the report is a whole number of cases, and no top-up level is
     below its reorder point. Without it, no report or ledger changes, or takes longer.
+15. With seasons, no lot or gap is above its item's cap, except a lot that the minimum needs, and
+    periodic top-ups are at most 56 days apart.
+16. `no demand` is never shown for demand that's drawn from days with a sale.
 
 ## Other rules
 - The target is for each item, so that a best seller can't hide an empty shelf beside it.
@@ -44,15 +43,21 @@
   slow seller can keep a level that's too high.
 - A season that misses a target has its own level raised first. Once that covers its worst demand
   until the next delivery, the season before it is raised, and so on back, and at last all of them.
+- A policy that meets its targets has each level that's above the cap cut to it, and only keeps one
+  if a run with that cut misses a target. Seasons go in the sheet's order, and a season's items are
+  tried together. The cut policy takes the place of the uncut one, even if it costs more, so only it
+  counts as tested: under `Tested`, and in rule 7.
+- A joint order's top-up level may be above the cap, by as much as its reorder point.
 - Of policies that cost the same to the cent, the one that was tested first is recommended.
-- The share served is shown rounded down. An item with no demand meets any target, and shows
-  `no demand`.
+- The share served is shown rounded down. An item with no demand in the run meets any target.
 - A table with an untested item is followed by one line that says to raise `--days`, ahead of any
   warning about few orders.
 - Holding is charged on each night's stock, freight when an order is placed, and a year is 365 days.
 - Freight is shared among a supplier's items by the value ordered of each over the whole run.
 - The history runs from the first date in sales.csv to the last, for all items. A row of 0 units can
-  extend it, even from before its item's `on_sale_from`. Rows for the same item and date add up.
+  extend it, even from before its item's `on_sale_from`.
+- Any `on_sale_from` stops the line that says an item may be new, even one from before the history.
+  `--ledger` never prints that line.
 - A refusal for a gap in sales.csv names the dates on both sides of the earliest one.
 - A `--target` above 0 and at most 1 is refused even if every item has its own target.
 - Sales are taken to be demand, so past days with an empty shelf understate it.
@@ -67,17 +72,19 @@
   decimal places, and lead times, delays and `--days` go up to 100,000. If a total of money is
   too large to hold, the run stops with exit code 2.
 - A season's start has two digits each for the month and the day, so `1-5` is refused.
-- A seasons.csv that's empty or can't be read is refused. Only a missing one means no seasons.
+- A seasons.csv that's empty, can't be read or is a broken link is refused. Only a missing one means
+  no seasons.
 - A day of the history counts for its season even if it has no row. A season has to be reached by a
   day of the run itself, and not just by looking `lead_days` ahead.
 - A supplier's past days are drawn from those on which at least one of its items was on sale.
-- An item with no history in a season has its average over all of its own days as its rate there.
-  The line that says so follows a Best served table too.
+- An item with no history in a season has its average over all of its own days as its rate there,
+  for its cap too. The line that says so follows a Best served table too.
 - A season's Best served is from whichever trial served the item best in that season.
 - The calendar goes on past the year 9999, with five digits for the year in the ledger.
 - With `--in-cases`, a joint order's reorder point and top-up level are each rounded up from their
   own number of units, so they can come out the same.
-- With `--in-cases`, only policies in whole cases count as tested: under `Tested` and `Best served`,
-  and in rules 7 and 8. The search in units just proposes them.
+- With `--in-cases`, the rounded levels are the ones that are tested, recommended and shown in the
+  ledger. Only they count under `Tested` and `Best served`, and in rules 7 and 8. The search in units
+  just proposes them.
 - Leaving out a part case rounds down, below 0 too. So 5 units owed, with none on hand or on order,
   count as -1 case, which is below a reorder point of 0.

@@ -49,6 +49,13 @@ Put these CSV files in a folder, as in example/. Only seasons.csv is optional.
 | sales.csv | `date`, `item`, `units` | a date is written 2026-10-05. A day with no row sold nothing |
 | seasons.csv | `season`, `starts` | its name, and the day that it starts each year, written 11-15 |
 
+A row of sales is one day's, so don't give weekly or monthly totals. Repeated rows for the same item
+and date add up.
+
+Without an `on_sale_from`, a new item's sales are spread over the whole history, and its levels are
+too low. So if such an item's first sale is more than 30 days after the history's first day, a line
+at the end of its supplier's section says so. A row of 0 units isn't a sale.
+
 A target is a percent, such as 95. One that's above 0 and at most 1 is refused, here or in `--target`.
 
 One mistyped date would thin out all demand. So sales.csv is refused if two of its dates, with none
@@ -69,13 +76,15 @@ Filling out adds one case at a time, and stops as soon as the order meets the mi
 goes to the item that, with that case, would be back down to its reorder point soonest at its
 average rate of sales. A tie goes to the item that's listed first.
 
-Each kind is tried with orders that last from a day to a year. Its levels are fitted on a practice
-run, and then tested on fresh draws that every policy shares, and raised where they fall short.
+Each kind is tried with orders that last from a day to a year, within the limits under Seasons if
+you have any. Its levels are fitted on a practice run, and then tested on fresh draws that every
+policy shares, and raised where they fall short.
 
 A run is 50 years, or `--days`. That takes about a minute for 1,000 items on four cores, or a few
 minutes if they share one large minimum. The figures are still a sample: on other draws, the
 example's items fall short of their targets by up to about two points. An item that seldom sells, or
-a shorter run, can be off by several. Trends aren't modeled.
+a shorter run, can be off by several. Trends aren't modeled. Each day is drawn by itself, so if your
+busy days come in a row, the levels can do much worse than shown.
 
 An item's first units of demand, up to its opening stock, count neither as demand nor as served when
 its service is judged. That goes for the stock that a blank `opening_stock` gives, too. With an
@@ -83,9 +92,10 @@ opening stock of 60, demand of 100 and 92 served from the shelf, it served 32 of
 share has to meet the target, and is the one in the report. Costs and the ledger cover the whole run,
 opening stock included.
 
-An item that had demand, but no more than its opening stock, shows `untested`. It doesn't block a
-recommendation, but raise `--days` before you use its levels. Shortages before the first delivery
-count, so a small `opening_stock` can put a high target out of reach.
+An item shows `untested` if it has a sale in its history, but the run had no demand for it beyond
+its opening stock, or none at all. It doesn't block a recommendation, but raise `--days` before you
+use its levels. Only an item that has never sold shows `no demand`. Shortages before the first
+delivery count, so a small `opening_stock` can put a high target out of reach.
 
 ## Seasons
 Add a seasons.csv to get levels for each season. This tea shop's sales triple for six weeks a year:
@@ -138,8 +148,18 @@ orders and orders on their way carry across seasons. The ledger gains `date` and
 for the row's own day.
 
 Each item has to meet its target in every season, all years together, as well as over the run. The
-run's first units, up to the opening stock, count in no season. A season with only such demand shows
-`untested`, and one with none shows `no demand`. Costs cover the whole run.
+run's first units, up to the opening stock, count in no season. A season with no other demand shows
+`untested`, or `no demand` if none of the days that it's drawn from had a sale. Costs cover the whole
+run.
+
+With seasons, two limits apply:
+- **Each item has a cap,** which is a year's sales, rounded up to whole cases, and at least one case.
+  A year's sales is its daily rate in each season times that season's days, in a year of 365. Any
+  larger lot is cut to the cap, and so is any larger gap between a joint order's reorder point and
+  top-up level. A lot may still be raised to meet the minimum. A reorder point or a periodic level
+  goes above the cap only to meet a target.
+- **Periodic top-ups are at most 56 days apart.** Unless they're each evening, the report gives the
+  date that they're counted from, as in "Every 3 days from 2026-10-06, top up each item." Keep to it.
 
 The levels are tested together, so use them together. If deliveries are late or top-ups are far
 apart, a busy season starts on stock from the season before, whose levels are then raised to cover
@@ -180,7 +200,7 @@ results are only tested.
 
 Your own shelves can do much worse than the simulation if they differ from it. It assumes that a
 late order never holds up the ones behind it. It also starts periodic top-ups on the day after the
-history ends. With seasons, starting on another day can leave you far short of your targets.
+history ends. With seasons, the report gives that date, and starting on another can leave you short.
 
 **The books**
 - Opening stock plus receipts minus shipments is closing stock, in whole units.
@@ -215,6 +235,11 @@ history ends. With seasons, starting on another day can leave you far short of y
   with huge levels in every season: its opening stock, plus the minimum, plus the whole run's demand.
 - The items' shares of the freight add up to it.
 
+**Limits with seasons**
+- No tested policy has a lot or a gap above its item's cap, except a lot that would be under the
+  minimum with one case less. Working out a year's sales, for the cap, is only tested.
+- No tested policy has periodic top-ups that are more than 56 days apart.
+
 **Levels in cases**
 - Every tested policy's reorder points and top-up levels are whole cases, in every season. All of
   the above holds for those very levels.
@@ -235,10 +260,13 @@ divides exactly, so printing never rounds it. If a check failed, the program wou
 - That past days and delays come up equally often, that a supplier's items share a past day, and
   that the draws are independent.
 - Which order cycles and lots are tried, that the search finds low levels, and that it ends.
+- That a reorder point or a periodic level is only above the cap to meet a target. A season's items
+  are tried at the cap together, so now and then one stays above it that could have been cut alone.
 - That freight is shared by value.
 - That `--in-cases` turns on the rules for cases, and starts from the levels found in units.
-- The printed report, the ledger and the exit codes. That includes which items are called untested,
-  and that each row has the levels, lot and case size of its own item and season.
+- The printed report, the ledger and the exit codes. That includes which items show `untested` or
+  `no demand`, which may be new, the date that top-ups start on, and that each row has the levels,
+  lot and case size of its own item and season.
 
 The simulation and filling out are also compared with slow models. test/audit.py follows the printed
 instructions through the ledger, case by case, and works out the report's figures again, with and
