@@ -166,7 +166,8 @@ apart, a busy season starts on stock from the season before, whose levels are th
 it. A very short peak can raise them a long way. And a season that lives on what the one before it
 left over can have very low levels.
 
-Seasons take longer to fit: about five minutes for 1,000 items with twelve of them.
+Seasons take longer to fit: about five minutes for 1,000 items with twelve of them. A large minimum,
+or many items that sell only a few a year, can each make that take twice as long or more.
 
 ## Levels in cases
 To get levels for shelf labels, add `--in-cases`, with any of the other options:
