@@ -1,13 +1,15 @@
 // Chooses the methods to test for one supplier, tries them all on one scenario, and recommends one.
 import parallel
 import ./calendar { Calendar }
+import ./cap
 import ./catalog { Days, Item, Positive, Rate, Supplier }
+import ./confirming { is_conclusive }
+import ./fitting
 import ./policy { Kind, Measure, Method, Policy, is_within_a_case }
 import ./scenario { Scenario }
 import ./simulation { first_units_in, season_demand, starting_units, total_demand }
 import ./stock { Count }
 import ./trial { Trial, days_in_year, is_earned, is_fair, serves_all }
-import ./tuning { is_conclusive }
 
 // The numbers of days that one order might be meant to last.
 const cycles: List<Positive> = [1, 2, 3, 4, 5, 7, 10, 14, 21, 28, 42, 56, 91, 182, 365]
@@ -139,17 +141,17 @@ fn try_method(
     }
   }
 
-  levels = tuning.fit(supplier, method, practice)
+  levels = fitting.fit(supplier, method, practice)
 
   // A level that needn't be above its cap isn't allowed, so the trial that had it is replaced.
-  var in_units = tuning.confirm(supplier, Policy { method, levels }, future)
-  tuning.cut_to_caps(supplier, edit in_units[in_units.size - 1], future)
+  var in_units = confirming.confirm(supplier, Policy { method, levels }, future)
+  cap.cut_to_caps(supplier, edit in_units[in_units.size - 1], future)
   if measure is :units { return in_units }
 
   // Rounded levels have to earn their own figures, so the trials in units don't count.
   rounded = in_units[in_units.size - 1].policy.in_whole_cases(supplier.items)
-  var in_cases = tuning.confirm(supplier, rounded, future, measure)
-  tuning.cut_to_caps(supplier, edit in_cases[in_cases.size - 1], future)
+  var in_cases = confirming.confirm(supplier, rounded, future, measure)
+  cap.cut_to_caps(supplier, edit in_cases[in_cases.size - 1], future)
   in_cases
 }
 

@@ -69,7 +69,7 @@ test "each method's first trial has the levels that were fitted on the practice 
   trials = compare(acme, 100, 1).trials
   for method in methods(acme, 100) {
     first = trials.first_where(tried => tried.policy.method == method) else panic("it's tried")
-    expect first.policy.levels == tuning.fit(acme, method, scenario.draw(acme, 100, 1, :practice))
+    expect first.policy.levels == fitting.fit(acme, method, scenario.draw(acme, 100, 1, :practice))
   }
 }
 

@@ -1,12 +1,14 @@
 import ./catalog { Item, Shortage }
+import ./confirming { confirm }
 import ./samples { item, seasons, supplier }
 
+// The cheapest trial that meets the targets, once the fitted levels have been confirmed.
 fn best(
   acme: Supplier,
   method: Method,
   length: catalog.Days = 400,
   year: Calendar = Calendar {},
-) -> Trial? {
+) -> trial.Trial? {
   levels = fit(acme, method, scenario.draw(acme, length, 1, :practice, year))
   trial.recommend(
     confirm(acme, Policy { method, levels }, scenario.draw(acme, length, 1, :judging, year))
@@ -37,26 +39,6 @@ test "it finds the level that trying every level finds" {
     level => trial.evaluate(acme, Policy { method, levels: [[level]] }, future),
   )
   expect all.find_where(tried => tried.meets_targets()) == fit(acme, method, future)[0][0]
-}
-
-test "confirming raises a level that falls short, and leaves one that's more than enough" {
-  tea = Item { ..item([5]), case_size: 1, target: 100, opening_stock: 10 }
-  acme = supplier([tea, tea])
-  trials =
-    confirm(acme, Policy { method: :periodic(7), levels: [[37, 60]] }, scenario.draw(acme, 400, 1))
-  expect trials.map(tried => (tried.policy.levels[0][0], tried.meets_targets()))
-    == [(37, false), (38, false), (40, true)]
-  expect trials.all(tried => tried.policy.levels[0][1] == 60)
-}
-
-test "confirming in cases raises a level by whole cases" {
-  tea = Item { ..item([5]), target: 100, opening_stock: 10 }
-  acme = supplier([tea, tea])
-  policy = Policy { method: :periodic(7), levels: [[24, 60]] }
-  trials = confirm(acme, policy, scenario.draw(acme, 400, 1), :cases)
-  expect trials.map(tried => (tried.policy.levels[0][0], tried.meets_targets()))
-    == [(24, false), (30, false), (36, false), (42, true)]
-  expect trials.all(tried => tried.policy.levels[0][1] == 60)
 }
 
 test "an item that never sells is never ordered" {
@@ -134,54 +116,4 @@ test "with the usual opening stock, it meets any target in every season" (
   method: Method =
     each(:reorder_point(List.filled(4, [1, 2])), :periodic(7), :joint(List.filled(4, [0, 20])))
   expect best(acme, method, 370, year) is not none
-}
-
-// It only sells on January 1, and its cap is 30.
-fn new_years_card(year: Calendar) -> Item {
-  Item { ..item([0, 30], year), case_size: 1, target: 100 }
-}
-
-fn after_cuts(
-  acme: Supplier,
-  take policy: Policy,
-  year: Calendar,
-  length: catalog.Days = 2000,
-) -> List<List<Count>> {
-  future = scenario.draw(acme, length, 1, :judging, year)
-  var tried = trial.evaluate(acme, policy, future)
-  expect tried.meets_targets()
-  cut_to_caps(acme, edit tried, future)
-  expect tried == trial.evaluate(acme, copy tried.policy, future) and tried.meets_targets()
-  tried.policy.levels
-}
-
-test "a level is cut to its cap, unless its item needs it, and one that's under is left" {
-  // An order takes over two years, so the second item needs three years' sales on order.
-  year = seasons([101, 102])
-  card = new_years_card(year)
-  acme = Supplier { ..supplier([Item { ..card, target: 0 }, card]), lead_days: 740 }
-  policy = Policy { method: :periodic(1), levels: [[500, 90], [29, 90]] }
-  expect after_cuts(acme, policy, year) == [[30, 30], [29, 90]]
-}
-
-test "a level stays above its cap if another item needs it to meet the minimum" {
-  // The last item can only be ordered along with the dear one, at a level of 100.
-  year = seasons([101, 102])
-  spare = Item { ..new_years_card(year), target: 0, opening_stock: 30 }
-  items = [spare, Item { ..spare, unit_cost: 10 }, new_years_card(year)]
-  acme = Supplier { ..supplier(items), minimum: 700 }
-  policy = Policy { method: :periodic(1), levels: [[0, 0, 0], [100, 100, 30]] }
-  expect after_cuts(acme, policy, year, 400) == [[0, 0, 0], [30, 100, 30]]
-}
-
-test "without seasons, no level is cut" {
-  policy = Policy { method: :periodic(1), levels: [[9000]] }
-  expect after_cuts(supplier([item([1])]), policy, Calendar {}) == [[9000]]
-}
-
-test "if no level is enough on the practice run, the first guess is at most the cap" {
-  // Its season now has two days, so its cap is 60. The second is the run's first day.
-  year = seasons([101, 103])
-  acme = supplier([Item { ..new_years_card(year), opening_stock: 0 }])
-  expect fit(acme, :periodic(56), scenario.draw(acme, 600, 1, :practice, year)) == [[60], [0]]
 }
