@@ -1,11 +1,20 @@
 // How far it's worth raising a level, and in which season. Fitting and confirming both go by this.
 import ./calendar { Calendar }
 import ./catalog { Positive, Supplier }
-import ./policy { Method }
+import ./policy { Levels, Method }
 import ./scenario { Scenario }
 import ./simulation { starting_units, total_demand }
 import ./stock { Count }
 import ./trial { Outcome }
+
+pub data Bounds {
+  // At its safe level, a season's own orders can do no more. What it still misses then comes before
+  // they arrive, and needs stock from the season before. With no seasons, it's the ample level.
+  safe: Levels,
+
+  // Each item's ample level, for all seasons. An item that misses its target there is given up on.
+  ample: List<Count>,
+}
 
 // At such a level, the first order alone meets the minimum and covers the whole run.
 pub spec fn is_ample(level: Int, supplier: Supplier, index: Int, scenario: Scenario) -> Bool {
@@ -14,7 +23,7 @@ pub spec fn is_ample(level: Int, supplier: Supplier, index: Int, scenario: Scena
     and extra * supplier.items[index].unit_cost.units >= supplier.minimum.units
 }
 
-pub fn ceiling(supplier: Supplier, index: Size, scenario: Scenario) -> Count {
+fn ample_level(supplier: Supplier, index: Size, scenario: Scenario) -> Count {
   claim every level: Count {
     is_ample(level, supplier, index, scenario) == (level >= result)
   }
@@ -31,15 +40,18 @@ pub fn days_to_cover(supplier: Supplier, method: Method) -> Positive {
   supplier.longest_wait() + if method is :periodic(interval) { interval } else { 1 }
 }
 
-// For each season, the most that an item is asked for in the `length` days after an evening that
-// orders for that season.
-fn peak_demand(scenario: Scenario, index: Size, length: Positive) -> List<Count> {
-  days = scenario.days
-  var peaks = List.filled(scenario.calendar.season_count(), Count(0)), coming = 0
+// The most that each item is asked for in the `length` days after an evening that orders for each
+// season.
+fn peak_demand(supplier: Supplier, scenario: Scenario, length: Positive) -> Levels {
+  (days, item_count) = (scenario.days, supplier.items.size)
+  var peaks = List.filled(scenario.calendar.season_count(), List.filled(item_count, Count(0)))
+  var coming = List.filled(item_count, 0)
   for today, day in reverse days {
-    peaks[day.season_ahead] = max(peaks[day.season_ahead], coming)
-    coming += day.demand[index]
-    if days.get(today + length) is some(later) { coming -= later.demand[index] }
+    for i, edit peak in peaks[day.season_ahead] {
+      peak = max(peak, coming[i])
+      coming[i] += day.demand[i]
+      if days.get(today + length) is some(later) { coming[i] -= later.demand[i] }
+    }
   }
 
   peaks
@@ -51,28 +63,24 @@ fn days_held_back(supplier: Supplier, method: Method, season: Size) -> F64 {
   if method is :joint(_) or daily == 0.0 { 0.0 } else { F64(supplier.minimum) / daily }
 }
 
-// Returns a list for each item, of the level at which each season's own orders can do no more.
-// What it still misses then comes before they arrive, and needs stock from the season before. A
-// higher level could only help by holding stock for a year. With no seasons, this is the ceiling.
-pub fn safe_levels(
-  supplier: Supplier,
-  method: Method,
-  scenario: Scenario,
-  ceilings: [Count],
-) -> List<List<Count>> {
-  (items, year) = (supplier.items, scenario.calendar)
-  if not year.has_seasons() { return List.filled_by(items.size, i => [ceilings[i]]) }
-
-  waits = List.filled_by(year.seasons.size, season => days_held_back(supplier, method, season))
-  List.filled_by(items.size, i => {
-    var levels = peak_demand(scenario, i, days_to_cover(supplier, method) - 1)
-    for season, edit level in levels {
-      meanwhile = items[i].history.rate(season).mean() * waits[season]
+// A higher level than these could only help its own season by holding stock for a year.
+fn safe_levels(supplier: Supplier, method: Method, scenario: Scenario) -> Levels {
+  var levels = peak_demand(supplier, scenario, days_to_cover(supplier, method) - 1)
+  for season, edit row in levels {
+    wait = days_held_back(supplier, method, season)
+    for i, edit level in row {
+      meanwhile = supplier.items[i].history.rate(season).mean() * wait
       level += meanwhile.ceil().to_int() else panic("it's at most the minimum's worth")
     }
+  }
 
-    levels
-  })
+  levels
+}
+
+pub fn Bounds.new(supplier: Supplier, method: Method, scenario: Scenario) -> Bounds {
+  ample = List.filled_by(supplier.items.size, i => ample_level(supplier, i, scenario))
+  if not scenario.calendar.has_seasons() { return Bounds { safe: [ample], ample } }
+  Bounds { safe: safe_levels(supplier, method, scenario), ample }
 }
 
 // For each season in which an item missed its target, returns that season if its level has room to

@@ -1,9 +1,8 @@
 import ./calendar { Calendar }
 import ./catalog { Item }
 import ./fitting { fit }
-import ./policy { Policy }
+import ./policy { Levels, Policy }
 import ./samples { item, seasons, supplier }
-import ./stock { Count }
 
 // It only sells on January 1, and its cap is 30.
 fn new_years_card(year: Calendar) -> Item {
@@ -15,7 +14,7 @@ fn after_cuts(
   take policy: Policy,
   year: Calendar,
   length: catalog.Days = 2000,
-) -> List<List<Count>> {
+) -> Levels {
   future = scenario.draw(acme, length, 1, :judging, year)
   var tried = trial.evaluate(acme, policy, future)
   expect tried.meets_targets()

@@ -1,11 +1,10 @@
 // Tests a proposed policy on the run that it's judged by, and raises the levels that fall short.
-import ./bounds { ceiling, is_ample, safe_levels, seasons_to_raise }
+import ./bounds { Bounds, is_ample, seasons_to_raise }
 import ./calendar { Calendar }
 import ./catalog { Positive, Supplier }
-import ./policy { Measure, Policy }
+import ./policy { Levels, Measure, Policy }
 import ./scenario { Scenario }
-import ./stock { Count }
-import ./trial { Outcome, Trial, is_earned, is_fair, is_served }
+import ./trial { Trial, is_earned, is_fair, is_served }
 
 // The search didn't give up early: any item that still misses its target had an ample level in
 // every season.
@@ -18,46 +17,42 @@ pub spec fn is_conclusive(tried: Trial, supplier: Supplier, scenario: Scenario) 
   }
 }
 
-// How high an item's level may go next in each season. If they're all safe and it still misses its
-// target, they rise together to the ceiling.
-fn next_limits(
-  outcome: Outcome,
-  levels: [Count],
-  safe: [Count],
-  highest: Count,
-  year: Calendar,
-) -> List<Count> {
-  claim result.size == levels.size
-  claim if result == levels {
-    is_served(outcome) or every level in levels { level >= highest }
+// The levels to move toward after this trial. An item that missed its target aims for the safe
+// level in each season that should be raised. If they're all safe already, it aims for the ample
+// level in all of them.
+fn next_goals(tried: Trial, bounds: Bounds, year: Calendar) -> Levels {
+  claim if result == tried.policy.levels {
+    every i, outcome in tried.outcomes {
+      is_served(outcome) or every row in tried.policy.levels { row[i] >= bounds.ample[i] }
+    }
   }
 
-  if outcome.meets_target() { return levels }
-  has_room = List.filled_by(levels.size, s => levels[s] < safe[s])
-  too_low = seasons_to_raise(outcome, has_room, year)
-  if too_low.is_empty() { return levels.map(level => Count(max(level, highest))) }
-  List.filled_by(levels.size, s => if too_low.has(s) { safe[s] } else { levels[s] })
+  levels = tried.policy.levels
+  too_low = List.filled_by(tried.outcomes.size, i => {
+    has_room = List.filled_by(levels.size, s => levels[s][i] < bounds.safe[s][i])
+    seasons_to_raise(tried.outcomes[i], has_room, year)
+  })
+
+  List.filled_by(levels.size, s => List.filled_by(too_low.size, i => {
+    if tried.outcomes[i].meets_target() { return levels[s][i] }
+    if too_low[i].is_empty() { return max(levels[s][i], bounds.ample[i]) }
+    if too_low[i].has(s) { bounds.safe[s][i] } else { levels[s][i] }
+  }))
 }
 
-// Raises each level that's under its limit to a multiple of its item's step, and doubles its next
-// raise. `limits` has a list for each item.
-fn raise(
-  edit levels: List<List<Count>>,
-  edit raises: List<List<Int>>,
-  limits: [List<Count>],
-  steps: [Positive],
-) {
-  proved require every row in levels { row.size == limits.size }
-  proved require steps.size == limits.size
-  claim levels.size == old levels.size and every row in levels { row.size == limits.size }
+// Raises each level that's under its goal to a multiple of its item's step, and doubles its next
+// raise.
+fn raise(edit levels: Levels, edit raises: List<List<Int>>, goals: Levels, steps: [Positive]) {
+  proved require every row in levels { row.size == steps.size }
+  claim levels.size == old levels.size and every row in levels { row.size == steps.size }
   claim every s, row in levels {
     every i, level in row { level == (old levels)[s][i] or level % steps[i] == 0 }
   }
 
   for s, edit row in levels {
     for i, edit level in row {
-      if level >= limits[i][s] { continue }
-      level = min(level + raises[s][i], limits[i][s]).round_up(steps[i])
+      if level >= goals[s][i] { continue }
+      level = min(level + raises[s][i], goals[s][i]).round_up(steps[i])
       raises[s][i] *= 2
     }
   }
@@ -90,8 +85,7 @@ pub fn confirm(
     every tried in result { tried.policy.is_in_whole_cases(supplier.items) }
   }
 
-  ceilings = List.filled_by(supplier.items.size, i => ceiling(supplier, i, scenario))
-  safe = safe_levels(supplier, policy.method, scenario, ceilings)
+  bounds = Bounds.new(supplier, policy.method, scenario)
   steps = supplier.items.map(item => Positive(measure.step(item)))
   var raises = policy.levels.map(row => row.map(level => max(1, level / 100)))
   var trials = List<Trial>()
@@ -99,13 +93,9 @@ pub fn confirm(
     invariant if trials.size == 0 { policy == old policy } else { trials[0].policy == old policy }
 
     tried = trial.evaluate(supplier, copy policy, scenario)
-    by_item = List.filled_by(ceilings.size, i => tried.policy.levels.map(row => row[i]))
-    limits = List.filled_by(ceilings.size, i => {
-      next_limits(tried.outcomes[i], by_item[i], safe[i], ceilings[i], scenario.calendar)
-    })
-
+    goals = next_goals(tried, bounds, scenario.calendar)
     trials.push(tried)
-    if limits == by_item { return trials }
-    raise(edit policy.levels, edit raises, limits, steps)
+    if goals == policy.levels { return trials }
+    raise(edit policy.levels, edit raises, goals, steps)
   }
 }

@@ -1,31 +1,27 @@
 // Looks for the lowest levels at which one method of ordering meets every item's target on a
 // practice run. This only proposes levels, and none is recommended without a trial of its own.
-import ./bounds { ceiling, days_to_cover, safe_levels, seasons_to_raise }
+import ./bounds { Bounds, days_to_cover, seasons_to_raise }
 import ./calendar { Calendar }
 import ./catalog { Supplier }
-import ./policy { Method, Policy }
+import ./policy { Levels, Method, Policy }
 import ./scenario { Scenario }
 import ./stock { Count }
 import ./trial { Outcome }
 
 // The search for one item's level in one season. It climbs in growing steps until a level is
-// enough, and then halves the range. It gives up at the ceiling.
-type Bracket { too_low: Int = -1, enough: Count? = none, step: Int, ceiling: Count }
+// enough, and then halves the range. It gives up at the safe level.
+type Bracket { too_low: Int = -1, enough: Count? = none, step: Int, safe: Count }
 
 // A level is settled once it's known to within one unit, or half a percent.
 fn Bracket.is_settled(self) -> Bool {
-  if @enough is some(level) {
-    level - @too_low <= max(1, level / 200)
-  } else {
-    @too_low >= @ceiling
-  }
+  if @enough is some(level) { level - @too_low <= max(1, level / 200) } else { @too_low >= @safe }
 }
 
 fn Bracket.has_given_up(self) -> Bool { @enough is none and @is_settled() }
 
 fn Bracket.level(self) -> Count {
   if @is_settled() { return @enough else @too_low }
-  if @enough is some(level) { (@too_low + level) / 2 } else { min(@too_low + @step, @ceiling) }
+  if @enough is some(level) { (@too_low + level) / 2 } else { min(@too_low + @step, @safe) }
 }
 
 fn Bracket.learn(edit self, is_enough: Bool) {
@@ -58,15 +54,14 @@ fn Search.learn(edit self, outcome: Outcome, year: Calendar) {
 // Returns the lowest level that was enough for each season and item. An item for which none were
 // gets its first guesses, which are average sales until the next order could arrive, cut to its
 // cap. All of the levels are searched at once.
-pub fn fit(supplier: Supplier, method: Method, practice: Scenario) -> List<List<Count>> {
+pub fn fit(supplier: Supplier, method: Method, practice: Scenario) -> Levels {
   (year, days) = (practice.calendar, days_to_cover(supplier, method))
   guesses = supplier.map_seasons(year, (_, rate) => Count(rate.sales_over(days)))
-  ceilings = List.filled_by(supplier.items.size, i => ceiling(supplier, i, practice))
-  var searches = List<Search>()
-  for i, safe in safe_levels(supplier, method, practice, ceilings) {
-    brackets = List.filled_by(safe.size, s => Bracket { step: guesses[s][i] + 1, ceiling: safe[s] })
-    searches.push(Search { at_start: brackets, brackets })
-  }
+  safe = Bounds.new(supplier, method, practice).safe
+  var searches = List.filled_by(supplier.items.size, i => {
+    brackets = List.filled_by(safe.size, s => Bracket { step: guesses[s][i] + 1, safe: safe[s][i] })
+    Search { at_start: brackets, brackets }
+  })
 
   while searches.any(search => search.brackets.any(bracket => not bracket.is_settled())) {
     levels = List.filled_by(guesses.size, s => searches.map(search => search.brackets[s].level()))

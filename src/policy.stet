@@ -36,7 +36,10 @@ pub fn Measure.step(self, item: Item) -> CaseSize {
   if self is :cases { item.case_size } else { 1 }
 }
 
-pub data Policy { method: Method, levels: List<List<Count>> }
+// By season, and then by item.
+pub type Levels = List<List<Count>>
+
+pub data Policy { method: Method, levels: Levels }
 
 pub spec fn Policy.level(self, season: Int, index: Int) -> Int {
   @levels.get(season)?.get(index) else 0
