@@ -13,6 +13,9 @@ pub data Calendar { seasons: List<Season> = [], last_on_record: time.DayNumber =
     every other in seasons[..i] { other.starts != season.starts }
   }
 
+// Yearly costs and sales leave out February 29.
+pub const days_in_year = 365
+
 // Leap years repeat after this long.
 const days_in_400_years = 146_097
 
@@ -73,7 +76,7 @@ pub fn Calendar.season_before(self, season: Size) -> Size {
 // How many days the season has in a year that has no February 29.
 pub fn Calendar.season_length(self, season: Size) -> Size {
   new_years_eve = time.Date { year: 2001, month: 12, day: 31 }
-  Calendar { ..self, last_on_record: new_years_eve.day_number() }.ages_in(season, 365).size
+  Calendar { ..self, last_on_record: new_years_eve.day_number() }.ages_in(season, days_in_year).size
 }
 
 // Of the last `days` days on record, returns the ages of those in this season, lowest first.

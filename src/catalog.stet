@@ -50,7 +50,7 @@ fn sales_in_year(year: Calendar, rate_in: fn(Size) -> Rate) -> Total {
 // An item's daily sales. A day is known by its age, which is 0 for the last day on record.
 pub type History {
   pub readonly days: Positive,
-  yearly: Total,  // a year's sales, rounded up
+  year_of_sales: Total,  // each season's rate times its days, rounded up
   by_age: Map<Int, Units>,
   total: Total,
   by_season: Map<Int, Rate>,  // for each listed season in which it has a day
@@ -67,8 +67,8 @@ pub fn History.new(days: Positive, take by_age: Map<Int, Units>, year: Calendar)
   }
 
   total = by_age.values().sum()
-  yearly = sales_in_year(year, season => by_season.get(season) else Rate { total, days })
-  History { days, yearly, by_age, total, by_season }
+  year_of_sales = sales_in_year(year, season => by_season.get(season) else Rate { total, days })
+  History { days, year_of_sales, by_age, total, by_season }
 }
 
 // Nothing was sold on a day that has no entry.
@@ -110,7 +110,7 @@ pub data Item {
 }
 
 // An item's cap is a year's sales, rounded up to whole cases, and at least one case.
-pub fn Item.cap_in_cases(self) -> Positive { max(1, @history.yearly.ceil_div(@case_size)) }
+pub fn Item.cap_in_cases(self) -> Positive { max(1, @history.year_of_sales.ceil_div(@case_size)) }
 
 pub fn Item.cap_in_units(self) -> Positive { @cap_in_cases() * @case_size }
 

@@ -20,7 +20,7 @@ test "a season's rate takes all years together, and is 0 if it has days but no s
 test "a year's sales are each season's rate times its days, whether or not it's a leap year" {
   // Season 0 has 2 days, and sold 100 on one of them. Season 1 has 1 day, and no history.
   year = seasons([227, 301, 302], each("2027-02-27", "2028-02-27"))
-  expect history([1, 0, 100], year).yearly == 100 * 2 + 362 / 2 + 34
+  expect history([1, 0, 100], year).year_of_sales == 100 * 2 + 362 / 2 + 34
 }
 
 test "a cap is a year's sales rounded up to whole cases, and at least one case" {
@@ -37,10 +37,10 @@ test "a history of whole years gives its exact average, rounded up just once" (
 ) {
   var daily = List.filled(3 * 365, Units(0))
   for (day, units) in sales { daily[Int(day) % daily.size] = units }
-  expect history(daily, monthly("2027-12-31")).yearly == daily.sum().ceil_div(3)
+  expect history(daily, monthly("2027-12-31")).year_of_sales == daily.sum().ceil_div(3)
 }
 
 test "a year's sales are exact for the largest sales over a long history" {
   daily = List.filled(40_000, Units(1_000_000_000))
-  expect history(daily, monthly("2027-12-31")).yearly == 365_000_000_000
+  expect history(daily, monthly("2027-12-31")).year_of_sales == 365_000_000_000
 }

@@ -1,6 +1,6 @@
 // Chooses the methods to test for one supplier, tries them all on one scenario, and recommends one.
 import parallel
-import ./calendar { Calendar }
+import ./calendar { Calendar, days_in_year }
 import ./cap
 import ./catalog { Days, Item, Positive, Rate, Supplier }
 import ./confirming { is_conclusive }
@@ -9,7 +9,7 @@ import ./policy { Kind, Measure, Method, Policy, is_within_a_case }
 import ./scenario { Scenario }
 import ./simulation { first_units_in, season_demand, starting_units, total_demand }
 import ./stock { Count }
-import ./trial { Trial, days_in_year, is_earned, is_fair, serves_all }
+import ./trial { Trial, is_earned, is_fair, serves_all }
 
 // The numbers of days that one order might be meant to last.
 const cycles: List<Positive> = [1, 2, 3, 4, 5, 7, 10, 14, 21, 28, 42, 56, 91, 182, 365]
@@ -27,13 +27,14 @@ fn lot_of(item: Item, units: F64, year: Calendar) -> Positive {
 }
 
 // The lot for an item that's ordered by itself. That's the economic order quantity, which balances
-// freight against holding, up to a year's sales. It's raised if it doesn't meet the minimum.
+// freight against holding, up to a year at this season's rate. It's raised if it doesn't meet the
+// minimum.
 fn solo_lot(supplier: Supplier, item: Item, rate: Rate, year: Calendar) -> Positive {
-  yearly = rate.mean() * F64(days_in_year)
+  year_at_rate = rate.mean() * F64(days_in_year)
   economic = if item.holding_cost == 0 {
-    yearly
+    year_at_rate
   } else {
-    min(yearly, (2.0 * yearly * F64(supplier.freight) / F64(item.holding_cost)).sqrt())
+    min(year_at_rate, (2.0 * year_at_rate * F64(supplier.freight) / F64(item.holding_cost)).sqrt())
   }
 
   for_minimum = supplier.minimum.units.ceil_div(item.unit_cost.units).ceil_div(item.case_size)
@@ -52,7 +53,7 @@ spec fn is_within_caps(method: Method, supplier: Supplier) -> Bool {
       }
     }
     :periodic(_) => true
-    :joint(spans) => every row in spans {
+    :joint(gaps) => every row in gaps {
       every i, item in supplier.items {
         (row.get(i) else 0) <= item.cap_in_cases() * item.case_size
       }
@@ -88,11 +89,11 @@ fn methods(supplier: Supplier, length: Days, year: Calendar = Calendar {}) -> Li
     lots = supplier.map_seasons(year, (item, rate) => lot_of(item, rate.mean() * F64(cycle), year))
     all.push_unique(:reorder_point(lots))
     if cycle <= longest_seasonal_interval or not year.has_seasons() { all.push(:periodic(cycle)) }
-    spans = supplier.map_seasons(
+    gaps = supplier.map_seasons(
       year,
       (item, rate) => Count(item.cut_to_cap(rate.sales_over(cycle), year)),
     )
-    all.push_unique(:joint(spans))
+    all.push_unique(:joint(gaps))
   }
 
   all

@@ -47,7 +47,7 @@ test "with seasons, top-ups stop at 56 days apart, and the other kinds still go 
   expect all.has(:reorder_point([[365], [365]])) and all.has(:joint([[6 * 365], [6 * 365]]))
 }
 
-test "each season's lots and spans are sized from its own sales" {
+test "each season's lots and gaps are sized from its own sales" {
   // It sells a case a day in season 0, and four in season 1.
   year = seasons([101, 701])
   all = methods(supplier([item([24, 6], year)]), 3650, year)

@@ -10,9 +10,9 @@ pub type Method =
   | reorder_point(lots: List<List<Positive>>)
   // Every so many days, each item is topped up to its level.
   | periodic(interval: Positive)
-  // When any item is below its level, every item is topped up to its level plus its span, and then
+  // When any item is below its level, every item is topped up to its level plus its gap, and then
   // the order is filled out to the supplier's minimum.
-  | joint(spans: List<List<Count>>)
+  | joint(gaps: List<List<Count>>)
 
 pub table Kind  | title: Str {
   reorder_point | "Fixed reorder point"
@@ -48,7 +48,7 @@ pub spec fn Policy.level(self, season: Int, index: Int) -> Int {
 // What a joint order tops up to. The other kinds only have the one level.
 pub spec fn Policy.top_up(self, season: Int, index: Int) -> Int {
   @level(season, index)
-    + if @method is :joint(spans) { spans.get(season)?.get(index) else 0 } else { 0 }
+    + if @method is :joint(gaps) { gaps.get(season)?.get(index) else 0 } else { 0 }
 }
 
 pub spec fn Policy.is_in_whole_cases(self, items: [Item]) -> Bool {
@@ -59,10 +59,10 @@ pub spec fn Policy.is_in_whole_cases(self, items: [Item]) -> Bool {
   }
 }
 
-// They're the same, apart from a joint order's spans, which may differ by less than a case.
+// They're the same, apart from a joint order's gaps, which may differ by less than a case.
 pub spec fn is_within_a_case(a: Method, b: Method, items: [Item]) -> Bool {
-  if a is :joint(spans) and b is :joint(others) {
-    every s, row in spans {
+  if a is :joint(gaps) and b is :joint(others) {
+    every s, row in gaps {
       every i, item in items {
         ((row.get(i) else 0) - (others.get(s)?.get(i) else 0)).abs() < item.case_size
       }
@@ -95,34 +95,33 @@ pub fn Policy.in_whole_cases(self, items: [Item]) -> Policy {
   }
 
   // A gap that fitted in some number of cases still does.
-  claim if result.method is :joint(rounded) and @method is :joint(spans) {
+  claim if result.method is :joint(rounded) and @method is :joint(gaps) {
     every s, row in rounded {
       every i, item in items {
         (row.get(i) else 0)
-          <= (spans.get(s)?.get(i) else 0).ceil_div(item.case_size) * item.case_size
+          <= (gaps.get(s)?.get(i) else 0).ceil_div(item.case_size) * item.case_size
       }
     }
   }
 
   levels = round_up_to_cases(items, @levels.size, (s, i) => @levels[s][i])
-  :joint(spans) = @method else return Policy { method: @method, levels }
+  :joint(gaps) = @method else return Policy { method: @method, levels }
 
-  // A span is what's left of the top-up level above the rounded reorder point.
-  rest =
-    round_up_to_cases(items, @levels.size, (s, i) => @levels[s][i] + spans[s][i] - levels[s][i])
+  // A gap is what's left of the top-up level above the rounded reorder point.
+  rest = round_up_to_cases(items, @levels.size, (s, i) => @levels[s][i] + gaps[s][i] - levels[s][i])
   Policy { method: :joint(rest), levels }
 }
 
 // The fewest whole cases, or whole lots, that bring an item's position up to the policy's goal.
 spec fn shortfall(policy: Policy, season: Int, index: Int, item: Item, position: Int) -> Int {
-  gap = policy.level(season, index) - position
+  below = policy.level(season, index) - position
   match policy.method {
     :reorder_point(lots) => {
       lot = lots.get(season)?.get(index) else 1
-      max(gap, 0).ceil_div(lot * item.case_size) * lot
+      max(below, 0).ceil_div(lot * item.case_size) * lot
     }
-    :periodic(_) => max(gap, 0).ceil_div(item.case_size)
-    :joint(spans) => max(gap + (spans.get(season)?.get(index) else 0), 0).ceil_div(item.case_size)
+    :periodic(_) => max(below, 0).ceil_div(item.case_size)
+    :joint(gaps) => max(below + (gaps.get(season)?.get(index) else 0), 0).ceil_div(item.case_size)
   }
 }
 
@@ -186,7 +185,7 @@ fn Policy.cases_wanted(self, season: Size, index: Size, item: Item, position: In
     :reorder_point(lots) =>
       packs_to_reach(level, position, lots[season][index] * item.case_size) * lots[season][index]
     :periodic(_) => packs_to_reach(level, position, item.case_size)
-    :joint(spans) => packs_to_reach(level + spans[season][index], position, item.case_size)
+    :joint(gaps) => packs_to_reach(level + gaps[season][index], position, item.case_size)
   }
 }
 

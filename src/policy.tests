@@ -100,7 +100,7 @@ test "levels are rounded up to each item's own cases, in every season" {
     == Policy { method, levels: [[48, 48], [60, 49], [0, 0]] }
 }
 
-test "a joint order's top-up level is rounded up, and not its span" {
+test "a joint order's top-up level is rounded up, and not its gap" {
   // The top-up levels are 263, 11, 25 and 0.
   items = [Item { ..item([1]), case_size: 12 }]
   policy = Policy { method: :joint([[207], [10], [1], [0]]), levels: [[56], [1], [24], [0]] }

@@ -2,13 +2,13 @@
 import printf
 import time
 import unicode
-import ./calendar { Calendar, Season }
+import ./calendar { Calendar, Season, days_in_year }
 import ./catalog { CaseSize, Days, Item, Percent, Supplier }
 import ./comparison { Comparison }
 import ./input { Catalog }
 import ./policy { Kind, Measure, Method, Policy }
 import ./service { Service }
-import ./trial { Money, Outcome, Trial, days_in_year }
+import ./trial { Money, Outcome, Trial }
 
 // With fewer orders than this, the start and the end of the run sway its figures.
 const fewest_reliable_orders = 10
@@ -127,7 +127,7 @@ fn settings(policy: Policy, season: Size, index: Size, step: CaseSize = 1) -> Li
   match policy.method {
     :reorder_point(lots) => [label(level, step), lots[season][index]]
     :periodic(_) => [label(level, step)]
-    :joint(spans) => [label(level, step), label(level + spans[season][index], step)]
+    :joint(gaps) => [label(level, step), label(level + gaps[season][index], step)]
   }
 }
 

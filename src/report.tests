@@ -143,7 +143,7 @@ test "the best that an item was served is from whichever trial served it best" {
   expect shortfalls(compared).contains("Tea       100.00%  100.00%")
 }
 
-test "a joint order tops up to the level plus the span" {
+test "a joint order tops up to the level plus the gap" {
   expect settings(Policy { method: :joint([[5, 7]]), levels: [[1, 2]] }, 0, 1) == [2, 9]
 }
 

@@ -30,7 +30,7 @@ type Few = Int where 1 <= it <= 4
 type Kind = reorder_point | periodic | joint
 
 // A unit costs 1, and `pace` units are sold in an average week. A lot doubles as a joint order's
-// span.
+// gap.
 data Setup { case_size: Few, shortage: Shortage, opening: Small, level: Small, lot: Few, pace: Few }
 data Change { level: Small, lot: Few, pace: Few }
 data Shipment { item: Int, units: Int, due: Int }

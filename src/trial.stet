@@ -1,4 +1,5 @@
 // Scores a policy's run for cost and service, and picks the one to recommend.
+import ./calendar { days_in_year }
 import ./catalog { Item, Price, Supplier, Target }
 import ./policy { Policy }
 import ./scenario { Scenario }
@@ -29,8 +30,6 @@ pub data Trial {
   freight: Money,
   cost: Money,
 }
-
-pub const days_in_year = 365
 
 // The exact amount is `ten_thousandths / divisor`, and half a cent rounds up.
 spec fn is_nearest_cent(amount: Money, ten_thousandths: Int, divisor: Int) -> Bool {
