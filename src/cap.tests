@@ -4,12 +4,17 @@ import ./fitting { fit }
 import ./policy { Levels, Policy }
 import ./samples { item, seasons, supplier }
 
+test "a cap is a year's sales rounded up to whole cases, and at least one case" {
+  caps = [1, 364, 365, 366].map(case_size => in_units(Item { ..item([2]), case_size }))
+  expect caps == [730, 1092, 730, 732] and in_cases(item([0])) == 1
+}
+
 // It only sells on January 1, and its cap is 30.
 fn new_years_card(year: Calendar) -> Item {
   Item { ..item([0, 30], year), case_size: 1, target: 100 }
 }
 
-fn after_cuts(
+fn lowered_levels(
   acme: Supplier,
   take policy: Policy,
   year: Calendar,
@@ -18,7 +23,7 @@ fn after_cuts(
   future = scenario.draw(acme, length, 1, :judging, year)
   var tried = trial.evaluate(acme, policy, future)
   expect tried.meets_targets()
-  cut_to_caps(acme, edit tried, future)
+  lower_needless_levels(acme, edit tried, future)
   expect tried == trial.evaluate(acme, copy tried.policy, future) and tried.meets_targets()
   tried.policy.levels
 }
@@ -29,7 +34,7 @@ test "a level is cut to its cap, unless its item needs it, and one that's under 
   card = new_years_card(year)
   acme = Supplier { ..supplier([Item { ..card, target: 0 }, card]), lead_days: 740 }
   policy = Policy { method: :periodic(1), levels: [[500, 90], [29, 90]] }
-  expect after_cuts(acme, policy, year) == [[30, 30], [29, 90]]
+  expect lowered_levels(acme, policy, year) == [[30, 30], [29, 90]]
 }
 
 test "a level stays above its cap if another item needs it to meet the minimum" {
@@ -39,12 +44,12 @@ test "a level stays above its cap if another item needs it to meet the minimum" 
   items = [spare, Item { ..spare, unit_cost: 10 }, new_years_card(year)]
   acme = Supplier { ..supplier(items), minimum: 700 }
   policy = Policy { method: :periodic(1), levels: [[0, 0, 0], [100, 100, 30]] }
-  expect after_cuts(acme, policy, year, 400) == [[0, 0, 0], [30, 100, 30]]
+  expect lowered_levels(acme, policy, year, 400) == [[0, 0, 0], [30, 100, 30]]
 }
 
 test "without seasons, no level is cut" {
   policy = Policy { method: :periodic(1), levels: [[9000]] }
-  expect after_cuts(supplier([item([1])]), policy, Calendar {}) == [[9000]]
+  expect lowered_levels(supplier([item([1])]), policy, Calendar {}) == [[9000]]
 }
 
 test "if no level is enough on the practice run, the first guess is at most the cap" {

@@ -50,7 +50,7 @@ fn sales_in_year(year: Calendar, rate_in: fn(Size) -> Rate) -> Total {
 // An item's daily sales. A day is known by its age, which is 0 for the last day on record.
 pub type History {
   pub readonly days: Positive,
-  year_of_sales: Total,  // each season's rate times its days, rounded up
+  pub readonly year_of_sales: Total,  // each season's rate times its days, rounded up
   by_age: Map<Int, Units>,
   total: Total,
   by_season: Map<Int, Rate>,  // for each listed season in which it has a day
@@ -107,16 +107,6 @@ pub data Item {
   history: History,
   opening_stock: Units? = none,
   has_on_sale_from: Bool = false,  // if not, its history has every day on record
-}
-
-// An item's cap is a year's sales, rounded up to whole cases, and at least one case.
-pub fn Item.cap_in_cases(self) -> Positive { max(1, @history.year_of_sales.ceil_div(@case_size)) }
-
-pub fn Item.cap_in_units(self) -> Positive { @cap_in_cases() * @case_size }
-
-// A short season's rate, kept up for months, would come to many years' sales.
-pub fn Item.cut_to_cap(self, units: Total, year: Calendar) -> Total {
-  if year.has_seasons() { min(units, @cap_in_units()) } else { units }
 }
 
 // Suppliers share neither freight nor minimums, so each one is tested by itself.

@@ -1,4 +1,4 @@
-import ./samples { history, item, seasons }
+import ./samples { history, seasons }
 
 test "average sales are rounded up to a whole unit" {
   expect [1, 3, 4].map(days => history([1, 0, 1]).rate(0).sales_over(days)) == [1, 2, 3]
@@ -21,11 +21,6 @@ test "a year's sales are each season's rate times its days, whether or not it's 
   // Season 0 has 2 days, and sold 100 on one of them. Season 1 has 1 day, and no history.
   year = seasons([227, 301, 302], each("2027-02-27", "2028-02-27"))
   expect history([1, 0, 100], year).year_of_sales == 100 * 2 + 362 / 2 + 34
-}
-
-test "a cap is a year's sales rounded up to whole cases, and at least one case" {
-  caps = [1, 364, 365, 366].map(case_size => Item { ..item([2]), case_size }.cap_in_units())
-  expect caps == [730, 1092, 730, 732] and item([0]).cap_in_cases() == 1
 }
 
 fn monthly(last_on_record: Str) -> Calendar {

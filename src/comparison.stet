@@ -1,14 +1,13 @@
 // Chooses the methods to test for one supplier, tries them all on one scenario, and recommends one.
 import parallel
 import ./calendar { Calendar, days_in_year }
-import ./cap
+import ./cap { is_within_caps }
 import ./catalog { Days, Item, Positive, Rate, Supplier }
 import ./confirming { is_conclusive }
 import ./fitting
 import ./policy { Kind, Measure, Method, Policy, is_within_a_case }
 import ./scenario { Scenario }
 import ./simulation { first_units_in, season_demand, starting_units, total_demand }
-import ./stock { Count }
 import ./trial { Trial, is_earned, is_fair, serves_all }
 
 // The numbers of days that one order might be meant to last.
@@ -20,10 +19,10 @@ const fewest_repeats = 10
 // With seasons, top-ups that are further apart can skip a season, or not, by the day they start on.
 const longest_seasonal_interval = 56
 
-// The nearest whole number of cases, and at least one. With seasons, it's cut to the item's cap.
+// The nearest whole number of cases, cut to the item's cap, and at least one.
 fn lot_of(item: Item, units: F64, year: Calendar) -> Positive {
   cases = (units / F64(item.case_size)).round().to_int() else panic("it's at most a year's sales")
-  max(1, if year.has_seasons() { min(cases, item.cap_in_cases()) } else { cases })
+  max(1, cap.cut(cases * item.case_size, item, year) / item.case_size)
 }
 
 // The lot for an item that's ordered by itself. That's the economic order quantity, which balances
@@ -39,26 +38,6 @@ fn solo_lot(supplier: Supplier, item: Item, rate: Rate, year: Calendar) -> Posit
 
   for_minimum = supplier.minimum.units.ceil_div(item.unit_cost.units).ceil_div(item.case_size)
   max(lot_of(item, economic, year), for_minimum)
-}
-
-// No lot or gap is above its item's cap, except a lot that one case less would put under the
-// minimum.
-spec fn is_within_caps(method: Method, supplier: Supplier) -> Bool {
-  match method {
-    :reorder_point(lots) => every row in lots {
-      every i, item in supplier.items {
-        lot = row.get(i) else 1
-        lot <= item.cap_in_cases()
-          or (lot - 1) * item.case_size * item.unit_cost.units < supplier.minimum.units
-      }
-    }
-    :periodic(_) => true
-    :joint(gaps) => every row in gaps {
-      every i, item in supplier.items {
-        (row.get(i) else 0) <= item.cap_in_cases() * item.case_size
-      }
-    }
-  }
 }
 
 fn methods(supplier: Supplier, length: Days, year: Calendar = Calendar {}) -> List<Method> {
@@ -89,10 +68,7 @@ fn methods(supplier: Supplier, length: Days, year: Calendar = Calendar {}) -> Li
     lots = supplier.map_seasons(year, (item, rate) => lot_of(item, rate.mean() * F64(cycle), year))
     all.push_unique(:reorder_point(lots))
     if cycle <= longest_seasonal_interval or not year.has_seasons() { all.push(:periodic(cycle)) }
-    gaps = supplier.map_seasons(
-      year,
-      (item, rate) => Count(item.cut_to_cap(rate.sales_over(cycle), year)),
-    )
+    gaps = supplier.map_seasons(year, (item, rate) => cap.cut(rate.sales_over(cycle), item, year))
     all.push_unique(:joint(gaps))
   }
 
@@ -112,6 +88,19 @@ spec fn has_verdict(
       :cases => is_within_a_case(tried.policy.method, method, supplier.items)
     }
   }
+}
+
+// Returns the trials that count as tested. A level that needn't be above its cap isn't allowed, so
+// the trial that had one gives way to the trial without it.
+fn try_policy(
+  supplier: Supplier,
+  take policy: Policy,
+  future: Scenario,
+  measure: Measure,
+) -> List<Trial> {
+  var trials = confirming.confirm(supplier, policy, future, measure)
+  cap.lower_needless_levels(supplier, edit trials[trials.size - 1], future)
+  trials
 }
 
 fn try_method(
@@ -143,17 +132,12 @@ fn try_method(
   }
 
   levels = fitting.fit(supplier, method, practice)
-
-  // A level that needn't be above its cap isn't allowed, so the trial that had it is replaced.
-  var in_units = confirming.confirm(supplier, Policy { method, levels }, future)
-  cap.cut_to_caps(supplier, edit in_units[in_units.size - 1], future)
+  in_units = try_policy(supplier, Policy { method, levels }, future, :units)
   if measure is :units { return in_units }
 
   // Rounded levels have to earn their own figures, so the trials in units don't count.
   rounded = in_units[in_units.size - 1].policy.in_whole_cases(supplier.items)
-  var in_cases = confirming.confirm(supplier, rounded, future, measure)
-  cap.cut_to_caps(supplier, edit in_cases[in_cases.size - 1], future)
-  in_cases
+  try_policy(supplier, rounded, future, :cases)
 }
 
 // No item goes short by more than its target allows, whether that's taken as a share of the demand

@@ -211,12 +211,12 @@ test "a peak's level isn't years of sales when no level was enough on the practi
 
 // Whether a trial that met the targets would still meet them with one of its levels cut to the cap.
 fn has_needless_level(compared: Comparison) -> Bool {
-  cap = compared.supplier.items[0].cap_in_units()
+  at_cap = cap.in_units(compared.supplier.items[0])
   for tried in compared.trials.filter(tried => tried.meets_targets()) {
     for season, levels in tried.policy.levels {
-      if levels[0] <= cap { continue }
+      if levels[0] <= at_cap { continue }
       var cut = copy tried.policy
-      cut.levels[season][0] = cap
+      cut.levels[season][0] = at_cap
       if trial.evaluate(compared.supplier, cut, compared.scenario).meets_targets() { return true }
     }
   }

@@ -2,6 +2,7 @@
 // practice run. This only proposes levels, and none is recommended without a trial of its own.
 import ./bounds { Bounds, days_to_cover, seasons_to_raise }
 import ./calendar { Calendar }
+import ./cap
 import ./catalog { Supplier }
 import ./policy { Levels, Method, Policy }
 import ./scenario { Scenario }
@@ -39,6 +40,8 @@ type Search { at_start: List<Bracket>, brackets: List<Bracket> }
 
 fn Search.has_room(self) -> List<Bool> { @brackets.map(bracket => not bracket.has_given_up()) }
 
+fn Search.has_given_up(self) -> Bool { @brackets.all(bracket => bracket.has_given_up()) }
+
 fn Search.learn(edit self, outcome: Outcome, year: Calendar) {
   had_room = @has_room()
   too_low = seasons_to_raise(outcome, had_room, year)
@@ -69,12 +72,8 @@ pub fn fit(supplier: Supplier, method: Method, practice: Scenario) -> Levels {
     for i, edit search in searches { search.learn(tried.outcomes[i], year) }
   }
 
-  var fitted =
-    supplier.map_seasons(year, (item, rate) => Count(item.cut_to_cap(rate.sales_over(days), year)))
-  for i, search in searches {
-    if not search.has_room().has(true) { continue }
-    for season, bracket in search.brackets { fitted[season][i] = bracket.level() }
-  }
-
-  fitted
+  List.filled_by(guesses.size, s => List.filled_by(searches.size, i => {
+    if searches[i].has_given_up() { return cap.cut(guesses[s][i], supplier.items[i], year) }
+    searches[i].brackets[s].level()
+  }))
 }
