@@ -37,6 +37,11 @@ pub fn Shop.run(self, options: Str = "") -> CommandResult {
   result
 }
 
+// It only has tea, which arrives in 2 days. `cells` start at its case size.
+pub fn tea_shop(cells: Str, take sold: List<Text> = ["2026-01-01,Tea,10"]) -> Shop {
+  Shop { suppliers: ["Acme,2,,0,0"], items: ["Tea,Acme,{cells}"], sales: sold }
+}
+
 // What a report has above its first supplier.
 pub fn heading(history: Str, length: Str, in_cases: Bool = false) -> Text {
   counted_in = if in_cases { "full cases" } else { "units" }
@@ -169,114 +174,6 @@ fn sell_only_tea(cells: Str, sold: Str = "2026-01-01,Tea,10") {
   write_file("shop/suppliers.csv", "{suppliers.lines()[0]}\nAcme,2,,0,0\n")
   write_file("shop/items.csv", "{items.lines()[0]}\nTea,Acme,{cells}\n")
   write_file("shop/sales.csv", "{sales.lines()[0]}\n{sold}\n")
-}
-
-const ten_day_heading = """
-  Sales history: 2026-01-01 to 2026-01-01 (1 day)
-  Simulated: 10 days, with seed 1
-  Orders and costs are for an average year. Stock levels are in units, and
-  count what's on hand and on order, less back orders. Round up to whole cases.
-
-  == Acme ==
-
-
-  """
-
-test "an opening stock of 95% of the demand doesn't earn a target of 95%" with scenarios {
-  with_tool(() => {
-    sell_only_tea("10,1,1,lost,,95")
-    expect run_command("shop --days 10 --target 95 --ledger") == CommandResult {
-      stdout: """
-        supplier,item,day,opening,received,shipped,closing,demand,from_shelf,lost,ordered,backordered,on_order
-        Acme,Tea,1,95,0,10,85,10,10,0,0,0,0
-        Acme,Tea,2,85,0,10,75,10,10,0,0,0,0
-        Acme,Tea,3,75,0,10,65,10,10,0,0,0,0
-        Acme,Tea,4,65,0,10,55,10,10,0,0,0,0
-        Acme,Tea,5,55,0,10,45,10,10,0,0,0,0
-        Acme,Tea,6,45,0,10,35,10,10,0,0,0,0
-        Acme,Tea,7,35,0,10,25,10,10,0,0,0,0
-        Acme,Tea,8,25,0,10,15,10,10,0,10,0,10
-        Acme,Tea,9,15,0,10,5,10,10,0,10,0,20
-        Acme,Tea,10,5,10,10,5,10,10,0,10,0,20
-
-        """,
-    }
-  })
-}
-
-test "service is judged on the demand beyond the opening stock" with scenarios {
-  with_tool(() => {
-    sell_only_tea("1,1,1,lost,,60")
-    expect run_command("shop --days 10 --target 80") == CommandResult {
-      stdout: ten_day_heading + """
-        Policy               Tested  Orders  Holding  Freight  Total
-        Fixed reorder point       2   219.0    15.00     0.00  15.00
-        Periodic top-up           1   219.0    15.00     0.00  15.00
-        Joint order               1   109.5    16.20     0.00  16.20
-
-        Recommended: Fixed reorder point
-        Each evening, order enough lots to bring each item back to its reorder point.
-
-        Item  Case  Reorder below  Cases in a lot  Served  Target  Holding  Freight
-        Tea      1             16               1  80.00%  80.00%    15.00     0.00
-
-        This rests on just 6 orders. Raise --days to be surer.
-
-        Holding and freight come to 15.00 a year.
-
-        """,
-    }
-  })
-}
-
-test "the stock that a blank opening_stock gives is left out too" with scenarios {
-  with_tool(() => {
-    sell_only_tea("1,1,1,lost,,")
-    expect run_command("shop --days 10 --target 80") == CommandResult {
-      stdout: ten_day_heading + """
-        Policy               Tested  Orders  Holding  Freight  Total
-        Fixed reorder point       2   365.0     1.00     0.00   1.00
-        Periodic top-up           1   365.0     1.00     0.00   1.00
-        Joint order               1   182.5     3.40     0.00   3.40
-
-        Recommended: Fixed reorder point
-        Each evening, order enough lots to bring each item back to its reorder point.
-
-        Item  Case  Reorder below  Cases in a lot  Served  Target  Holding  Freight
-        Tea      1             16               1  80.00%  80.00%     1.00     0.00
-
-        Holding and freight come to 1.00 a year.
-
-        """,
-    }
-  })
-}
-
-test "an item that sells no more than its opening stock is untested" with scenarios {
-  with_tool(() => {
-    sell_only_tea("10,1,1,lost,,100")
-    expect run_command("shop --days 10 --target 1.01") == CommandResult {
-      stdout: ten_day_heading + """
-        Policy               Tested  Orders  Holding  Freight  Total
-        Fixed reorder point       1     0.0    45.00     0.00  45.00
-        Periodic top-up           1     0.0    45.00     0.00  45.00
-        Joint order               1     0.0    45.00     0.00  45.00
-
-        Recommended: Fixed reorder point
-        Each evening, order enough lots to bring each item back to its reorder point.
-
-        Item  Case  Reorder below  Cases in a lot    Served  Target  Holding  Freight
-        Tea     10              0               1  untested   1.01%    45.00     0.00
-
-        An untested item never sold more than its opening stock. Raise --days to test its levels.
-
-        This rests on just 0 orders. Raise --days to be surer.
-
-        Holding and freight come to 45.00 a year.
-
-        """,
-    }
-  })
 }
 
 test "a mistyped year in sales.csv is refused, and so is a gap of 91 days" with scenarios {
@@ -501,46 +398,6 @@ test "the report gives each season's levels, and says where other days stand in"
   })
 }
 
-test "a season may be untested, or have no demand" with scenarios {
-  with_tool(() => {
-    sell_only_tea("10,1,1,lost,,100", "2025-12-31,Tea,10\n2026-01-01,Tea,0")
-    write_seasons("Busy,01-05\nQuiet,01-01")
-    expect run_command("shop --days 6") == CommandResult {
-      stdout: six_day_heading + """
-        Policy               Tested  Orders  Holding  Freight  Total
-        Fixed reorder point       1     0.0    90.00     0.00  90.00
-        Periodic top-up           1     0.0    90.00     0.00  90.00
-        Joint order               1     0.0    90.00     0.00  90.00
-
-        Recommended: Fixed reorder point
-        Each evening, order enough lots to bring each item back to its reorder point.
-
-        Item  Case    Served  Target  Holding  Freight
-        Tea     10  untested  95.00%    90.00     0.00
-
-        An untested item never sold more than its opening stock. Raise --days to test its levels.
-
-        Busy starts on 01-05. Change to these levels 2 days before.
-
-        Item  Reorder below  Cases in a lot    Served
-        Tea               0               1  untested
-
-        An untested item never sold more than its opening stock. Raise --days to test its levels.
-
-        Quiet starts on 01-01. Change to these levels 2 days before.
-
-        Item  Reorder below  Cases in a lot     Served
-        Tea               0               1  no demand
-
-        This rests on just 0 orders. Raise --days to be surer.
-
-        Holding and freight come to 90.00 a year.
-
-        """,
-    }
-  })
-}
-
 // Replaces the shop with one that has these rows. An item's cells end at its opening stock.
 fn write_shop(supplier_rows: [Str], item_rows: [Str], sales_rows: [Str]) {
   write_file("shop/suppliers.csv", "{suppliers.lines()[0]}\n{supplier_rows.join("\n")}\n")
@@ -655,50 +512,6 @@ test "an item that may be new is named even if nothing is recommended" with scen
         Mug first sold on 2026-03-01. If it's new, give it an on_sale_from, or its levels will be too low.
 
         No policy is recommended for 1 supplier.
-
-        """,
-    }
-  })
-}
-
-test "an item that has sold is untested, but for a season whose days had no sale" with scenarios {
-  with_tool(() => {
-    write_shop(
-      ["Acme,1,,0,0"],
-      ["Pump,Acme,1,400,0,lost,,5"],
-      ["2026-01-01,Pump,1", "2026-03-02,Pump,0"],
-    )
-    write_seasons("Spring,03-01\nRest,03-04")
-    expect run_command("shop --days 2") == CommandResult {
-      stdout: units_heading("2026-01-01 to 2026-03-02 (61 days)", "2 days") + """
-        Policy               Tested  Orders  Holding  Freight  Total
-        Fixed reorder point       2     0.0     0.00     0.00   0.00
-        Periodic top-up           1     0.0     0.00     0.00   0.00
-        Joint order               1     0.0     0.00     0.00   0.00
-
-        Recommended: Fixed reorder point
-        Each evening, order enough lots to bring each item back to its reorder point.
-
-        Item  Case    Served  Target  Holding  Freight
-        Pump     1  untested  95.00%     0.00     0.00
-
-        An untested item never sold more than its opening stock. Raise --days to test its levels.
-
-        Spring starts on 03-01. Change to these levels 1 day before.
-
-        Item  Reorder below  Cases in a lot     Served
-        Pump              0               1  no demand
-
-        Rest starts on 03-04. Change to these levels 1 day before.
-
-        Item  Reorder below  Cases in a lot    Served
-        Pump              0               6  untested
-
-        An untested item never sold more than its opening stock. Raise --days to test its levels.
-
-        This rests on just 0 orders. Raise --days to be surer.
-
-        Holding and freight come to 0.00 a year.
 
         """,
     }
