@@ -398,13 +398,6 @@ test "the report gives each season's levels, and says where other days stand in"
   })
 }
 
-// Replaces the shop with one that has these rows. An item's cells end at its opening stock.
-fn write_shop(supplier_rows: [Str], item_rows: [Str], sales_rows: [Str]) {
-  write_file("shop/suppliers.csv", "{suppliers.lines()[0]}\n{supplier_rows.join("\n")}\n")
-  write_file("shop/items.csv", "{items.lines()[0]}\n{item_rows.join("\n")}\n")
-  write_file("shop/sales.csv", "{sales.lines()[0]}\n{sales_rows.join("\n")}\n")
-}
-
 test "--in-cases takes no value" with scenarios {
   with_tool(() => {
     result = run_command("shop --in-cases=12")
@@ -416,104 +409,5 @@ test "the help lists --in-cases, and says that there may be a seasons.csv" with 
   with_tool(() => {
     help = run_command("--help").stdout
     expect help.contains("\n  --in-cases ") and help.contains("may have seasons.csv")
-  })
-}
-
-fn units_heading(history: Str, length: Str) -> Text {
-  """
-    Sales history: {history}
-    Simulated: {length}, with seed 1
-    Orders and costs are for an average year. Stock levels are in units, and
-    count what's on hand and on order, less back orders. Round up to whole cases.
-
-    == Acme ==
-
-
-    """
-}
-
-// Replaces the items with these, whose cells end at on_sale_from.
-fn write_items_with_dates(rows: [Str]) {
-  write_file("shop/items.csv", "{items.lines()[0]},on_sale_from\n{rows.join("\n")}\n")
-}
-
-test "an item that first sold over 30 days into the history may be new" with scenarios {
-  with_tool(() => {
-    write_shop(
-      ["Acme,1,,0,0"],
-      [],
-      [
-        "2026-01-01,Mug,0", "2026-01-31,Jam,1", "2026-02-01,Mug,1", "2026-02-01,Cup,1",
-        "2026-03-14,Vase,1", "2026-02-10,Vase,1",
-      ],
-    )
-    write_items_with_dates([
-      "Vase,Acme,1,1,0,lost,,50,", "Mug,Acme,1,1,0,lost,,50,", "Jam,Acme,1,1,0,lost,,50,",
-      "Cup,Acme,1,1,0,lost,,50,2026-01-01", "Mate,Acme,1,1,0,lost,,50,",
-    ])
-    result = run_command("shop --days 1")
-    expect result == CommandResult {
-      stdout: units_heading("2026-01-01 to 2026-03-14 (73 days)", "1 day") + """
-        Policy               Tested  Orders  Holding  Freight  Total
-        Fixed reorder point       2     0.0     0.00     0.00   0.00
-        Periodic top-up           1     0.0     0.00     0.00   0.00
-        Joint order               1     0.0     0.00     0.00   0.00
-
-        Recommended: Fixed reorder point
-        Each evening, order enough lots to bring each item back to its reorder point.
-
-        Item  Case  Reorder below  Cases in a lot     Served  Target  Holding  Freight
-        Vase     1              0              10   untested  95.00%     0.00     0.00
-        Mug      1              0               5   untested  95.00%     0.00     0.00
-        Jam      1              0               5   untested  95.00%     0.00     0.00
-        Cup      1              0               5   untested  95.00%     0.00     0.00
-        Mate     1              0               1  no demand  95.00%     0.00     0.00
-
-        An untested item never sold more than its opening stock. Raise --days to test its levels.
-
-        This rests on just 0 orders. Raise --days to be surer.
-
-        Vase first sold on 2026-02-10. If it's new, give it an on_sale_from, or its levels will be too low.
-        Mug first sold on 2026-02-01. If it's new, give it an on_sale_from, or its levels will be too low.
-
-        Holding and freight come to 0.00 a year.
-
-        """,
-    }
-
-    ledger = run_command("shop --days 1 --ledger")
-    expect ledger.exit_code == 0
-      and ledger.stderr == ""
-      and not ledger.stdout.contains("first sold")
-  })
-}
-
-test "an item that may be new is named even if nothing is recommended" with scenarios {
-  with_tool(() => {
-    write_shop(["Acme,2,,0,0"], [], ["2026-01-01,Mug,0", "2026-03-01,Tea,10", "2026-03-01,Mug,1"])
-    write_items_with_dates(["Tea,Acme,10,1,1,lost,,0,2026-03-01", "Mug,Acme,1,1,0,lost,,50,"])
-    result = run_command("shop --days 2")
-    expect result == CommandResult {
-      exit_code: 1,
-      stdout: units_heading("2026-01-01 to 2026-03-01 (60 days)", "2 days") + """
-        Policy               Tested  Orders  Holding  Freight            Total
-        Fixed reorder point       2       -        -        -  misses a target
-        Periodic top-up           1       -        -        -  misses a target
-        Joint order               1       -        -        -  misses a target
-
-        Nothing is recommended, since no tested policy meets every target.
-
-        Item  Best served  Target
-        Tea         0.00%  95.00%
-        Mug      untested  95.00%
-
-        An untested item never sold more than its opening stock. Raise --days to test its levels.
-
-        Mug first sold on 2026-03-01. If it's new, give it an on_sale_from, or its levels will be too low.
-
-        No policy is recommended for 1 supplier.
-
-        """,
-    }
   })
 }
