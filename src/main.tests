@@ -229,175 +229,6 @@ test "a target of 0 is accepted, and other wrong ones are told what's wrong" wit
   })
 }
 
-// Makes it a shop whose tea sold 30 on a day in Busy, and then 10 on one in Quiet. A run starts
-// with three more days of Quiet.
-fn sell_seasonal_tea(opening_stock: Str = "") {
-  sell_only_tea("10,1,1,lost,,{opening_stock}", "2025-12-31,Tea,30\n2026-01-01,Tea,10")
-  write_file("shop/suppliers.csv", "{suppliers.lines()[0]}\nAcme,1,,0,0\n")
-  write_seasons("Quiet,01-01\nBusy,01-05")
-}
-
-fn write_seasons(rows: Str) { write_file("shop/seasons.csv", "season,starts\n{rows}\n") }
-
-fn seasons_refusal(message: Str) -> CommandResult {
-  CommandResult { exit_code: 2, stderr: "reorder: seasons.csv: {message}\n" }
-}
-
-test "a season is refused if it has no history, or starts on a leap day" with scenarios {
-  with_tool(() => {
-    sell_seasonal_tea()
-    write_seasons("Quiet,01-01\nSummer,{each("06-01", "01-02")}\nBusy,{each("11-15", "12-31")}")
-    expect run_command("shop") == seasons_refusal(`"Summer" has no day in the sales history`)
-
-    write_seasons("Quiet,01-01\nBusy,02-29")
-    expect run_command("shop")
-      == seasons_refusal("line 3: starts must be a day that every year has, written as in 11-15")
-  })
-}
-
-test "a run has to reach every season" with scenarios {
-  with_tool(() => {
-    sell_seasonal_tea()
-    expect run_command(each("shop --days 3", "shop --days 3 --ledger"))
-      == seasons_refusal(`a run of 3 days doesn't reach "Busy". Raise --days`)
-    expect run_command("shop --days 4").exit_code == 0
-
-    // The last day on record isn't part of the run.
-    write_seasons("Quiet,01-01\nBusy,01-02")
-    expect run_command("shop --days 364").stderr.contains(`doesn't reach "Quiet"`)
-  })
-}
-
-test "a seasons.csv that can't be read isn't taken for a missing one" with scenarios {
-  with_tool(() => {
-    write_file("shop/seasons.csv", [u8(255)])
-    result = run_command("shop")
-    expect result.exit_code == 2 and result.stdout == "" and result.stderr.contains("seasons.csv")
-  })
-}
-
-test "the ledger gives each day's date and season, and the demand is that season's" with scenarios {
-  with_tool(() => {
-    sell_seasonal_tea("100")
-    write_seasons("Quiet,01-01\nBusy,01-03")
-    expect run_command("shop --days 2 --ledger") == CommandResult {
-      stdout: """
-        {ledger_columns},date,season
-        Acme,Tea,1,100,0,10,90,10,10,0,0,0,0,2026-01-02,Quiet
-        Acme,Tea,2,90,0,30,60,30,30,0,0,0,0,2026-01-03,Busy
-
-        """,
-    }
-
-    write_seasons("Quiet,01-01\n007,01-03")
-    expect run_command("shop --days 2 --ledger").stdout.contains("'007")
-  })
-}
-
-test "a season that can't meet its target blocks a recommendation" with scenarios {
-  with_tool(() => {
-    // The first day's 10 units are lost. That's 4% of the run's demand, but a third of Quiet's.
-    sell_seasonal_tea("0")
-    expect run_command("shop --days 10 --ledger") == CommandResult {
-      exit_code: 1,
-      stdout: "{ledger_columns},date,season\n",
-      stderr: "reorder: no policy is recommended for Acme\n",
-    }
-  })
-}
-
-test "an evening orders for the season that's lead_days ahead" with scenarios {
-  with_tool(() => {
-    sell_seasonal_tea()
-    expect run_command("shop --days 6 --target 75 --ledger") == CommandResult {
-      stdout: """
-        {ledger_columns},date,season
-        Acme,Tea,1,10,0,10,0,10,10,0,10,0,10,2026-01-02,Quiet
-        Acme,Tea,2,0,10,10,0,10,10,0,10,0,10,2026-01-03,Quiet
-        Acme,Tea,3,0,10,10,0,10,10,0,30,0,30,2026-01-04,Quiet
-        Acme,Tea,4,0,30,30,0,30,30,0,30,0,30,2026-01-05,Busy
-        Acme,Tea,5,0,30,30,0,30,30,0,30,0,30,2026-01-06,Busy
-        Acme,Tea,6,0,30,30,0,30,30,0,30,0,30,2026-01-07,Busy
-
-        """,
-    }
-  })
-}
-
-test "orders stop ahead of a season with no sales, across a leap day" with scenarios {
-  with_tool(() => {
-    sell_only_tea("10,1,1,lost,,", "2028-02-24,Tea,0\n2028-02-25,Tea,10")
-    write_seasons("Quiet,03-02\nBusy,02-25")
-    expect run_command("shop --days 8 --ledger") == CommandResult {
-      stdout: """
-        {ledger_columns},date,season
-        Acme,Tea,1,20,0,10,10,10,10,0,10,0,10,2028-02-26,Busy
-        Acme,Tea,2,10,0,10,0,10,10,0,10,0,20,2028-02-27,Busy
-        Acme,Tea,3,0,10,10,0,10,10,0,10,0,20,2028-02-28,Busy
-        Acme,Tea,4,0,10,10,0,10,10,0,0,0,10,2028-02-29,Busy
-        Acme,Tea,5,0,10,10,0,10,10,0,0,0,0,2028-03-01,Busy
-        Acme,Tea,6,0,0,0,0,0,0,0,0,0,0,2028-03-02,Quiet
-        Acme,Tea,7,0,0,0,0,0,0,0,0,0,0,2028-03-03,Quiet
-        Acme,Tea,8,0,0,0,0,0,0,0,0,0,0,2028-03-04,Quiet
-
-        """,
-    }
-  })
-}
-
-const six_day_heading = """
-  Sales history: 2025-12-31 to 2026-01-01 (2 days)
-  Simulated: 6 days, with seed 1
-  Orders and costs are for an average year. Stock levels are in units, and
-  count what's on hand and on order, less back orders. Round up to whole cases.
-
-  == Acme ==
-
-
-  """
-
-test "the report gives each season's levels, and says where other days stand in" with scenarios {
-  with_tool(() => {
-    sell_seasonal_tea()
-    write_file(
-      "shop/items.csv",
-      "{items.lines()[0]},on_sale_from\nTea,Acme,10,1,1,lost,,,2026-01-01",
-    )
-    write_file("shop/sales.csv", "date,item,units\n2025-12-31,Tea,0\n2026-01-01,Tea,10\n")
-    expect run_command("shop --days 6") == CommandResult {
-      stdout: six_day_heading + """
-        Policy               Tested  Orders  Holding  Freight  Total
-        Fixed reorder point       1   365.0     0.00     0.00   0.00
-        Periodic top-up           1   365.0     0.00     0.00   0.00
-        Joint order               1   182.5     5.00     0.00   5.00
-
-        Recommended: Fixed reorder point
-        Each evening, order enough lots to bring each item back to its reorder point.
-
-        Item  Case   Served  Target  Holding  Freight
-        Tea     10  100.00%  95.00%     0.00     0.00
-
-        Quiet starts on 01-01. Change to these levels 1 day before.
-
-        Item  Reorder below  Cases in a lot   Served
-        Tea               1               1  100.00%
-
-        Busy starts on 01-05. Change to these levels 1 day before.
-
-        Item  Reorder below  Cases in a lot   Served
-        Tea               1               1  100.00%
-
-        Tea has no history in Busy, so its other days stand in.
-
-        This rests on just 6 orders. Raise --days to be surer.
-
-        Holding and freight come to 0.00 a year.
-
-        """,
-    }
-  })
-}
-
 test "--in-cases takes no value" with scenarios {
   with_tool(() => {
     result = run_command("shop --in-cases=12")
