@@ -1,6 +1,6 @@
 // How the sheets are read, and which are refused.
 import server/scenarios { CommandResult }
-import ../main { Shop, ledger_columns }
+import ../main { Shop, ledger_columns, tea_shop }
 
 test "headings may be in any order and case, and a day's rows add up" with scenarios {
   shop = Shop {
@@ -30,4 +30,24 @@ test "a misspelled heading in items.csv is refused by name" with scenarios {
 
   result = shop.run()
   expect result.exit_code == 2 and result.stdout == "" and result.stderr.contains("traget")
+}
+
+test "a mistyped year in sales.csv is refused, and so is a gap of 91 days" with scenarios {
+  options = each("", "--ledger")
+  mistyped = tea_shop("1,1,1,lost,,", ["2026-10-05,Tea,10", "2062-10-05,Tea,1"])
+  result = mistyped.run("{options} --days 10")
+  expect result.exit_code == 2 and result.stdout == ""
+
+  shop = tea_shop("1,1,1,lost,,", ["2062-01-02,Tea,10", "2026-04-02,Tea,10", "2026-01-01,Tea,10"])
+  expect shop.run(options) == CommandResult {
+    exit_code: 2,
+    stderr: "reorder: sales.csv: there are no rows between 2026-01-01 and 2026-04-02, which are "
+      + "more than 90 days apart. If the gap is real, rows of 0 units can bridge it\n",
+  }
+}
+
+test "dates may be exactly 90 days apart" with scenarios {
+  shop = tea_shop("1,1,1,lost,,3", ["2026-06-30,Tea,0", "2026-01-01,Tea,0", "2026-04-01,Tea,0"])
+  expect shop.run("--days 1 --ledger")
+    == CommandResult { stdout: "{ledger_columns}\nAcme,Tea,1,3,0,0,3,0,0,0,0,0,0\n" }
 }
