@@ -9,8 +9,19 @@ const acme = "Acme,3,0 0 2,100,12.50\n"
 const tea = "Tea,Acme,6,1.25,0.3125,lost,,\n"
 const one_sale = "2026-03-01,Tea,4\n"
 
+// Each sheet is given whole, with its header.
+fn parse_sheets(
+  suppliers: Str = "{suppliers_header}{acme}",
+  items: Str = "{items_header}{tea}",
+  sales: Str = "{sales_header}{one_sale}",
+  seasons: Text? = none,
+) -> Catalog {
+  parse(suppliers, items, sales, 95, seasons)
+}
+
+// These rows go under the usual headers.
 fn parse_rows(suppliers: Str = acme, items: Str = tea, sales: Str = one_sale) -> Catalog {
-  parse("{suppliers_header}{suppliers}", "{items_header}{items}", "{sales_header}{sales}", 95)
+  parse_sheets("{suppliers_header}{suppliers}", "{items_header}{items}", "{sales_header}{sales}")
 }
 
 fn refusal(suppliers: Str = acme, items: Str = tea, sales: Str = one_sale) -> Text {
@@ -79,28 +90,22 @@ test "a supplier with no items is left out, and one with no delays is never late
 test "it reads what a spreadsheet saves" {
   items = "\u{feff}Supplier, Item,Case_Size,unit_cost,holding_cost,shortage\r\nAcme, Tea ,6,1,1,lost\r\n,,,,,\r\n"
   sales = "till,date,item,units\r\n7,2026-03-01,Tea,4\r\n"
-  expect parse("{suppliers_header}{acme}", items, sales, 95).suppliers[0].items[0].name == "Tea"
+  expect parse_sheets(items: items, sales: sales).suppliers[0].items[0].name == "Tea"
 }
 
 test "the other sheets may have an extra column with no heading" {
-  found =
-    parse(",{suppliers_header}0,{acme}", "{items_header}{tea}", ",{sales_header}0,{one_sale}", 95)
+  found = parse_sheets(",{suppliers_header}0,{acme}", sales: ",{sales_header}0,{one_sale}")
   expect found == parse_rows()
 }
 
 test "a misspelled optional column isn't ignored" {
   items = items_header.replace("target", "targt")
-  expect parse(
-    "{suppliers_header}{acme}",
-    "{items}{tea}",
-    "{sales_header}{one_sale}",
-    95,
-  ) fails Problem { file: "items.csv", .. }
+  expect parse_sheets(items: "{items}{tea}") fails Problem { file: "items.csv", .. }
 }
 
 test "a target in a column with no heading isn't ignored" {
   items = "item,supplier,case_size,unit_cost,holding_cost,shortage,\nTea,Acme,6,1,1,lost,99\n"
-  expect parse("{suppliers_header}{acme}", items, "{sales_header}{one_sale}", 95) fails Problem {
+  expect parse_sheets(items: items) fails Problem {
     file: "items.csv",
     message: "line 2: column 7 has no heading",
   }
@@ -122,14 +127,13 @@ test "wherever a column is added to items.csv, what's typed in it is read or ref
     items.add("{cells.join(",")}\n")
   }
 
-  (suppliers, sales) = ("{suppliers_header}{acme}", "{sales_header}{one_sale}")
-  found = parse(suppliers, items, sales, 95) catch e {
+  found = parse_sheets(items: items) catch e {
     // An empty column, as a spreadsheet may save, is no mistake.
     expect e.file == items_file and (heading is "note" | "targt" or not cell.is_blank())
     return
   }
 
-  expect (found == parse(suppliers, lines.join("\n"), sales, 95)) == cell.is_blank()
+  expect (found == parse_sheets(items: lines.join("\n"))) == cell.is_blank()
 }
 
 test "sheets that disagree are refused" {
@@ -174,11 +178,11 @@ test "a damaged sheet is read or refused, and never panics" (position: u8, byte:
   var whole = copy "{suppliers_header}{acme}|{items_header}{tea}|{sales_header}{one_sale}".bytes
   whole[Int(position) % whole.size] = byte
   [suppliers, items, sales] = whole.utf8_lossy().split('|').list() else return
-  _ = parse(suppliers, items, sales, 95) catch _ { return }
+  _ = parse_sheets(suppliers, items, sales) catch _ { return }
 }
 
 test "a missing column is named" {
-  expect parse("supplier,lead_days\n", "", "", 95) fails Problem {
+  expect parse_sheets("supplier,lead_days\n", "", "") fails Problem {
     message: "there's no column named days_late",
     ..,
   }
@@ -190,7 +194,7 @@ fn parse_new_item(on_sale_from: Str, sales: Str) -> History {
     Tea,Acme,6,1,1,lost,
     Jam,Acme,6,1,1,lost,{on_sale_from}
     """
-  found = parse("{suppliers_header}{acme}", items, "{sales_header}{one_sale}{sales}", 95)
+  found = parse_sheets(items: items, sales: "{sales_header}{one_sale}{sales}")
   found.suppliers[0].items[1].history
 }
 
@@ -208,7 +212,7 @@ test "a row of 0 units extends the history, even if its item wasn't on sale yet"
     Jam,Acme,6,1,1,lost,2026-02-28
     """
   sales = "{sales_header}2026-02-20,Jam,0\n{one_sale}"
-  found = parse("{suppliers_header}{acme}", items, sales, 95)
+  found = parse_sheets(items: items, sales: sales)
   expect found.suppliers[0].items.map(item => item.history.days) == [10, 2]
 }
 
@@ -232,13 +236,7 @@ test "an item can't sell before it's on sale, or go on sale after the history" {
 // The history is all of 2025.
 fn parse_seasons(text: Str) -> Calendar {
   sales = ["01-01", "03-15", "06-01", "08-15", "11-01", "12-31"].map(day => "2025-{day},Tea,1\n")
-  parse(
-    "{suppliers_header}{acme}",
-    "{items_header}{tea}",
-    sales_header + sales.join(""),
-    95,
-    text,
-  ).calendar
+  parse_sheets(sales: sales_header + sales.join(""), seasons: text).calendar
 }
 
 fn seasons_refusal(rows: Str) -> Text {
