@@ -136,3 +136,7 @@ pub fn Supplier.map_seasons<T: Plain>(
     season => @items.map(item => make(item, item.history.rate(season))),
   )
 }
+
+// All that the sheets say. Every supplier here has an item, and the sales history ends on the
+// calendar's day 0.
+pub data Catalog { suppliers: List<Supplier>, days_on_record: Positive, calendar: Calendar }

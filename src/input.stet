@@ -3,7 +3,8 @@ import csv
 import time
 import ./calendar { Calendar, Season }
 import ./catalog {
-  CaseSize, Days, Delay, Delays, History, Item, Price, Shortage, Supplier, Target, UnitCost, Units,
+  CaseSize, Catalog, Days, Delay, Delays, History, Item, Price, Shortage, Supplier, Target,
+  UnitCost, Units,
 }
 import ./sheet { Problem, Row }
 
@@ -45,13 +46,10 @@ ItemCells is csv.Csv
 SaleCells is csv.Csv
 SeasonCells is csv.Csv
 
-// The sales history runs from `first_day` to `last_day`. Every supplier here has an item.
-pub data Catalog {
-  suppliers: List<Supplier>,
-  first_day: time.Date,
-  last_day: time.Date,
-  calendar: Calendar,
-}
+// The first and last dates of the sales history.
+data Period { first: time.Date, last: time.Date }
+
+fn Period.days(self) -> Int { time.days_between(@first, @last) + 1 }
 
 // The units that one item sold on each date.
 type Sales = Map<time.Date, Units>
@@ -149,6 +147,15 @@ fn check_gaps(dates: [time.Date]) {
   }
 }
 
+// All items' rows count together.
+fn period_on_record(sales: Map<Text, Sales>) -> Period {
+  dates = sales.map((_, by_date) => by_date.keys()).flat_map(each => each)
+  (some(first), some(last)) = (dates.min(), dates.max())
+    else fail Problem { file: sales_file, message: "there are no sales" }
+  check_gaps(dates)
+  Period { first, last }
+}
+
 fn read_seasons(text: Str) -> List<Season> {
   var seasons = List<Season>()
   sheet.each_row<SeasonCells>(seasons_file, text, [], row => {
@@ -179,6 +186,20 @@ fn missing_season(year: Calendar, first: Int, last: Int) -> Text? {
   none
 }
 
+// Refuses a season that has no day on record.
+fn read_calendar(seasons_text: Text?, on_record: Period) -> Calendar {
+  year = Calendar {
+    seasons: if seasons_text is some(text) { read_seasons(text) } else { [] },
+    last_on_record: on_record.last.day_number(),
+  }
+
+  if missing_season(year, 1 - on_record.days(), 0) is some(name) {
+    fail Problem { file: seasons_file, message: "\"{name}\" has no day in the sales history" }
+  }
+
+  year
+}
+
 // Refuses a run that's too short to test every season.
 pub fn check_run_length(year: Calendar, length: Days) {
   if missing_season(year, 1, length) is some(name) {
@@ -187,71 +208,65 @@ pub fn check_run_length(year: Calendar, length: Days) {
   }
 }
 
-// Any rows before `first_day` are of 0 units, from before the item went on sale.
-fn history(sales: Sales, first_day: time.Date, last_day: time.Date, year: Calendar) -> History {
-  var by_age = Map<Int, Units>()
-  for date, units in sales {
-    if date >= first_day { by_age[time.days_between(date, last_day)] = units }
+// The part of the history for which the item was on sale.
+fn period_on_sale(cells: ItemCells, on_record: Period) -> Period {
+  first = cells.on_sale_from else return on_record
+  if first > on_record.last {
+    message = "\"{cells.item}\" goes on sale after the history ends"
+    fail Problem { file: items_file, message }
   }
 
-  History.new(time.days_between(first_day, last_day) + 1, by_age, year)
+  if first > on_record.first { Period { ..on_record, first } } else { on_record }
 }
 
-// `target` is for the items that don't give their own.
+// Any rows from before the item went on sale are of 0 units.
+fn history(sales: Sales, on_sale: Period, year: Calendar) -> History {
+  var by_age = Map<Int, Units>()
+  for date, units in sales {
+    if date >= on_sale.first { by_age[time.days_between(date, on_sale.last)] = units }
+  }
+
+  History.new(on_sale.days(), by_age, year)
+}
+
+fn build_item(cells: ItemCells, take past: History, usual_target: Target) -> Item {
+  Item {
+    name: cells.item,
+    case_size: cells.case_size,
+    unit_cost: cells.unit_cost,
+    holding_cost: cells.holding_cost,
+    shortage: cells.shortage,
+    target: cells.target else usual_target,
+    history: past,
+    opening_stock: cells.opening_stock,
+    has_on_sale_from: cells.on_sale_from is not none,
+  }
+}
+
+// `usual_target` is for the items that don't give their own.
 pub fn parse(
   suppliers_text: Str,
   items_text: Str,
   sales_text: Str,
-  target: Target,
-  seasons_text: Text? = none,
+  seasons_text: Text?,
+  usual_target: Target,
 ) -> Catalog {
   var suppliers = read_suppliers(suppliers_text)
   items = read_items(items_text, suppliers)
   sales = read_sales(sales_text, items)
-
-  dates = sales.map((_, by_date) => by_date.keys()).flat_map(each => each)
-  (some(first_day), some(last_day)) = (dates.min(), dates.max())
-    else fail Problem { file: sales_file, message: "there are no sales" }
-  check_gaps(dates)
-
-  year = Calendar {
-    seasons: if seasons_text is some(text) { read_seasons(text) } else { [] },
-    last_on_record: last_day.day_number(),
-  }
-
-  if missing_season(year, time.days_between(last_day, first_day), 0) is some(name) {
-    fail Problem { file: seasons_file, message: "\"{name}\" has no day in the sales history" }
-  }
+  on_record = period_on_record(sales)
+  year = read_calendar(seasons_text, on_record)
 
   for name, cells in items {
-    start = if cells.on_sale_from is some(date) and date > first_day { date } else { first_day }
-    if start > last_day {
-      fail Problem { file: items_file, message: "\"{name}\" goes on sale after the history ends" }
-    }
-
+    own_sales = sales.get(name) else panic("every item has an entry")
+    past = history(own_sales, period_on_sale(cells, on_record), year)
     edit supplier = suppliers.get(cells.supplier) else panic("read_items checked the supplier")
-    supplier.items.push(Item {
-      name,
-      case_size: cells.case_size,
-      unit_cost: cells.unit_cost,
-      holding_cost: cells.holding_cost,
-      shortage: cells.shortage,
-      target: cells.target else target,
-      history: history(
-        sales.get(name) else panic("every item has an entry"),
-        start,
-        last_day,
-        year,
-      ),
-      opening_stock: cells.opening_stock,
-      has_on_sale_from: cells.on_sale_from is not none,
-    })
+    supplier.items.push(build_item(cells, past, usual_target))
   }
 
   Catalog {
     suppliers: suppliers.values().filter(supplier => supplier.items.size > 0),
-    first_day,
-    last_day,
+    days_on_record: on_record.days(),
     calendar: year,
   }
 }

@@ -16,7 +16,7 @@ fn parse_sheets(
   sales: Str = "{sales_header}{one_sale}",
   seasons: Text? = none,
 ) -> Catalog {
-  parse(suppliers, items, sales, 95, seasons)
+  parse(suppliers, items, sales, seasons, 95)
 }
 
 // These rows go under the usual headers.

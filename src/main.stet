@@ -5,9 +5,9 @@ import cli
 import io
 import printf
 import system
-import ./catalog { Days, Target }
+import ./catalog { Catalog, Days, Target }
 import ./comparison
-import ./input { Catalog }
+import ./input
 import ./ledger
 import ./policy { Measure }
 import ./report
@@ -45,7 +45,7 @@ fn read_catalog(folder: Path, target: Target, length: Days) -> Catalog {
   items = io.read_text("{folder}/{input.items_file}")
   sales = io.read_text("{folder}/{input.sales_file}")
   seasons = read_optional("{folder}/{input.seasons_file}")
-  found = input.parse(suppliers, items, sales, target, seasons)
+  found = input.parse(suppliers, items, sales, seasons, target)
   input.check_run_length(found.calendar, length)
   found
 }

@@ -1,11 +1,9 @@
 // Words the results for the buyer.
 import printf
-import time
 import unicode
 import ./calendar { Calendar, Season, days_in_year }
-import ./catalog { CaseSize, Days, Item, Percent, Supplier }
+import ./catalog { CaseSize, Catalog, Days, Item, Percent, Supplier }
 import ./comparison { Comparison }
-import ./input { Catalog }
 import ./policy { Kind, Measure, Method, Policy }
 import ./service { Service }
 import ./trial { Money, Outcome, Trial }
@@ -266,14 +264,15 @@ pub fn section(compared: Comparison) -> Text {
 }
 
 pub fn heading(found: Catalog, length: Days, seed: Int, measure: Measure) -> Text {
-  on_record = time.days_between(found.first_day, found.last_day) + 1
+  (year, on_record) = (found.calendar, found.days_on_record)
+  dates = "{year.date_text(1 - on_record)} to {year.date_text(0)}"
   (counted_in, rounding) = match measure {
     :units => ("units", "Round up to whole cases")
     :cases => ("full cases", "Leave out any part case")
   }
 
   """
-    Sales history: {found.first_day} to {found.last_day} ({on_record.with_noun("day", "days")})
+    Sales history: {dates} ({on_record.with_noun("day", "days")})
     Simulated: {length.with_noun("day", "days")}, with seed {seed}
     Orders and costs are for an average year. Stock levels are in {counted_in}, and
     count what's on hand and on order, less back orders. {rounding}.

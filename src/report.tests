@@ -1,3 +1,4 @@
+import ./input
 import ./samples { item, seasons, supplier }
 import ./stock
 import ./scenario
@@ -240,7 +241,7 @@ test "a section ends with a line for just those undated items that first sold la
 
   suppliers = "supplier,lead_days,days_late,minimum,freight\nAcme,2,,0,0\n"
   seasons_text: Text? = if has_seasons { "season,starts\nA,03-02\nB,03-05\n" } else { none }
-  found = input.parse(suppliers, items, sales, 95, seasons_text)
+  found = input.parse(suppliers, items, sales, seasons_text, 95)
   text = section(comparison.compare(found.suppliers[0], 9, 1, found.calendar))
   expect text.count("first sold") == expected.count("first sold") and not text.ends_with("\n\n")
   expect expected.is_empty() or text.ends_with("\n\n{expected}") and not text.contains("\n\n\n")
