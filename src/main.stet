@@ -5,8 +5,9 @@ import cli
 import io
 import printf
 import system
-import ./catalog { Catalog, Days, Target }
-import ./comparison
+import ./calendar { Calendar }
+import ./catalog { Catalog, Days, Supplier, Target }
+import ./comparison { Comparison }
 import ./input
 import ./ledger
 import ./policy { Measure }
@@ -28,6 +29,10 @@ Options is cli.Cli { folder as "FOLDER", target as "--target PERCENT" }
 
 fn Options.measure(self) -> Measure {
   if @in_cases { :cases } else { :units }
+}
+
+fn Options.compare(self, take supplier: Supplier, year: Calendar) -> Comparison {
+  comparison.compare(supplier, @days, @seed, year, @measure())
 }
 
 const exit_no_policy = 1
@@ -55,8 +60,7 @@ fn print_report(found: Catalog, options: Options) -> Bool {
   io.write_stdout(report.heading(found, options.days, options.seed, options.measure()))
   var costs = List<Money?>()
   for supplier in found.suppliers {
-    compared =
-      comparison.compare(supplier, options.days, options.seed, found.calendar, options.measure())
+    compared = options.compare(supplier, found.calendar)
     io.write_stdout("\n{report.section(compared)}")
     costs.push(compared.recommended?.cost)
   }
@@ -70,8 +74,7 @@ fn print_ledger(found: Catalog, options: Options) -> Bool {
   io.write_stdout(ledger.header(found.calendar))
   var is_complete = true
   for supplier in found.suppliers {
-    compared =
-      comparison.compare(supplier, options.days, options.seed, found.calendar, options.measure())
+    compared = options.compare(supplier, found.calendar)
     if compared.recommended is some(chosen) {
       io.with_stdout(add => ledger.write(compared, chosen.policy, add))
     } else {

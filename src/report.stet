@@ -16,10 +16,51 @@ const latest_first_sale_days = 30
 
 fn money(amount: Money) -> Text { amount.text().with_commas() }
 
-fn percent(share: Percent) -> Text { "{share}%" }
+// What a table says of one item.
+type Cell = number(Int) | cost(Money) | share(Percent) | untested | no_demand
 
-// What a table says of an item's service.
-type Served = share(Percent) | untested | no_demand
+fn Cell.text(self) -> Text {
+  match self {
+    :number(number) => number.with_commas()
+    :cost(amount) => money(amount)
+    :share(share) => "{share}%"
+    :untested => "untested"
+    :no_demand => "no demand"
+  }
+}
+
+// It has a cell for each of the supplier's items.
+data Column { title: Text, cells: List<Cell> }
+
+// Sets these lines apart from what's above. They may have names from the sheets, so they're
+// escaped.
+fn note(lines: [Text]) -> Text {
+  if lines.is_empty() { return "" }
+  "\n{lines.map(line => printf.replace_control_chars(line)).join("\n")}\n"
+}
+
+// The first column is aligned left, and the others right.
+fn table_of(rows: [List<Text>]) -> Text {
+  alignments = List.filled_by(rows[0].size, i => if i == 0 { unicode.Align.left } else { :right })
+  unicode.format_table(rows, alignments)
+}
+
+fn untested_note(columns: [Column]) -> Text {
+  if not columns.any(column => column.cells.has(:untested)) { return "" }
+  note([
+    "An untested item never sold more than its opening stock. Raise --days to test its levels.",
+  ])
+}
+
+// A row for each item, and then a note if any of them is untested.
+fn item_table(items: [Item], columns: [Column]) -> Text {
+  var rows: List<List<Text>> = [["Item"] + columns.map(column => column.title)]
+  for i, item in items {
+    rows.push([item.name] + columns.map(column => column.cells[i].text()))
+  }
+
+  table_of(rows) + untested_note(columns)
+}
 
 // `season` is none for the whole run.
 fn service_in(outcome: Outcome, season: Size?) -> Service {
@@ -27,29 +68,14 @@ fn service_in(outcome: Outcome, season: Size?) -> Service {
 }
 
 // This goes by the history, since an item that seldom sells may have no demand in one run.
-fn served(outcome: Outcome, item: Item, season: Size? = none) -> Served {
+fn served(outcome: Outcome, item: Item, season: Size?) -> Cell {
   if service_in(outcome, season).share() is some(share) { return :share(share) }
   if item.history.may_sell_in(season) { :untested } else { :no_demand }
 }
 
-fn Served.cell(self) -> Text {
-  match self {
-    :share(share) => percent(share)
-    :untested => "untested"
-    :no_demand => "no demand"
-  }
-}
-
-// What follows a table that shows each item's service.
-fn untested_note(shown: [Served]) -> Text {
-  if not shown.has(:untested) { return "" }
-  "\nAn untested item never sold more than its opening stock. Raise --days to test its levels.\n"
-}
-
-// The first column is aligned left, and the others right.
-fn table_of(rows: [List<Text>]) -> Text {
-  alignments = List.filled_by(rows[0].size, i => if i == 0 { unicode.Align.left } else { :right })
-  unicode.format_table(rows, alignments)
+fn served_column(chosen: Trial, items: [Item], season: Size?) -> Column {
+  cells = List.filled_by(items.size, i => served(chosen.outcomes[i], items[i], season))
+  Column { title: "Served", cells }
 }
 
 // One row for each kind of policy, with the cheapest of that kind that meets the targets.
@@ -129,20 +155,26 @@ fn settings(policy: Policy, season: Size, index: Size, step: CaseSize = 1) -> Li
   }
 }
 
+fn setting_columns(policy: Policy, items: [Item], season: Size, measure: Measure) -> List<Column> {
+  names = setting_names(policy.method)
+  rows = List.filled_by(items.size, i => settings(policy, season, i, measure.step(items[i])))
+  List.filled_by(names.size, n => Column {
+    title: names[n],
+    cells: rows.map(row => Cell.number(row[n])),
+  })
+}
+
 fn season_start(season: Season) -> Text {
   "{printf.replace_control_chars(season.name)} starts on {calendar.month_day_text(season.starts)}."
 }
 
-// What follows a season's table, and any note on untested items.
+// What follows a season's table.
 fn stand_in_note(items: [Item], year: Calendar, season: Size) -> Text {
-  var lines = ""
-  for item in items {
-    if item.history.has_day_in(season) { continue }
-    line = "{item.name} has no history in {year.seasons[season].name}, so its other days stand in."
-    lines.add("{printf.replace_control_chars(line)}\n")
-  }
-
-  if lines.is_empty() { "" } else { "\n{lines}" }
+  name = year.seasons[season].name
+  note(items.filter_map(item => {
+    if item.history.has_day_in(season) { return none }
+    "{item.name} has no history in {name}, so its other days stand in."
+  }))
 }
 
 fn season_details(
@@ -152,65 +184,52 @@ fn season_details(
   season: Size,
   measure: Measure,
 ) -> Text {
-  shown =
-    List.filled_by(supplier.items.size, i => served(chosen.outcomes[i], supplier.items[i], season))
-  var rows: List<List<Text>> = [["Item"] + setting_names(chosen.policy.method) + ["Served"]]
-  for i, item in supplier.items {
-    levels =
-      settings(chosen.policy, season, i, measure.step(item)).map(number => number.with_commas())
-    rows.push([item.name] + levels + [shown[i].cell()])
-  }
-
+  items = supplier.items
+  columns =
+    setting_columns(chosen.policy, items, season, measure) + [served_column(chosen, items, season)]
   lead = supplier.lead_days.with_noun("day", "days")
   "{season_start(year.seasons[season])} Change to these levels {lead} before.\n\n"
-    + "{table_of(rows)}{untested_note(shown)}{stand_in_note(supplier.items, year, season)}"
+    + "{item_table(items, columns)}{stand_in_note(items, year, season)}"
 }
 
-// If there are seasons, the levels go in their tables, and not in the items'.
-fn details(chosen: Trial, supplier: Supplier, year: Calendar, measure: Measure) -> Text {
-  method = chosen.policy.method
-  var header: List<Text> = ["Item", "Case"]
-  if not year.has_seasons() { header.extend(setting_names(method)) }
-  header.extend(["Served", "Target", "Holding", "Freight"])
-
-  var rows: List<List<Text>> = [header]
-  freight = chosen.freight_shares(supplier.items)
-  shown = List.filled_by(supplier.items.size, i => served(chosen.outcomes[i], supplier.items[i]))
-  for i, item in supplier.items {
-    outcome = chosen.outcomes[i]
-    var row: List<Text> = [item.name, item.case_size.with_commas()]
-    if not year.has_seasons() {
-      row.extend(
-        settings(chosen.policy, 0, i, measure.step(item)).map(number => number.with_commas())
-      )
-    }
-
-    row.extend([
-      shown[i].cell(),
-      percent(outcome.target),
-      money(outcome.holding),
-      money(freight[i]),
-    ])
-    rows.push(row)
+// If there are seasons, the levels go in their tables, and not in this one.
+fn run_details(chosen: Trial, items: [Item], year: Calendar, measure: Measure) -> Text {
+  var columns: List<Column> = [
+    Column { title: "Case", cells: items.map(item => Cell.number(item.case_size)) },
+  ]
+  if not year.has_seasons() {
+    columns.extend(setting_columns(chosen.policy, items, 0, measure))
   }
 
-  var text = "{instructions(method, supplier, year)}\n\n{table_of(rows)}{untested_note(shown)}"
+  columns.extend([
+    served_column(chosen, items, none),
+    Column { title: "Target", cells: chosen.outcomes.map(outcome => Cell.share(outcome.target)) },
+    Column { title: "Holding", cells: chosen.outcomes.map(outcome => Cell.cost(outcome.holding)) },
+    Column { title: "Freight", cells: chosen.freight_shares(items).map(share => Cell.cost(share)) },
+  ])
+
+  item_table(items, columns)
+}
+
+fn few_orders_note(orders: Int) -> Text {
+  if orders >= fewest_reliable_orders { return "" }
+  note(["This rests on just {orders.with_noun("order", "orders")}. Raise --days to be surer."])
+}
+
+// How to follow the recommended policy, and what it earned.
+fn advice(chosen: Trial, supplier: Supplier, year: Calendar, measure: Measure) -> Text {
+  var text = "{instructions(chosen.policy.method, supplier, year)}\n\n"
+  text.add(run_details(chosen, supplier.items, year, measure))
   for season in 0..year.seasons.size {
     text.add("\n{season_details(chosen, supplier, year, season, measure)}")
   }
 
-  if chosen.orders < fewest_reliable_orders {
-    text.add(
-      "\nThis rests on just {chosen.orders.with_noun("order", "orders")}. Raise --days to be surer.\n"
-    )
-  }
-
-  text
+  text + few_orders_note(chosen.orders)
 }
 
 // Says how close each item came, in whichever trial served it best. An item has the same demand and
 // opening stock in every trial, so the most units is the best share.
-fn best_served(compared: Comparison, season: Size? = none) -> Text {
+fn best_served(compared: Comparison, season: Size?) -> Text {
   items = compared.supplier.items
   best = List.filled_by(items.size, i => {
     closest = compared.trials.max_by(tried => service_in(tried.outcomes[i], season).from_shelf)
@@ -218,15 +237,15 @@ fn best_served(compared: Comparison, season: Size? = none) -> Text {
     served(closest.outcomes[i], items[i], season)
   })
 
-  var rows: List<List<Text>> = [["Item", "Best served", "Target"]]
-  for i, item in items { rows.push([item.name, best[i].cell(), percent(item.target)]) }
-
-  "{table_of(rows)}{untested_note(best)}"
+  item_table(items, [
+    Column { title: "Best served", cells: best },
+    Column { title: "Target", cells: items.map(item => Cell.share(item.target)) },
+  ])
 }
 
 fn shortfalls(compared: Comparison) -> Text {
   year = compared.scenario.calendar
-  var text = best_served(compared)
+  var text = best_served(compared, none)
   for i, season in year.seasons {
     text.add("\n{season_start(season)}\n\n")
     text.add(best_served(compared, i))
@@ -238,23 +257,20 @@ fn shortfalls(compared: Comparison) -> Text {
 
 // What ends a supplier's section.
 fn new_item_note(items: [Item], year: Calendar) -> Text {
-  var lines = ""
-  for item in items {
-    if item.has_on_sale_from { continue }
-    age = item.history.first_sale() else continue
-    if item.history.days - 1 - age <= latest_first_sale_days { continue }
-    lines.add("{printf.replace_control_chars(item.name)} first sold on {year.date_text(-age)}. ")
-    lines.add("If it's new, give it an on_sale_from, or its levels will be too low.\n")
-  }
-
-  if lines.is_empty() { "" } else { "\n{lines}" }
+  note(items.filter_map(item => {
+    if item.has_on_sale_from { return none }
+    age = try item.history.first_sale()
+    if item.history.days - 1 - age <= latest_first_sale_days { return none }
+    "{item.name} first sold on {year.date_text(-age)}. "
+      + "If it's new, give it an on_sale_from, or its levels will be too low."
+  }))
 }
 
 pub fn section(compared: Comparison) -> Text {
   (supplier, year) = (compared.supplier, compared.scenario.calendar)
   verdict = if compared.recommended is some(chosen) {
     title = chosen.policy.method.kind().title
-    "Recommended: {title}\n{details(chosen, supplier, year, compared.measure)}"
+    "Recommended: {title}\n{advice(chosen, supplier, year, compared.measure)}"
   } else {
     "Nothing is recommended, since no tested policy meets every target.\n\n{shortfalls(compared)}"
   }

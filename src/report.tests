@@ -87,7 +87,7 @@ test "with seasons, top-ups give the run's first date, unless they're each eveni
 }
 
 // Tea's orders are worth 60 in all, and jam's 240.
-fn details_of(take method: Method, orders: Size = 10) -> Text {
+fn advice_for(take method: Method, orders: Size = 10) -> Text {
   jam = Item { ..item([1]), name: "Jam", case_size: 12, unit_cost: 2 }
   chosen = Trial {
     policy: Policy { method, levels: [[30, 4]] },
@@ -111,11 +111,11 @@ fn details_of(take method: Method, orders: Size = 10) -> Text {
     cost: 60,
   }
 
-  details(chosen, supplier([item([1]), jam]), Calendar {}, :units)
+  advice(chosen, supplier([item([1]), jam]), Calendar {}, :units)
 }
 
 test "a joint order's settings are under the right headings, beside each item's own figures" {
-  expect details_of(:joint([[5, 7]])) == """
+  expect advice_for(:joint([[5, 7]])) == """
     When any item is below its reorder point, top up every item.
 
     Item  Case  Reorder below  Top up to  Served  Target  Holding  Freight
@@ -126,7 +126,7 @@ test "a joint order's settings are under the right headings, beside each item's 
 }
 
 test "a daily top-up's level is what to top up to" {
-  expect details_of(:periodic(1)) == """
+  expect advice_for(:periodic(1)) == """
     Each evening, top up each item.
 
     Item  Case  Top up to  Served  Target  Holding  Freight
@@ -157,7 +157,7 @@ test "in cases, the levels are divided by the case size, and a lot isn't" {
 
 test "a run with few orders is flagged" {
   expect section(comparison.compare(steady(), 5, 1)).contains("Raise --days")
-  expect details_of(:periodic(1), 9).ends_with("just 9 orders. Raise --days to be surer.\n")
+  expect advice_for(:periodic(1), 9).ends_with("just 9 orders. Raise --days to be surer.\n")
 }
 
 test "a name can't put control characters on the terminal" {
