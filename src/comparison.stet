@@ -40,7 +40,7 @@ fn solo_lot(supplier: Supplier, item: Item, rate: Rate, year: Calendar) -> Posit
   max(lot_of(item, economic, year), for_minimum)
 }
 
-fn methods(supplier: Supplier, length: Days, year: Calendar = Calendar {}) -> List<Method> {
+fn methods(supplier: Supplier, length: Days, year: Calendar) -> List<Method> {
   claim every kind: Kind {
     any method in result { method.kind() == kind }
   }

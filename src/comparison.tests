@@ -25,14 +25,14 @@ test "a lot for one item is large enough to meet the minimum" {
 }
 
 test "a short run only tries the cycles that repeat in it" {
-  intervals = methods(supplier([item([1])]), 70)
+  intervals = methods(supplier([item([1])]), 70, Calendar {})
     .filter_map(method => if method is :periodic(interval) { interval } else { none })
   expect intervals == [1, 2, 3, 4, 5, 7]
 }
 
 test "a long run tries every kind with orders that last from a day to a year" {
   // It sells a case a day.
-  all = methods(supplier([item([6])]), 3650)
+  all = methods(supplier([item([6])]), 3650, Calendar {})
   days: Positive = each(1, 7, 28, 91, 365)
   expect all.has(:reorder_point([[days]]))
     and all.has(:periodic(days))
@@ -67,7 +67,7 @@ test "even a run of one day tries every kind of policy, and so does a supplier w
 test "each method's first trial has the levels that were fitted on the practice run" {
   acme = Supplier { ..supplier([item([0, 3, 20])]), delays: [0, 4] }
   trials = compare(acme, 100, 1).trials
-  for method in methods(acme, 100) {
+  for method in methods(acme, 100, Calendar {}) {
     first = trials.first_where(tried => tried.policy.method == method) else panic("it's tried")
     expect first.policy.levels == fitting.fit(acme, method, scenario.draw(acme, 100, 1, :practice))
   }

@@ -65,7 +65,7 @@ pub fn confirm(
   supplier: Supplier,
   take policy: Policy,
   scenario: Scenario,
-  measure: Measure = :units,
+  measure: Measure,
 ) -> List<Trial> {
   require policy.levels.size == scenario.calendar.season_count()
   require every levels in policy.levels { levels.size == supplier.items.size }

@@ -10,9 +10,8 @@ fn best(
   year: Calendar = Calendar {},
 ) -> trial.Trial? {
   levels = fit(acme, method, scenario.draw(acme, length, 1, :practice, year))
-  trial.recommend(
-    confirm(acme, Policy { method, levels }, scenario.draw(acme, length, 1, :judging, year))
-  )
+  future = scenario.draw(acme, length, 1, :judging, year)
+  trial.recommend(confirm(acme, Policy { method, levels }, future, :units))
 }
 
 test "steady sales need just enough to last until the next delivery" {
@@ -95,7 +94,7 @@ test "a season is rescued from further back, if the one before it is too short t
 
   // Confirming finds that too, if the practice run didn't.
   future = scenario.draw(acme, 364, 1, :judging, year)
-  trials = confirm(acme, Policy { method, levels: [[0], [0], [0]] }, future)
+  trials = confirm(acme, Policy { method, levels: [[0], [0], [0]] }, future, :units)
   expect trials.any(tried => tried.meets_targets())
 }
 

@@ -200,7 +200,7 @@ pub fn Policy.order(
   supplier: Supplier,
   day: Size,
   positions: [Int],
-  season: Size = 0,
+  season: Size,
 ) -> List<Count>? {
   require positions.size == supplier.items.size and season < @levels.size
   require @levels[season].size == positions.size

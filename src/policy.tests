@@ -7,38 +7,38 @@ fn pair(minimum: u16) -> Supplier {
 
 test "a reorder point orders whole lots, of just the items that are below it" {
   policy = Policy { method: :reorder_point([[2, 3]]), levels: [[10, 10]] }
-  expect policy.order(pair(0), 0, [10, 10]) is none
-  expect policy.order(pair(0), 0, [9, 10]) == [2, 0]
-  expect policy.order(pair(0), 0, [-2, 9]) == [2, 3]
-  expect policy.order(pair(0), 0, [-3, 10]) == [4, 0]
+  expect policy.order(pair(0), 0, [10, 10], season: 0) is none
+  expect policy.order(pair(0), 0, [9, 10], season: 0) == [2, 0]
+  expect policy.order(pair(0), 0, [-2, 9], season: 0) == [2, 3]
+  expect policy.order(pair(0), 0, [-3, 10], season: 0) == [4, 0]
 }
 
 test "a periodic top-up waits for its day, and rounds up to whole cases" {
   policy = Policy { method: :periodic(7), levels: [[20, 10]] }
-  expect policy.order(pair(0), 6, [0, 0]) is none
-  expect policy.order(pair(0), 7, [8, 3]) == [2, 2]
-  expect policy.order(pair(0), 7, [7, 10]) == [3, 0]
-  expect policy.order(pair(0), 14, [20, 10]) is none
+  expect policy.order(pair(0), 6, [0, 0], season: 0) is none
+  expect policy.order(pair(0), 7, [8, 3], season: 0) == [2, 2]
+  expect policy.order(pair(0), 7, [7, 10], season: 0) == [3, 0]
+  expect policy.order(pair(0), 14, [20, 10], season: 0) is none
 }
 
 test "an order that's under the minimum waits until more is due" {
   policy = Policy { method: each(:reorder_point([[1, 1]]), :periodic(1)), levels: [[10, 10]] }
-  expect policy.order(pair(12), 0, [9, 10]) is none
-  expect policy.order(pair(12), 0, [9, 9]) == [1, 1]
-  expect policy.order(pair(13), 0, [9, 9]) is none
+  expect policy.order(pair(12), 0, [9, 10], season: 0) is none
+  expect policy.order(pair(12), 0, [9, 9], season: 0) == [1, 1]
+  expect policy.order(pair(13), 0, [9, 9], season: 0) is none
 }
 
 test "when one item is due, a joint order tops up the others too" {
   policy = Policy { method: :joint([[14, 7]]), levels: [[10, 10]] }
-  expect policy.order(pair(0), 0, [10, 10]) is none
-  expect policy.order(pair(0), 0, [9, 12]) == [3, 1]
-  expect policy.order(pair(0), 0, [9, 17]) == [3, 0]
+  expect policy.order(pair(0), 0, [10, 10], season: 0) is none
+  expect policy.order(pair(0), 0, [9, 12], season: 0) == [3, 1]
+  expect policy.order(pair(0), 0, [9, 17], season: 0) == [3, 0]
 }
 
 test "a joint order is filled out with the cases that will be sold soonest" {
   policy = Policy { method: :joint([[0, 0]]), levels: [[10, 10]] }
-  expect policy.order(pair(36), 0, [9, 10]) == [4, 2]
-  expect policy.order(pair(36), 0, [9, 500]) == [6, 0]
+  expect policy.order(pair(36), 0, [9, 10], season: 0) == [4, 2]
+  expect policy.order(pair(36), 0, [9, 500], season: 0) == [6, 0]
 }
 
 test "filling out goes by the levels and rates of the season that's ordered for" {
@@ -51,13 +51,14 @@ test "filling out goes by the levels and rates of the season that's ordered for"
 
 test "an item that never sells isn't used to fill out an order" {
   acme = Supplier { ..supplier([item([0]), item([1])]), minimum: 60 }
-  expect Policy { method: :joint([[0, 0]]), levels: [[0, 1]] }.order(acme, 0, [0, 0]) == [0, 10]
+  expect Policy { method: :joint([[0, 0]]), levels: [[0, 1]] }.order(acme, 0, [0, 0], season: 0)
+    == [0, 10]
 }
 
 test "a huge minimum is filled out quickly with tiny cases" {
   pin = Item { ..item([3]), case_size: 1, unit_cost: 0.0001 }
   acme = Supplier { ..supplier([pin, pin]), minimum: 1_000_000_000 }
-  cases = Policy { method: :joint([[0, 0]]), levels: [[1, 1]] }.order(acme, 0, [0, 0])
+  cases = Policy { method: :joint([[0, 0]]), levels: [[1, 1]] }.order(acme, 0, [0, 0], season: 0)
     else panic("it's due")
   expect cases.sum() == 10_000_000_000_000
   expect (cases[0] - cases[1]).abs() <= 1
@@ -68,7 +69,7 @@ test "a cheap item fills a huge gap quickly, beside a dear one that isn't needed
   jet = Item { ..pin, unit_cost: 1_000_000_000 }
   acme = Supplier { ..supplier([pin, jet]), minimum: 1_000_000_000 }
   policy = Policy { method: :joint([[0, 0]]), levels: [[1, 0]] }
-  expect policy.order(acme, 0, [0, 1_000_000_000]) == [333_333_334, 0]
+  expect policy.order(acme, 0, [0, 1_000_000_000], season: 0) == [333_333_334, 0]
 }
 
 type Sold = Int where 0 <= it <= 40
@@ -86,7 +87,8 @@ test "filling out goes past the minimum by less than one case" (
     levels: [[1] + List.filled(others.size, 0)],
   }
 
-  cases = policy.order(acme, 0, [0] + others.map(other => Int(other.2))) else panic("it's due")
+  cases =
+    policy.order(acme, 0, [0] + others.map(other => Int(other.2)), season: 0) else panic("it's due")
 
   value = 6 * cases[0] + List.filled_by(others.size, i => 6 * cases[i + 1] * others[i].1).sum()
   dearest_case = 6 * (others.map(other => other.1).max() else 1)

@@ -97,7 +97,7 @@ fn overview(compared: Comparison) -> Text {
   table_of(rows)
 }
 
-fn instructions(method: Method, supplier: Supplier, year: Calendar = Calendar {}) -> Text {
+fn instructions(method: Method, supplier: Supplier, year: Calendar) -> Text {
   rule = match method {
     :reorder_point(_) =>
       "Each evening, order enough lots to bring each item back to its reorder point."
@@ -141,7 +141,7 @@ fn label(level: Int, step: CaseSize) -> Int {
 }
 
 // Levels are counted in steps of this many units.
-fn settings(policy: Policy, season: Size, index: Size, step: CaseSize = 1) -> List<Int> {
+fn settings(policy: Policy, season: Size, index: Size, step: CaseSize) -> List<Int> {
   claim result.size > 0 and result[0] * step == policy.level(season, index)
   claim if policy.method is :joint(_) {
     result.size == 2 and result[1] * step == policy.top_up(season, index) and result[0] <= result[1]

@@ -73,10 +73,12 @@ test "an item with no demand isn't untested, whatever its opening stock" {
 
 test "the instructions say what to do about a minimum" {
   acme = Supplier { ..steady(), minimum: 1500 }
-  expect instructions(:periodic(7), acme)
+  expect instructions(:periodic(7), acme, Calendar {})
     == "Every 7 days, top up each item.\nIf the order is worth less than 1,500, skip it until the next time."
-  expect instructions(:reorder_point([[1]]), acme).ends_with("1,500, wait until more is due.")
-  expect instructions(:joint([[1]]), acme).ends_with("1,500, add the cases that will sell soonest.")
+  expect instructions(:reorder_point([[1]]), acme, Calendar {})
+    .ends_with("1,500, wait until more is due.")
+  expect instructions(:joint([[1]]), acme, Calendar {})
+    .ends_with("1,500, add the cases that will sell soonest.")
 }
 
 test "with seasons, top-ups give the run's first date, unless they're each evening" {
@@ -145,7 +147,7 @@ test "the best that an item was served is from whichever trial served it best" {
 }
 
 test "a joint order tops up to the level plus the gap" {
-  expect settings(Policy { method: :joint([[5, 7]]), levels: [[1, 2]] }, 0, 1) == [2, 9]
+  expect settings(Policy { method: :joint([[5, 7]]), levels: [[1, 2]] }, 0, 1, 1) == [2, 9]
 }
 
 test "in cases, the levels are divided by the case size, and a lot isn't" {
