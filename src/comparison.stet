@@ -236,8 +236,8 @@ pub fn compare(
   take supplier: Supplier,
   length: Days,
   seed: Int,
-  year: Calendar = Calendar {},
-  measure: Measure = :units,
+  year: Calendar,
+  measure: Measure,
 ) -> Comparison {
   claim if succeeds {
     identical(result.supplier, old supplier)

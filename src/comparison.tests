@@ -3,8 +3,19 @@ import ./catalog { Amount, Shortage, Units }
 import ./samples { item, seasons, supplier }
 import ./simulation
 
+// Most tests need no seasons, and count in units.
+pub fn compare_sample(
+  take acme: Supplier,
+  length: Days,
+  seed: Int,
+  year: Calendar = Calendar {},
+  measure: Measure = :units,
+) -> Comparison {
+  compare(acme, length, seed, year, measure)
+}
+
 fn winner(acme: Supplier) -> Trial {
-  compare(acme, 1400, 1).recommended else panic("some policy meets the targets")
+  compare_sample(acme, 1400, 1).recommended else panic("some policy meets the targets")
 }
 
 test "with steady sales, the cost is close to the textbook's optimum" {
@@ -56,7 +67,7 @@ test "each season's lots and gaps are sized from its own sales" {
 }
 
 test "even a run of one day tries every kind of policy, and so does a supplier with no sales" {
-  compared = compare(supplier([item(each([0], [3]))]), each(1, 9, 20), 1)
+  compared = compare_sample(supplier([item(each([0], [3]))]), each(1, 9, 20), 1)
   for kind in Kind.all {
     expect compared.trials.any(
       tried => tried.policy.method.kind() == kind and tried.meets_targets()
@@ -66,16 +77,17 @@ test "even a run of one day tries every kind of policy, and so does a supplier w
 
 test "each method's first trial has the levels that were fitted on the practice run" {
   acme = Supplier { ..supplier([item([0, 3, 20])]), delays: [0, 4] }
-  trials = compare(acme, 100, 1).trials
+  trials = compare_sample(acme, 100, 1).trials
   for method in methods(acme, 100, Calendar {}) {
     first = trials.first_where(tried => tried.policy.method == method) else panic("it's tried")
-    expect first.policy.levels == fitting.fit(acme, method, scenario.draw(acme, 100, 1, :practice))
+    expect first.policy.levels
+      == fitting.fit(acme, method, scenario.draw_sample(acme, 100, 1, :practice))
   }
 }
 
 test "nothing is recommended if an item starts too empty to meet its target" {
   acme = supplier([item([1]), Item { ..item([5]), target: 100, opening_stock: 0 }])
-  expect compare(acme, 100, 1, measure: each(Measure.all)).recommended is none
+  expect compare_sample(acme, 100, 1, measure: each(Measure.all)).recommended is none
 }
 
 test "in cases, every policy that met the targets in units is tested with its levels rounded up" {
@@ -88,7 +100,7 @@ test "in cases, every policy that met the targets in units is tested with its le
 
   in_cases = compare(acme, 100, 1, year, :cases).trials.map(tried => tried.policy)
   expect in_cases.all(policy => policy.in_whole_cases(acme.items) == policy)
-  for tried in compare(acme, 100, 1, year).trials {
+  for tried in compare_sample(acme, 100, 1, year).trials {
     if tried.meets_targets() { expect in_cases.has(tried.policy.in_whole_cases(acme.items)) }
   }
 }
@@ -117,9 +129,9 @@ test "the recommended policy does what its trial says, when it's played again" (
     delays: [0, 3],
   }
 
-  chosen = compare(acme, 30, seed, measure: measure).recommended
+  chosen = compare_sample(acme, 30, seed, measure: measure).recommended
     else panic("the opening stock outlasts any wait")
-  run = simulation.play(acme, chosen.policy, scenario.draw(acme, 30, seed))
+  run = simulation.play(acme, chosen.policy, scenario.draw_sample(acme, 30, seed))
   expect run.orders == chosen.orders
   for i, stock in run.stocks {
     expect stock.from_shelf == chosen.outcomes[i].overall.from_shelf
@@ -148,9 +160,9 @@ test "a recommendation comes within a point of its targets on demand that it has
     delays: [0, 0, 3, 7],
   }
 
-  chosen =
-    compare(paper, 18_250, each(1..=4)).recommended else panic("some policy meets the targets")
-  fresh = trial.evaluate(paper, chosen.policy, scenario.draw(paper, 100_000, 99))
+  chosen = compare_sample(paper, 18_250, each(1..=4)).recommended
+    else panic("some policy meets the targets")
+  fresh = trial.evaluate(paper, chosen.policy, scenario.draw_sample(paper, 100_000, 99))
   for outcome in fresh.outcomes {
     expect outcome.overall.share() is some(share) and share >= 94
   }
@@ -160,7 +172,8 @@ test "a short peak with late deliveries isn't served by holding a year's stock" 
   year = seasons([101, 1229])
   tea = Item { ..item([5, 10, 15, 60, 80, 100, 10], year), target: 99 }
   acme = Supplier { ..supplier([tea]), delays: [0, 0, 5] }
-  chosen = compare(acme, 7300, each(1..=3), year).recommended else panic("some policy meets it")
+  chosen =
+    compare_sample(acme, 7300, each(1..=3), year).recommended else panic("some policy meets it")
 
   // The peak takes at most 300 units, and any other day 15. A year takes about 3,900.
   days = acme.longest_wait()
@@ -170,11 +183,11 @@ test "a short peak with late deliveries isn't served by holding a year's stock" 
 
 test "levels that miss a target once they're rounded up aren't recommended" {
   acme = supplier([item([0, 1, 9]), Item { ..item([4, 0, 1]), case_size: 12 }])
-  in_units = compare(acme, 100, 7).recommended else panic("some policy meets the targets")
+  in_units = compare_sample(acme, 100, 7).recommended else panic("some policy meets the targets")
   expect in_units.policy == Policy { method: :joint([[34, 17]]), levels: [[6, 3]] }
 
   // Only the second item's reorder point rises, but that moves the first item's orders too.
-  in_cases = compare(acme, 100, 7, measure: :cases)
+  in_cases = compare_sample(acme, 100, 7, measure: :cases)
   rounded = Policy { method: :joint([[36, 12]]), levels: [[6, 12]] }
   expect in_cases.trials.any(tried => tried.policy == rounded and not tried.meets_targets())
   expect in_cases.recommended is some(chosen) and chosen.meets_targets()
@@ -196,7 +209,8 @@ fn card_shop(peak: Units) -> (Supplier, Calendar) {
 
 test "advice for a three-day peak costs about as much on draws that it has never seen" {
   (cards, year) = card_shop(peak: 20)
-  chosen = compare(cards, 18_250, 1, year).recommended else panic("some policy meets the target")
+  chosen =
+    compare_sample(cards, 18_250, 1, year).recommended else panic("some policy meets the target")
   fresh = trial.evaluate(cards, chosen.policy, scenario.draw(cards, 100_000, 99, :judging, year))
   expect F64(fresh.cost) < 1.1 * F64(chosen.cost)
 }
@@ -205,7 +219,8 @@ test "a peak's level isn't years of sales when no level was enough on the practi
   // It sells 1,080 a year. With this seed, only the practice run has a sale before any delivery.
   var (cards, year) = card_shop(peak: 200)
   cards.items[0] = Item { ..cards.items[0], target: 100, opening_stock: 0 }
-  chosen = compare(cards, 18_250, 8, year).recommended else panic("some policy meets the target")
+  chosen =
+    compare_sample(cards, 18_250, 8, year).recommended else panic("some policy meets the target")
   expect chosen.policy.levels.all(levels => levels[0] <= 1100)
 }
 
@@ -258,7 +273,7 @@ test "without seasons, a first guess may be above a year's sales" {
     lead_days: 400,
   }
 
-  expect compare(acme, 500, 1).trials[0].policy.levels == [[401]]
+  expect compare_sample(acme, 500, 1).trials[0].policy.levels == [[401]]
 }
 
 test "each kind's best policy serves a seasonal shop from other start dates too" {
@@ -267,7 +282,7 @@ test "each kind's best policy serves a seasonal shop from other start dates too"
   sales = List.filled_by(365, i => Units(if year.season_on(i - 364) == 0 { 2 } else { 10 }))
   bags = Item { ..item(sales, year), case_size: 50, unit_cost: 0.5, holding_cost: 0.1 }
   paper = Supplier { ..supplier([bags]), freight: 100, lead_days: 10 }
-  compared = compare(paper, 18_250, 1, year)
+  compared = compare_sample(paper, 18_250, 1, year)
   for kind in Kind.all {
     best = trial.recommend(compared.trials.filter(tried => tried.policy.method.kind() == kind))
       else panic("every kind can meet the target")

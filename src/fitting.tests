@@ -16,7 +16,7 @@ fn best(
 
 test "steady sales need just enough to last until the next delivery" {
   acme = supplier([Item { ..item([5]), case_size: 1, target: 100, opening_stock: 10 }])
-  future = scenario.draw(acme, 400, 1)
+  future = scenario.draw_sample(acme, 400, 1)
 
   // The order that's placed a week from now arrives on the ninth morning, after 8 days of sales.
   expect fit(acme, :periodic(7), future) == [[40]]
@@ -32,7 +32,7 @@ test "it finds the level that trying every level finds" {
   }
 
   method: Method = each(:reorder_point([[3]]), :periodic(7), :joint([[10]]))
-  future = scenario.draw(acme, 400, 1)
+  future = scenario.draw_sample(acme, 400, 1)
   all = List.filled_by(
     80,
     level => trial.evaluate(acme, Policy { method, levels: [[level]] }, future),

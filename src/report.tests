@@ -10,7 +10,7 @@ fn steady() -> Supplier {
 
 test "a section compares the kinds of policy, and spells out the cheapest" {
   // Every kind can order 4 cases every 4 days. The shelf then closes with 9 units on average.
-  expect section(comparison.compare(steady(), 400, 1)) == """
+  expect section(comparison.compare_sample(steady(), 400, 1)) == """
     == Acme ==
 
     Policy               Tested  Orders  Holding  Freight  Total
@@ -29,7 +29,7 @@ test "a section compares the kinds of policy, and spells out the cheapest" {
 
 test "when nothing meets the targets, it says how close each item came" {
   jam = Item { ..item([5]), name: "Jam", target: 100, opening_stock: 0 }
-  text = section(comparison.compare(supplier([jam, item([0])]), 100, 1))
+  text = section(comparison.compare_sample(supplier([jam, item([0])]), 100, 1))
   expect text.count("misses a target") == 3 and not text.contains("Recommended")
   expect text.ends_with("""
     Item  Best served   Target
@@ -46,7 +46,7 @@ test "the best served leaves out the opening stock, and untested items get one n
   // Jam misses 7 units before the first delivery, so it serves 490 of the 497 beyond its opening 3.
   jam = Item { ..item([5]), name: "Jam", target: 100, opening_stock: 3 }
   teas = [99, 100, 101].map(opening => Item { ..item([1]), opening_stock: opening })
-  expect section(comparison.compare(supplier([jam] + teas), 100, 1)).ends_with("""
+  expect section(comparison.compare_sample(supplier([jam] + teas), 100, 1)).ends_with("""
     Item  Best served   Target
     Jam        98.59%  100.00%
     Tea       100.00%   95.00%
@@ -60,14 +60,14 @@ test "the best served leaves out the opening stock, and untested items get one n
 
 test "an untested item doesn't block a recommendation for the others" {
   idle = Item { ..item([1]), name: "Jam", target: 100, opening_stock: 400 }
-  text = section(comparison.compare(supplier([idle, item([60]), idle]), 400, 1))
+  text = section(comparison.compare_sample(supplier([idle, item([60]), idle]), 400, 1))
   expect text.contains("Recommended: ") and text.count("untested  100.00%") == 2
   expect text.count(untested_line) == 1 and text.ends_with("\n\n{untested_line}\n")
 }
 
 test "an item with no demand isn't untested, whatever its opening stock" {
   idle = Item { ..item([0]), opening_stock: each(0, 5) }
-  text = section(comparison.compare(supplier([idle]), 20, 1))
+  text = section(comparison.compare_sample(supplier([idle]), 20, 1))
   expect text.contains("no demand") and not text.contains("untested")
 }
 
@@ -141,7 +141,8 @@ test "a daily top-up's level is what to top up to" {
 test "the best that an item was served is from whichever trial served it best" {
   // Tea's level has to be raised in some trials, and nothing can save jam.
   jam = Item { ..item([5]), name: "Jam", target: 100, opening_stock: 0 }
-  compared = comparison.compare(supplier([Item { ..item([0, 1, 9]), target: 100 }, jam]), 100, 1)
+  compared =
+    comparison.compare_sample(supplier([Item { ..item([0, 1, 9]), target: 100 }, jam]), 100, 1)
   expect compared.trials.any(tried => not tried.outcomes[0].meets_target())
   expect shortfalls(compared).contains("Tea       100.00%  100.00%")
 }
@@ -158,18 +159,18 @@ test "in cases, the levels are divided by the case size, and a lot isn't" {
 }
 
 test "a run with few orders is flagged" {
-  expect section(comparison.compare(steady(), 5, 1)).contains("Raise --days")
+  expect section(comparison.compare_sample(steady(), 5, 1)).contains("Raise --days")
   expect advice_for(:periodic(1), 9).ends_with("just 9 orders. Raise --days to be surer.\n")
 }
 
 test "a name can't put control characters on the terminal" {
   acme = Supplier { ..supplier([Item { ..item([1]), name: "\u{1b}[2J" }]), name: "\u{1b}[2J" }
-  expect not section(comparison.compare(acme, 20, 1)).contains("\u{1b}")
+  expect not section(comparison.compare_sample(acme, 20, 1)).contains("\u{1b}")
 }
 
 test "nor can an item's that may be new" {
   acme = supplier([Item { ..item(List.filled(31, 0) + [1]), name: "\u{1b}[2J" }])
-  text = section(comparison.compare(acme, 20, 1))
+  text = section(comparison.compare_sample(acme, 20, 1))
   expect text.contains("first sold") and not text.contains("\u{1b}")
 }
 
@@ -177,7 +178,7 @@ test "nor can a season's, or an item's in a season's notes" {
   var year = seasons([101, 105])
   year.seasons[1].name = "\u{1b}[2J"
   acme = supplier([Item { ..item([1], year), name: "\u{1b}[2J", opening_stock: each(0, 2) }])
-  text = section(comparison.compare(acme, 20, 1, year))
+  text = section(comparison.compare_sample(acme, 20, 1, year))
   expect text.contains("has no history") and not text.contains("\u{1b}")
 }
 
@@ -186,7 +187,7 @@ test "when nothing meets the targets, each season says how close each item came"
   year = seasons([101, 105])
   jam = Item { ..item([5], year), name: "Jam", opening_stock: 0 }
   tea = Item { ..item([1], year), target: 100, opening_stock: 3 }
-  expect shortfalls(comparison.compare(supplier([jam, tea]), 100, 1, year)) == """
+  expect shortfalls(comparison.compare_sample(supplier([jam, tea]), 100, 1, year)) == """
     Item  Best served   Target
     Jam        98.00%   95.00%
     Tea       100.00%  100.00%
@@ -244,7 +245,7 @@ test "a section ends with a line for just those undated items that first sold la
   suppliers = "supplier,lead_days,days_late,minimum,freight\nAcme,2,,0,0\n"
   seasons_text: Text? = if has_seasons { "season,starts\nA,03-02\nB,03-05\n" } else { none }
   found = input.parse(suppliers, items, sales, seasons_text, 95)
-  text = section(comparison.compare(found.suppliers[0], 9, 1, found.calendar))
+  text = section(comparison.compare_sample(found.suppliers[0], 9, 1, found.calendar))
   expect text.count("first sold") == expected.count("first sold") and not text.ends_with("\n\n")
   expect expected.is_empty() or text.ends_with("\n\n{expected}") and not text.contains("\n\n\n")
 }
@@ -276,7 +277,7 @@ test "no demand is shown just where no draw could have had any, and untested has
   }
 
   acme = supplier(slow + [jam])
-  text = section(comparison.compare(acme, if has_seasons { 3 } else { 1 }, seed, year))
+  text = section(comparison.compare_sample(acme, if has_seasons { 3 } else { 1 }, seed, year))
 
   // The first table is for the whole run, and the others are for the seasons.
   tables = text.split_text("\nItem ").list()[1..]

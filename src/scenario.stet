@@ -87,8 +87,8 @@ pub fn draw(
   supplier: Supplier,
   length: Days,
   seed: Int,
-  purpose: Purpose = :judging,
-  year: Calendar = Calendar {},
+  purpose: Purpose,
+  year: Calendar,
 ) -> Scenario {
   claim result.days.size == length and result.calendar == year
   claim every day in result.days { is_from_history(day, supplier) }

@@ -1,7 +1,18 @@
 import ./samples { item, seasons, supplier }
 
+// Most tests need no seasons, and just the one scenario.
+pub fn draw_sample(
+  acme: Supplier,
+  length: Days,
+  seed: Int,
+  purpose: Purpose = :judging,
+  year: Calendar = Calendar {},
+) -> Scenario {
+  draw(acme, length, seed, purpose, year)
+}
+
 test "each past day comes up about equally often, for all items at once" {
-  days = draw(supplier([item([0, 1, 2, 3]), item([0, 10, 20, 30])]), 4000, 1).days
+  days = draw_sample(supplier([item([0, 1, 2, 3]), item([0, 10, 20, 30])]), 4000, 1).days
   expect days.all(day => day.demand[1] == 10 * day.demand[0])
   for units in 0..4 {
     expect 900 < days.count(day => day.demand[0] == units) < 1100
@@ -9,23 +20,23 @@ test "each past day comes up about equally often, for all items at once" {
 }
 
 test "deliveries are late as often as they were in the past" {
-  days = draw(Supplier { ..supplier([item([1])]), delays: [0, 0, 0, 5] }, 4000, 1).days
+  days = draw_sample(Supplier { ..supplier([item([1])]), delays: [0, 0, 0, 5] }, 4000, 1).days
   expect days.all(day => day.wait == 2 or day.wait == 7)
   expect 900 < days.count(day => day.wait == 7) < 1100
 }
 
 test "the seed decides the scenario" {
   acme = supplier([item([0, 1, 2, 3])])
-  expect draw(acme, 50, 1) == draw(acme, 50, 1)
-  expect draw(acme, 50, 1) != draw(acme, 50, 2)
-  expect draw(acme, 50, 1) != draw(acme, 50, 1, :practice)
+  expect draw_sample(acme, 50, 1) == draw_sample(acme, 50, 1)
+  expect draw_sample(acme, 50, 1) != draw_sample(acme, 50, 2)
+  expect draw_sample(acme, 50, 1) != draw_sample(acme, 50, 1, :practice)
 }
 
 test "demand and delays are independent, within a scenario and between the two" {
   acme = Supplier { ..supplier([item([0, 1])]), delays: [0, 1] }
   var tosses = List<List<Int>>()
   for purpose in Purpose.all {
-    days = draw(acme, 1000, 1, purpose).days
+    days = draw_sample(acme, 1000, 1, purpose).days
     tosses.push(days.map(day => Int(day.demand[0])))
     tosses.push(days.map(day => day.wait - acme.lead_days))
   }
@@ -42,12 +53,12 @@ test "demand and delays are independent, within a scenario and between the two" 
 test "demand doesn't depend on the delays" (seed: Int) {
   prompt = supplier([item([0, 1, 2, 3])])
   late = Supplier { ..prompt, delays: [0, 3, 9] }
-  expect draw(prompt, 20, seed).days.map(day => day.demand)
-    == draw(late, 20, seed).days.map(day => day.demand)
+  expect draw_sample(prompt, 20, seed).days.map(day => day.demand)
+    == draw_sample(late, 20, seed).days.map(day => day.demand)
 }
 
 test "a newer item's own days come up about equally often" {
-  days = draw(supplier([item([1, 2, 3]), item([0, 0, 0, 0])]), 3000, 1).days
+  days = draw_sample(supplier([item([1, 2, 3]), item([0, 0, 0, 0])]), 3000, 1).days
   for units in 1..=3 {
     expect 900 < days.count(day => day.demand[0] == units) < 1100
   }
@@ -58,7 +69,7 @@ fn aged(days: Positive) -> catalog.Item { item(List.filled_by(days, i => Units(d
 
 test "each past day of a season comes up about equally often, from any year" {
   // The short season is December 31 and January 1.
-  days = draw(supplier([aged(400), aged(400)]), 100_000, 1, year: seasons([102, 1231])).days
+  days = draw_sample(supplier([aged(400), aged(400)]), 100_000, 1, year: seasons([102, 1231])).days
   peak_ages = [0, 1, 365, 366]
   expect days.all(day => day.demand[0] == day.demand[1])
   expect days.all(day => peak_ages.has(day.demand[0]) == (day.season == 1))
@@ -68,7 +79,7 @@ test "each past day of a season comes up about equally often, from any year" {
 test "a newer item repeats its own days in the season or, if it has none, any of its own" {
   // The last 2 days on record are in season 0, and the 4 before them in season 1.
   year = seasons([1231, 701])
-  days = draw(supplier([aged(6), aged(4), aged(2)]), 8000, 1, year: year).days
+  days = draw_sample(supplier([aged(6), aged(4), aged(2)]), 8000, 1, year: year).days
   expect days.all(day => day.season == 1 or day.demand is [0, 0, 0] | [1, 1, 1])
 
   late = days.filter(day => day.season == 1)
@@ -79,6 +90,6 @@ test "a newer item repeats its own days in the season or, if it has none, any of
 }
 
 test "a supplier may have no day at all in a season" {
-  days = draw(supplier([aged(2)]), 4000, 1, year: seasons([1231, 102])).days
+  days = draw_sample(supplier([aged(2)]), 4000, 1, year: seasons([1231, 102])).days
   expect 1900 < days.count(day => day.demand[0] == 1) < 2100
 }
