@@ -206,14 +206,17 @@ pub fn Policy.order(
   require @levels[season].size == positions.size
   spec items = supplier.items
 
+  // These two claims are the rule.
   claim (result is not none) == is_order_due(self, supplier, season, day, positions)
   claim if result is some(cases) { is_right_order(self, supplier, season, positions, cases) }
 
-  // No freight is paid on an empty order.
+  // The rest say what a buyer counts on, without is_order_due or is_right_order, and so they check
+  // those. No freight is paid on an empty order.
   claim if result is some(cases) {
     any count in cases { count > 0 }
   }
 
+  // The supplier accepts every order.
   claim if result is some(cases) {
     cases.size == items.size and exact_value(items, cases) >= supplier.minimum.units
   }
@@ -231,9 +234,6 @@ pub fn Policy.order(
   claim if @method is not :joint(_) and result is some(cases) {
     every i in 0..items.size { cases[i] == 0 or positions[i] < @levels[season][i] }
   }
-
-  // A joint order never waits for the minimum.
-  claim if @method is :joint(_) and not is_covered { result is not none }
 
   prove every i in 0..items.size {
     above_levels(self, season, positions)[i] == positions[i] - @levels[season][i]

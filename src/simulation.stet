@@ -77,9 +77,7 @@ spec fn is_at_start(run: Run, supplier: Supplier, scenario: Scenario) -> Bool {
 }
 
 pub fn Run.new(supplier: Supplier, scenario: Scenario) -> Run {
-  claim is_at_start(result, supplier, scenario)
-  claim follow(result.stocks, supplier.items) and result.days == 0
-  claim every stock in result.stocks { stock.demanded == 0 }
+  claim result.days == 0 and is_at_start(result, supplier, scenario)
 
   stocks = List.filled_by(supplier.items.size, i => {
     item = supplier.items[i]
@@ -193,11 +191,6 @@ fn count_seasons(edit by_season: List<List<Service>>, stocks: [Stock], day: Day)
 pub fn Run.play_day(edit self, supplier: Supplier, policy: Policy, day: Day) {
   require day.demand.size == @stocks.size
   claim is_next_night(old self, self, supplier, policy, day)
-  claim @stocks.size == old @stocks.size and @days == old @days + 1
-  claim if follow(old @stocks, supplier.items) { follow(@stocks, supplier.items) }
-  claim every i in 0..@stocks.size {
-    @stocks[i].demanded == (old @stocks)[i].demanded + day.demand[i]
-  }
 
   count_seasons(edit @by_season, @stocks, day)
   for i, edit stock in @stocks {

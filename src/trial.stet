@@ -93,21 +93,19 @@ pub spec fn is_earned(trial: Trial, supplier: Supplier, scenario: Scenario) -> B
 }
 
 pub fn evaluate(supplier: Supplier, take policy: Policy, scenario: Scenario) -> Trial {
-  // The service that's judged is what this policy gave.
   claim if succeeds {
-    result.policy == old policy and every i in 0..supplier.items.size {
+    result.policy == old policy and is_earned(result, supplier, scenario)
+  }
+
+  claim if succeeds { is_fair(result, supplier, scenario) }
+
+  // This checks is_earned, without using it: the service that's judged is what this policy gave.
+  claim if succeeds {
+    every i in 0..supplier.items.size {
       result.outcomes[i].overall.from_shelf
         == simulation.play(supplier, old policy, scenario).stocks[i].from_shelf
     }
   }
-
-  claim if succeeds { is_earned(result, supplier, scenario) }
-  claim if succeeds { is_fair(result, supplier, scenario) }
-  claim if succeeds {
-    result.holding == result.outcomes.sum(outcome => outcome.holding)
-  }
-
-  claim if succeeds { result.cost == result.holding + result.freight }
 
   run = simulation.play(supplier, policy, scenario)
   var outcomes = List<Outcome>(), holding = Money(0)

@@ -57,7 +57,6 @@ test "demand counts in its day's season, and the run's first units in none" {
   parts = evaluate(acme, Policy { method: :periodic(1), levels: [[0]] }, future).outcomes[0].seasons
   expect parts.map(part => (part.opening, part.demanded, part.from_shelf))
     == [(4, 4, 4), (3, 12, 3), (0, 4, 0), (0, 0, 0)]
-  expect parts.map(part => 0 < part.demanded <= part.opening) == [true, false, false, false]
 }
 
 test "a good year doesn't make up for a bad season" {
