@@ -32,13 +32,8 @@ None.
 16. `no demand` is never shown for demand that's drawn from days with a sale.
 
 ## Other rules
-- The target is for each item, so that a best seller can't hide an empty shelf beside it.
-- An order that's under the minimum waits until more is due under a fixed reorder point, is skipped
-  under a periodic top-up, and is filled out if it's a joint order.
 - Filling out takes the soonest-selling cases, whatever their price, so one dear case can go well
   past the minimum.
-- Cost is holding plus freight. It leaves out the price of the goods, and puts none on a shortage.
-- A later order may arrive before an earlier one, since each is late by itself.
 - The search needn't find the lowest levels. It fits all items at once, so under a large minimum a
   slow seller can keep a level that's too high.
 - A season that misses a target has its own level raised first. Once that covers its worst demand
@@ -56,11 +51,9 @@ None.
 - Freight is shared among a supplier's items by the value ordered of each over the whole run.
 - The history runs from the first date in sales.csv to the last, for all items. A row of 0 units can
   extend it, even from before its item's `on_sale_from`.
-- Any `on_sale_from` stops the line that says an item may be new, even one from before the history.
-  `--ledger` never prints that line.
+- `--ledger` never prints the line that says an item may be new.
 - A refusal for a gap in sales.csv names the dates on both sides of the earliest one.
 - A `--target` above 0 and at most 1 is refused even if every item has its own target.
-- Sales are taken to be demand, so past days with an empty shelf understate it.
 - The ledger puts a ' before a name that a spreadsheet would change or run, such as 007 or =A1.
 - An order cycle is only tried if it fits in the run ten times, apart from the daily one and each
   item's economic lot. A recommendation that rests on fewer than ten orders says so.
@@ -68,9 +61,6 @@ None.
 - Refused: a repeated or unknown name, negative sales, a sale before `on_sale_from`, an
   `on_sale_from` after the history, and a column in items.csv that's unknown, or that has a value
   but no heading. The other sheets may have extra columns.
-- So that arithmetic stays exact, units and prices go up to a billion, prices have at most four
-  decimal places, and lead times, delays and `--days` go up to 100,000. If a total of money is
-  too large to hold, the run stops with exit code 2.
 - A season's start has two digits each for the month and the day, so `1-5` is refused.
 - A seasons.csv that's empty, can't be read or is a broken link is refused. Only a missing one means
   no seasons.

@@ -1,14 +1,24 @@
 # Reorder Policy Tester
 
-Compares stock reordering policies under random demand and late deliveries. For each supplier, it
-recommends the cheapest tested policy that serves the share of demand you want from the shelf.
+This command helps a buyer decide when to reorder stock, and how much. You give it your items, your
+suppliers and your past sales. It tests three kinds of reordering policy against random demand and
+late deliveries. For each supplier, it recommends the cheapest tested policy that meets every item's
+target, which is the share of its demand that you want to serve from the shelf.
 
-    stet build                               # writes tmp/main
-    tmp/main example                         # a small coffee shop
-    tmp/main example --target 98 --seed 2    # a higher target, and other random draws
-    tmp/main example --ledger > tmp/days.csv # the recommended policies' books, day by day
+## A first run
+Build the program, and run it on the example, which is a small coffee shop:
 
-The first run prints this for one of the two suppliers. Orders and costs are for an average year.
+    stet build
+    tmp/main example
+
+It prints this report:
+
+    Sales history: 2026-10-05 to 2026-11-01 (28 days)
+    Simulated: 18,250 days, with seed 1
+    Orders and costs are for an average year. Stock levels are in units, and
+    count what's on hand and on order, less back orders. Round up to whole cases.
+
+    == Hill Roasters ==
 
     Policy               Tested  Orders   Holding   Freight     Total
     Fixed reorder point      41    34.0  1,008.61  1,188.60  2,197.21
@@ -25,11 +35,45 @@ The first run prints this for one of the two suppliers. Orders and costs are for
     Decaf             6              1         16  96.29%  95.00%    46.74    24.57
     Single origin     6              1         35  91.87%  90.00%   108.70    85.22
 
-It exits with 0 if every supplier has a recommendation, 1 if one has none, 2 for a wrong option or
-sheet, and 3 if the output couldn't be written.
+    == Paper Co ==
 
-## The sheets
-Put these CSV files in a folder, as in example/. Only seasons.csv is optional.
+    Policy               Tested  Orders  Holding  Freight   Total
+    Fixed reorder point      30     1.9   148.14   115.20  263.34
+    Periodic top-up          33     2.0   130.72   121.20  251.92
+    Joint order              26     1.9   139.26   115.20  254.46
+
+    Recommended: Periodic top-up
+    Every 182 days, top up each item.
+    If the order is worth less than 250, skip it until the next time.
+
+    Item        Case  Top up to  Served  Target  Holding  Freight
+    Filters       24        673  95.13%  95.00%    97.29    93.07
+    Gift boxes    50         76  95.40%  95.00%    33.43    28.13
+
+    Holding and freight come to 1,880.71 a year.
+
+Each supplier's first table has the cheapest policy of each kind that met the targets, and says how
+many of that kind were tested. Below it are the rule to follow and each item's levels. A policy's
+cost is holding plus freight, so it leaves out the price of the goods, and puts none on a shortage.
+
+## The three policies
+Every policy counts the stock that's on hand and on order, less back orders.
+
+- With a **fixed reorder point,** an item that's below its point is ordered in lots of a fixed size.
+  An order that's under the supplier's minimum waits until more is due.
+- With a **periodic top-up,** each item is topped up to its level every so many days. An order
+  that's under the minimum is skipped.
+- With a **joint order,** all items are topped up when any of them is below its reorder point. The
+  difference between an item's two levels is its gap. An order that's under the minimum is filled
+  out.
+
+Filling out adds one case at a time, and stops as soon as the order meets the minimum. Each case
+goes to the item that, with that case, would be back down to its reorder point soonest at its
+average rate of sales. A tie goes to the item that's listed first.
+
+## Your own sheets
+Put these CSV files in a folder, as in example/, and give the command that folder. Only seasons.csv
+is optional.
 
 | File | Column | Meaning |
 |-|-|-|
@@ -43,7 +87,7 @@ Put these CSV files in a folder, as in example/. Only seasons.csv is optional.
 | | `unit_cost` | the price of one unit, which counts toward the minimum |
 | | `holding_cost` | the cost of keeping one unit for a year |
 | | `shortage` | `backorder` or `lost` |
-| | `target` | optional: the percent to serve from the shelf, or else `--target`, which is 95 by default |
+| | `target` | optional: the percent to serve from the shelf, or else `--target` |
 | | `opening_stock` | optional: or else just enough to last until a first order is sure to arrive |
 | | `on_sale_from` | optional: the date that a new item's history starts |
 | sales.csv | `date`, `item`, `units` | a date is written 2026-10-05. A day with no row sold nothing |
@@ -52,50 +96,55 @@ Put these CSV files in a folder, as in example/. Only seasons.csv is optional.
 A row of sales is one day's, so don't give weekly or monthly totals. Repeated rows for the same item
 and date add up.
 
-Without an `on_sale_from`, a new item's sales are spread over the whole history, and its levels are
-too low. So if such an item's first sale is more than 30 days after the history's first day, a line
-at the end of its supplier's section says so. A row of 0 units isn't a sale.
-
-A target is a percent, such as 95. One that's above 0 and at most 1 is refused, here or in `--target`.
-
 One mistyped date would thin out all demand. So sales.csv is refused if two of its dates, with none
 between them, are more than 90 days apart. All items' rows count together, and rows of 0 units can
 bridge a gap that's real.
 
-## How it works
+Without an `on_sale_from`, a new item's sales are spread over the whole history, and its levels are
+too low. So if an item's first sale is more than 30 days after the history's first day, a line at
+the end of its supplier's section says when it "first sold". A row of 0 units isn't a sale. An old
+item that seldom sells can get that line too. Any `on_sale_from` stops it, even one from before the
+history.
+
+## Options
+| Option | What it does |
+|-|-|
+| `--target PERCENT` | It sets the target for items that don't have their own. The default is 95. |
+| `--days N` | It sets how many days to simulate. The default is 18,250, which is 50 years. |
+| `--seed N` | It chooses the random draws. The default is 1. |
+| `--ledger` | It prints the recommended policies' books, day by day, as CSV in place of the report. |
+| `--in-cases` | It gives the levels in whole cases, as described below. |
+
+For example:
+
+    tmp/main example --target 98 --seed 2
+    tmp/main example --ledger > tmp/days.csv
+
+A target is a percent, such as 95. One that's above 0 and at most 1 is refused, here or in
+items.csv.
+
+The command exits with 0 if every supplier has a recommendation, 1 if one has none, 2 for a wrong
+option or sheet, and 3 if the output couldn't be written.
+
+## How policies are tested
 Each simulated day repeats the sales of a random past day, and each order is as late as a random
 past delivery. Deliveries come in the morning and go to back orders first, customers come during the
-day, and orders go out in the evening. Policies count stock on hand and on order, less back orders.
+day, and orders go out in the evening. The run starts on the day after the history's last, and so do
+periodic top-ups.
 
-- **Fixed reorder point:** an item that's below its point is ordered in lots of a fixed size.
-- **Periodic top-up:** every so many days, each item is topped up to its level.
-- **Joint order:** when any item is below its point, all are topped up, and the order is filled out
-  to the minimum.
-
-Filling out adds one case at a time, and stops as soon as the order meets the minimum. Each case
-goes to the item that, with that case, would be back down to its reorder point soonest at its
-average rate of sales. A tie goes to the item that's listed first.
-
-Each kind is tried with orders that last from a day to a year, within the limits under Seasons if
-you have any. Its levels are fitted on a practice run, and then tested on fresh draws that every
-policy shares, and raised where they fall short.
-
-A run is 50 years, or `--days`. That takes about a minute for 1,000 items on four cores, or a few
-minutes if they share one large minimum. The figures are still a sample: on other draws, the
-example's items fall short of their targets by up to about two points. An item that seldom sells, or
-a shorter run, can be off by several. Trends aren't modeled. Each day is drawn by itself, so if your
-busy days come in a row, the levels can do much worse than shown.
+Each kind of policy is tried with orders that last from a day to a year. Its levels are fitted on a
+practice run. They're then tested on fresh draws that every policy shares, and raised where they
+fall short.
 
 An item's first units of demand, up to its opening stock, count neither as demand nor as served when
 its service is judged. That goes for the stock that a blank `opening_stock` gives, too. With an
 opening stock of 60, demand of 100 and 92 served from the shelf, it served 32 of 40, or 80.00%. That
-share has to meet the target, and is the one in the report. Costs and the ledger cover the whole run,
-opening stock included.
+share has to meet the target, and is the one in the report. Costs and the ledger cover the whole
+run, opening stock included.
 
 An item shows `untested` if it has a sale in its history, but the run had no demand for it beyond
 its opening stock, or none at all. It doesn't block a recommendation, but raise `--days` before you
-use its levels. Only an item that has never sold shows `no demand`. Shortages before the first
-delivery count, so a small `opening_stock` can put a high target out of reach.
+use its levels. Only an item that has never sold shows `no demand`.
 
 ## Seasons
 Add a seasons.csv to get levels for each season. This tea shop's sales triple for six weeks a year:
@@ -133,41 +182,26 @@ Its report ends like this:
     Holding and freight come to 795.12 a year.
 
 List two to twelve seasons, in any order, each with its own name and start. None can start on 02-29.
-A season lasts until the next one starts, across New Year if need be. One is refused if it has no day
-in the sales history, or if `--days` doesn't reach it.
+A season lasts until the next one starts, across New Year if need be. One is refused if it has no
+day in the sales history, or if `--days` doesn't reach it.
 
-The run follows the real calendar, from the day after the history's last, and each day repeats a
-random past day of its season, from any year. So demand is taken to be level within a season. If
-yours builds up to a peak, split that season in two. An item that wasn't on sale on the day that's
-drawn repeats one of its own days in that season. If it has none, its other days stand in, and the
-report says so.
+The run follows the real calendar, and each day repeats a random past day of its season, from any
+year. An item that wasn't on sale on the day that's drawn repeats one of its own days in that
+season. If it has none, its other days stand in, and the report says so.
 
-The kind of policy, and the days between periodic top-ups, stay the same all year. Each evening looks
-`lead_days` ahead, and uses the levels, lots and rates of sales of that date's season. Stock, back
-orders and orders on their way carry across seasons. The ledger gains `date` and `season` columns,
-for the row's own day.
+The kind of policy, and the days between periodic top-ups, stay the same all year. Each evening
+looks `lead_days` ahead, and uses the levels, lots and rates of sales of that date's season. Stock,
+back orders and orders on their way carry across seasons. The ledger gains `date` and `season`
+columns, for the row's own day.
 
 Each item has to meet its target in every season, all years together, as well as over the run. The
 run's first units, up to the opening stock, count in no season. A season with no other demand shows
-`untested`, or `no demand` if none of the days that it's drawn from had a sale. Costs cover the whole
-run.
-
-With seasons, two limits apply:
-- **Each item has a cap,** which is a year's sales, rounded up to whole cases, and at least one case.
-  A year's sales is its daily rate in each season times that season's days, in a year of 365. Any
-  larger lot is cut to the cap, and so is any larger gap between a joint order's reorder point and
-  top-up level. A lot may still be raised to meet the minimum. A reorder point or a periodic level
-  goes above the cap only to meet a target.
-- **Periodic top-ups are at most 56 days apart.** Unless they're each evening, the report gives the
-  date that they're counted from, as in "Every 3 days from 2026-10-06, top up each item." Keep to it.
+`untested`, or `no demand` if none of the days that it's drawn from had a sale.
 
 The levels are tested together, so use them together. If deliveries are late or top-ups are far
 apart, a busy season starts on stock from the season before, whose levels are then raised to cover
 it. A very short peak can raise them a long way. And a season that lives on what the one before it
 left over can have very low levels.
-
-Seasons take longer to fit: about five minutes for 1,000 items with twelve of them. A large minimum,
-or many items that sell only a few a year, can each make that take twice as long or more.
 
 ## Levels in cases
 To get levels for shelf labels, add `--in-cases`, with any of the other options:
@@ -195,13 +229,42 @@ Co changes from a periodic top-up to a joint order.
 The sheets and the ledger still count in units. With `--in-cases`, the ledger follows the levels in
 cases.
 
-## What's proved
-These rules are proved for every simulated run that finishes. Reading your sheets and printing the
-results are only tested.
+## Limits
+**The figures are a sample.** On other draws, the example's items fall short of their targets by up
+to about two points. An item that seldom sells, or a shorter run, can be off by several. All years
+count together, so any one year can fall far short. A policy that wasn't tested may be cheaper.
 
-Your own shelves can do much worse than the simulation if they differ from it. It assumes that a
-late order never holds up the ones behind it. It also starts periodic top-ups on the day after the
-history ends. With seasons, the report gives that date, and starting on another can leave you short.
+**Your own shelves can do much worse if they differ from the simulation.**
+- Sales are taken to be demand, so past days with an empty shelf understate it.
+- Each day is drawn by itself, so trends and busy days that come in a row aren't modeled.
+- Demand is taken to be level within a season. If yours builds up to a peak, split that season in
+  two.
+- Each order is late by itself, and never holds up the ones behind it.
+
+**A target may be out of reach.** Shortages before the first delivery count, so a small
+`opening_stock` can rule out a high target.
+
+**With seasons, each item has a cap,** which is a year's sales, rounded up to whole cases, and at
+least one case. A year's sales is its daily rate in each season times that season's days, in a year
+of 365. Any larger lot or gap is cut to the cap, though a lot may still be raised to meet the
+minimum. A reorder point or a periodic level goes above the cap only to meet a target. A season's
+items are tried at the cap together, so now and then one stays above it that could have been cut
+alone.
+
+**With seasons, periodic top-ups are at most 56 days apart.** Unless they're each evening, the
+report gives the date that they're counted from, as in "Every 3 days from 2026-10-06, top up each
+item." Keep to it, since starting on another day can leave you short.
+
+**A large shop takes minutes.** On four cores, 1,000 items take about a minute, or a few minutes if
+they share one large minimum. With twelve seasons they take about five, and a large minimum, or many
+items that sell only a few a year, can each make that twice as long or more.
+
+**Numbers have ranges, so that the arithmetic stays exact.** Units and prices go up to a billion,
+and prices have at most four decimal places. Lead times, delays and `--days` go up to 100,000. If a
+total of money is too large to hold, the run stops with exit code 2.
+
+## What's proved
+These rules are proved for every simulated run that finishes.
 
 **The books**
 - Opening stock plus receipts minus shipments is closing stock, in whole units.
@@ -226,19 +289,19 @@ history ends. With seasons, the report gives that date, and starting on another 
 - A tested policy's service and costs come from following that very policy, with its own levels,
   through the whole run. Each item's holding, and the freight, are right to the nearest cent.
 - The recommended policy met every item's target on any demand beyond its opening stock, both over
-  the run and in each season. All years count together, so any one year can fall far short.
-- No tested policy that met the targets costs less. A tie goes to the one that was tested first. A
-  policy that wasn't tested may still be cheaper.
+  the run and in each season.
+- No tested policy that met the targets costs less. A tie goes to the one that was tested first.
 - Demand, and what's served of it, counts in the season of its day. The run's first units, up to the
   opening stock, count in none.
 - There's a recommendation whenever a tested policy met the targets.
 - All three kinds are always tested. A kind is only given up on if an item still misses its target
-  with huge levels in every season: its opening stock, plus the minimum, plus the whole run's demand.
+  with huge levels in every season: its opening stock, plus the minimum, plus the whole run's
+  demand.
 - The items' shares of the freight add up to it.
 
 **Limits with seasons**
 - No tested policy has a lot or a gap above its item's cap, except a lot that would be under the
-  minimum with one case less. Working out a year's sales, for the cap, is only tested.
+  minimum with one case less. Working out the cap is only tested.
 - No tested policy has periodic top-ups that are more than 56 days apart.
 
 **Levels in cases**
@@ -252,23 +315,31 @@ history ends. With seasons, the report gives that date, and starting on another 
 
 ## What's checked as it runs
 No count of stock is ever negative, and arithmetic doesn't overflow. A level that's printed in cases
-divides exactly, so printing never rounds it. If a check failed, the program would stop with a panic.
+divides exactly, so printing never rounds it. If a check failed, the program would stop with a
+panic.
 
 ## What's only tested
-- Reading the sheets, and adding up each item's history and each season's rate of sales from them.
-  That includes refusing a gap in the dates, a target above 0 and at most 1, and a wrong season.
-- Working out each day's date, and so which season it's in.
-- That past days and delays come up equally often, that a supplier's items share a past day, and
-  that the draws are independent.
-- Which order cycles and lots are tried, that the search finds low levels, and that it ends.
-- That a reorder point or a periodic level is only above the cap to meet a target. A season's items
-  are tried at the cap together, so now and then one stays above it that could have been cut alone.
-- That freight is shared by value.
-- That `--in-cases` turns on the rules for cases, and starts from the levels found in units.
-- The printed report, the ledger and the exit codes. That includes which items show `untested` or
-  `no demand`, which may be new, the date that top-ups start on, and that each row has the levels,
-  lot and case size of its own item and season.
+- Reading the sheets is only tested, and so is adding up each item's history and each season's rate
+  of sales. That includes refusing a gap in the dates, a target above 0 and at most 1, and a wrong
+  season.
+- Tests check each day's date, and so which season it's in.
+- They check that past days and delays come up equally often, that a supplier's items share a past
+  day, and that the draws are independent.
+- They check which order cycles and lots are tried, that the search finds low levels, and that it
+  ends.
+- They check that a reorder point or a periodic level is only above the cap to meet a target.
+- They check that freight is shared by value.
+- They check that `--in-cases` turns on the rules for cases, and starts from the levels found in
+  units.
+- The printed report, the ledger and the exit codes are only tested. That includes which items show
+  `untested` or `no demand`, which may be new, the date that top-ups start on, and that each row has
+  the levels, lot and case size of its own item and season.
 
 The simulation and filling out are also compared with slow models. test/audit.py follows the printed
 instructions through the ledger, case by case, and works out the report's figures again, with and
 without seasons, and in units and in cases.
+
+To run the proofs and then all of the tests:
+
+    stet prove --thorough
+    stet test --thorough --scripts
