@@ -1,8 +1,5 @@
 # Notes
 
-## Open questions about the spec
-None.
-
 ## Rules that must always hold
 1. Stock adds up: opening stock plus receipts minus shipments is closing stock, in whole units, and
    it's never negative.
@@ -24,57 +21,58 @@ None.
 11. No item's demand comes from another season if it has history in this one.
 12. A policy's kind, and its days between top-ups, are the same all year. Each evening uses the
     levels, lots and rates of sales of the season that it will be in `lead_days`.
-13. Seasons change no answer, and cost no time, for a folder without seasons.csv.
-14. With `--in-cases`, every level in the report is a whole number of cases, and no top-up level is
-    below its reorder point. Without it, no report or ledger changes, or takes longer.
-15. With seasons, no lot or gap is above its item's cap, except a lot that the minimum needs, and
+13. With `--in-cases`, every level that's tested, recommended or followed in the ledger is a whole
+    number of cases, and no top-up level is below its reorder point. The search in units just
+    proposes levels, so it doesn't count under `Tested` or `Best served`, or in rules 7 and 8.
+14. With seasons, no lot or gap is above its item's cap, except a lot that the minimum needs, and
     periodic top-ups are at most 56 days apart.
-16. `no demand` is never shown for demand that's drawn from days with a sale.
+15. `no demand` is never shown for demand that's drawn from days with a sale.
 
 ## Other rules
-- Filling out takes the soonest-selling cases, whatever their price, so one dear case can go well
-  past the minimum.
+**The sheets**
+- The history runs from the first date in sales.csv to the last, for all items. A row of 0 units can
+  extend it, even from before its item's `on_sale_from`. A refusal for a gap in it names the dates
+  on both sides of the earliest one.
+- Names are matched exactly, apart from spaces around them. A supplier with no items is left out.
+- These are refused: a repeated or unknown name, negative sales, a sale before `on_sale_from`, an
+  `on_sale_from` after the history, and a column in items.csv that's unknown, or that has a value
+  but no heading. The other sheets may have extra columns.
+- A `--target` above 0 and at most 1 is refused even if every item has its own target.
+
+**Seasons**
+- A seasons.csv that's empty, can't be read or is a broken link is refused. Only a missing one means
+  no seasons.
+- A season's start has two digits each for the month and the day, so `1-5` is refused.
+- A day of the history counts for its season even if it has no row. A season has to be reached by a
+  day of the run itself, and not just by looking `lead_days` ahead.
+- An item with no history in a season has its average over all of its own days as its rate there,
+  for its cap too. The line that says so follows a Best served table too.
+
+**The run and its costs**
+- A supplier's past days are drawn from those on which at least one of its items was on sale.
+- Filling out takes no account of price, so one dear case can go well past the minimum.
+- Holding is charged on each night's stock, freight when an order is placed, and a year is 365 days.
+- Freight is shared among a supplier's items by the value ordered of each over the whole run.
+
+**The search**
+- An order cycle is only tried if it fits in the run ten times, apart from the daily one and each
+  item's economic lot.
 - The search needn't find the lowest levels. It fits all items at once, so under a large minimum a
   slow seller can keep a level that's too high.
 - A season that misses a target has its own level raised first. Once that covers its worst demand
   until the next delivery, the season before it is raised, and so on back, and at last all of them.
-- A policy that meets its targets has each level that's above the cap cut to it, and only keeps one
-  if a run with that cut misses a target. Seasons go in the sheet's order, and a season's items are
-  tried together. The cut policy takes the place of the uncut one, even if it costs more, so only it
-  counts as tested: under `Tested`, and in rule 7.
-- A joint order's top-up level may be above the cap, by as much as its reorder point.
-- Of policies that cost the same to the cent, the one that was tested first is recommended.
-- The share served is shown rounded down. An item with no demand in the run meets any target.
-- A table with an untested item is followed by one line that says to raise `--days`, ahead of any
-  warning about few orders.
-- Holding is charged on each night's stock, freight when an order is placed, and a year is 365 days.
-- Freight is shared among a supplier's items by the value ordered of each over the whole run.
-- The history runs from the first date in sales.csv to the last, for all items. A row of 0 units can
-  extend it, even from before its item's `on_sale_from`.
-- `--ledger` never prints the line that says an item may be new.
-- A refusal for a gap in sales.csv names the dates on both sides of the earliest one.
-- A `--target` above 0 and at most 1 is refused even if every item has its own target.
-- The ledger puts a ' before a name that a spreadsheet would change or run, such as 007 or =A1.
-- An order cycle is only tried if it fits in the run ten times, apart from the daily one and each
-  item's economic lot. A recommendation that rests on fewer than ten orders says so.
-- Names are matched exactly, apart from spaces around them. A supplier with no items is left out.
-- Refused: a repeated or unknown name, negative sales, a sale before `on_sale_from`, an
-  `on_sale_from` after the history, and a column in items.csv that's unknown, or that has a value
-  but no heading. The other sheets may have extra columns.
-- A season's start has two digits each for the month and the day, so `1-5` is refused.
-- A seasons.csv that's empty, can't be read or is a broken link is refused. Only a missing one means
-  no seasons.
-- A day of the history counts for its season even if it has no row. A season has to be reached by a
-  day of the run itself, and not just by looking `lead_days` ahead.
-- A supplier's past days are drawn from those on which at least one of its items was on sale.
-- An item with no history in a season has its average over all of its own days as its rate there,
-  for its cap too. The line that says so follows a Best served table too.
-- A season's Best served is from whichever trial served the item best in that season.
-- The calendar goes on past the year 9999, with five digits for the year in the ledger.
+- Once a policy meets its targets, its levels that are above the cap are tried at the cap, by season
+  in the sheet's order. The lowered policy takes the place of the other, even if it costs more, so
+  only it counts as tested: under `Tested`, and in rule 7. A joint order's top-up level may still be
+  above the cap, by as much as its reorder point.
 - With `--in-cases`, a joint order's reorder point and top-up level are each rounded up from their
   own number of units, so they can come out the same.
-- With `--in-cases`, the rounded levels are the ones that are tested, recommended and shown in the
-  ledger. Only they count under `Tested` and `Best served`, and in rules 7 and 8. The search in units
-  just proposes them.
-- Leaving out a part case rounds down, below 0 too. So 5 units owed, with none on hand or on order,
-  count as -1 case, which is below a reorder point of 0.
+
+**The report and the ledger**
+- The share served is shown rounded down. A season's Best served is from whichever trial served the
+  item best in that season.
+- A table with an untested item is followed by one line that says to raise `--days`. After all of
+  the tables, a recommendation that rests on fewer than ten orders says so.
+- The ledger never prints the line that says an item may be new.
+- The ledger puts a ' before a name that a spreadsheet would change or run, such as 007 or =A1.
+- The calendar goes on past the year 9999, with five digits for the year in the ledger.
